@@ -1,0 +1,46 @@
+// The names of message files. In `cur/1700.x:2,RSad`, the message's id is `1700.x`, R and S are
+// flags that belong to mail readers, and a and d are the letters of its tags.
+import ./letters { Letters, letters_in, no_letters, spell }
+
+// Mail arrives in new/, and moves to cur/ when it's given flags or letters.
+pub type Place = new | cur
+
+pub data FileName { place: Place, name: Text }
+
+const flags_mark = ":2,"
+
+// Returns the part of a message's name that never changes.
+pub fn id_in(name: Str) -> Str { name.cut_text(flags_mark).0 }
+
+// Returns the id of the message that a user means by its id, its file's name or its path.
+pub fn id_from_argument(argument: Str) -> Str {
+  (whole, last_name) = argument.cut_last('/')
+  id_in(last_name else whole)
+}
+
+// By Maildir's convention, a hidden file isn't a message.
+pub fn is_message(name: Str) -> Bool { not name.is_empty() and not name.starts_with(".") }
+
+pub fn FileName.id(self) -> Str { id_in(@name) }
+pub fn FileName.path(self) -> Text { "{@place}/{@name}" }
+
+// Returns the flags and letters, and any fields that another program has put after them.
+fn FileName.flags_and_fields(self) -> (Str, Str?) {
+  (@name.cut_text(flags_mark).1 else "").cut(',')
+}
+
+pub fn FileName.letters(self) -> Letters { letters_in(@flags_and_fields().0) }
+
+// Returns the name that has just these letters, and is otherwise the same.
+pub fn FileName.with_letters(self, letters: Letters) -> FileName {
+  if letters == @letters() { return self }
+  (flags, fields) = @flags_and_fields()
+  var name = "{@id()}{flags_mark}"
+  for flag in flags.chars {
+    if flag is not 'a'..='z' { name.push_char(flag) }
+  }
+
+  name.add(spell(letters))
+  if fields is some(rest) { name.add(",{rest}") }
+  FileName { place: if letters == no_letters { @place } else { :cur }, name }
+}
