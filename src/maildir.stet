@@ -1,7 +1,17 @@
 // A mail folder's layout, and the two jobs that need no lock: making a folder and delivering to it.
 import codec
 import io
+import system
+import ./names { Place }
 import ./problems { Problem }
+
+pub type Maildir {
+  pub readonly path: Path,
+  pub readonly top: io.Folder,
+  pub readonly tmp: io.Folder,
+  new: io.Folder,
+  cur: io.Folder,
+}
 
 const subfolders: List<Text> = ["tmp", "new", "cur"]
 
@@ -10,28 +20,40 @@ pub fn create(path: Path) {
   for name in subfolders { io.make_private_folders("{path}/{name}") }
 }
 
-pub fn open(path: Path) -> io.Folder {
+pub fn Maildir.open(path: Path) -> Maildir {
   top = io.Folder.open_to_edit(path)
   if not subfolders.all(name => top.stat(name)?.kind == :folder) {
     fail Problem.not_maildir(top.name)
   }
 
-  top
+  (tmp, new, cur) = (top.subfolder("tmp"), top.subfolder("new"), top.subfolder("cur"))
+  Maildir { path, top, tmp, new, cur }
+}
+
+pub fn Maildir.folder(self, place: Place) -> read io.Folder {
+  match place {
+    :new => @new
+    :cur => @cur
+  }
+}
+
+pub fn Maildir.identity(self) -> system.Stat { @top.stat() else fail @top.error("", :missing) }
+
+pub fn Maildir.is_at_its_path(self) -> Bool {
+  io.stat(@path) is some(found) and found.is_same_file(@identity())
 }
 
 // Stores standard input as a new message, and returns its id. The message has no letters, so it
 // doesn't depend on the legend, and needn't wait for a tool that's changing it.
-pub fn deliver(path: Path) -> Text {
-  top = open(path)
+pub fn Maildir.deliver(self) -> Text {
   id = "{Clock.now().seconds()}.R{codec.hex(Random.bytes(12))}.mailtag"
-  draft = "tmp/{id}"
-  file = top.create_new(draft, replacing: none, mode: 0o600)
+  draft = @tmp.create_new(id, replacing: none, mode: 0o600)
   {
-    while io.read_stdin_chunk() is some(chunk) { file.add(chunk) }
-    file.close()
-    top.rename_new(draft, "new/{id}")
+    while io.read_stdin_chunk() is some(chunk) { draft.add(chunk) }
+    draft.close()
+    @tmp.rename_new(id, id, into: @new)
   } catch e {
-    top.remove(draft, durable: false) catch _ {}  // The first failure is the one to report.
+    @tmp.remove(id, durable: false) catch _ {}  // The first failure is the one to report.
     fail e
   }
 

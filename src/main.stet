@@ -1,7 +1,7 @@
 // The command line.
 import cli
 import io
-import ./maildir
+import ./maildir { Maildir }
 
 // Tags the messages in Maildir folders, safely beside other mail tools.
 type Command =
@@ -13,7 +13,7 @@ Command is cli.Cli
 fn run(command: Command) {
   match command {
     :init(folder) => maildir.create(folder.path())
-    :deliver(folder) => Console.print(maildir.deliver(folder.path()))
+    :deliver(folder) => Console.print(Maildir.open(folder.path()).deliver())
   }
 }
 

@@ -1,0 +1,102 @@
+// The names of a folder's message files, while programs that take no lock are renaming them.
+//
+// Linux may leave a file out of a listing if it's renamed meanwhile, as when a reader marks it as
+// seen. Its letters would then look unused. So an Index starts an inotify watch before it lists,
+// and adds each name that the watch reports. It may have names that are gone, but it misses no
+// message.
+import file_details
+import io
+import system
+import unix
+import ./letters { Letters, no_letters, union }
+import ./maildir { Maildir }
+import ./names { FileName, Place, is_message }
+import ./problems { Problem }
+
+pub type Index {
+  files: Map<Text, List<FileName>> = Map(),  // by message id
+  watcher: unix.Watcher,
+  places: Map<Int, Place> = Map(),  // by watch id
+}
+
+pub fn Index.of(maildir: Maildir) -> Index {
+  watcher = match Watch.open() {
+    :ok(opened) => opened
+    :failed(reason) => fail Problem.cannot_watch(maildir.top.name, reason)
+  }
+
+  var index = Index { watcher }
+  for place in Place.all {
+    watch_id = index.watch(maildir, place.name)
+    index.places[watch_id] = place
+  }
+
+  // A watch goes by the folder's path, which may have changed while we waited for the lock.
+  if not maildir.is_at_its_path() { fail maildir.top.error("", :changed) }
+  index.list(maildir)
+  index
+}
+
+// Returns each message's letters. If several files have one id, they count as one message.
+pub fn Index.letters(self) -> List<(Text, Letters)> {
+  @files.map((id, files) => {
+    var letters = no_letters
+    for file in files { letters = union(letters, file.letters()) }
+    (id, letters)
+  })
+}
+
+// Adds every name that has appeared so far.
+pub fn Index.catch_up(edit self, maildir: Maildir) {
+  while not @read_to_fence(maildir) { @list(maildir) }
+}
+
+// Events come in order. So once a new watch has reported a change, every earlier event has been
+// read, which a timeout couldn't show. Returns false if the kernel's queue had overflowed.
+fn Index.read_to_fence(edit self, maildir: Maildir) -> Bool {
+  fence = @watch(maildir, "tmp")
+  now = system.FileTime.of(Clock.now())
+  file_details.set_times("{maildir.path}/tmp", now, now)
+
+  var is_past_fence = false, has_lost_events = false
+  while not is_past_fence and not has_lost_events {
+    for change in @next_changes(maildir) {
+      if change.id == fence { is_past_fence = true }
+      if change.kind is :events_lost { has_lost_events = true }
+      if change.kind is :created | :moved_here and @places.get(change.id) is some(place) {
+        @add(FileName { place, name: system.decode_file_name(change.name) })
+      }
+    }
+  }
+
+  if Watch.remove(@watcher, fence) is :failed(reason) {
+    fail Problem.cannot_watch(maildir.top.name, reason)
+  }
+
+  not has_lost_events
+}
+
+fn Index.watch(self, maildir: Maildir, subfolder: Str) -> Int {
+  match Watch.add(@watcher, "{maildir.path}/{subfolder}") {
+    :ok(watch_id) => watch_id
+    :failed(reason) => fail Problem.cannot_watch(maildir.top.name, reason)
+  }
+}
+
+fn Index.next_changes(self, maildir: Maildir) -> List<unix.Change> {
+  match Watch.read(@watcher) {
+    :ok(changes) => changes
+    :failed(reason) => fail Problem.cannot_watch(maildir.top.name, reason)
+    :timed_out | :canceled | :malformed => fail NoAnswer {}
+  }
+}
+
+fn Index.list(edit self, maildir: Maildir) {
+  for place in Place.all {
+    for name in take maildir.folder(place).list_names() { @add(FileName { place, name }) }
+  }
+}
+
+fn Index.add(edit self, take file: FileName) {
+  if is_message(file.name) { @files.get_or_insert(file.id(), []).push_unique(file) }
+}

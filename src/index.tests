@@ -1,0 +1,49 @@
+import system { Disks, FakeDisk }
+import unix { FakeWatch }
+import ./letters { spell }
+import ./maildir as maildirs
+
+with Fs, Disk, Disks, FileInfo, FileControl = FakeDisk.new(), Watch = FakeWatch.new()
+
+fn folder_with(paths: [Str]) -> Maildir {
+  maildirs.create("In")
+  for path in paths { Fs.files["In/{path}"] = [] }
+  Maildir.open("In")
+}
+
+fn Index.summary(self) -> List<Text> {
+  @letters().map(((id, letters)) => "{id}={spell(letters)}").sorted()
+}
+
+test "it has the messages of both places, and no hidden file or draft" {
+  index = Index.of(folder_with(["new/a", "cur/b:2,Sx", "cur/b:2,y", "cur/.hidden", "tmp/draft"]))
+  expect index.summary() == ["a=", "b=xy"]
+}
+
+test "it learns of a message that the listing missed" {
+  maildir = folder_with(["cur/a:2,x"])
+  var index = Index.of(maildir)
+  index.files.clear()
+  io.rename("In/cur/a:2,x", "In/cur/a:2,Sx")
+  io.save("In/new/b", "")
+
+  index.catch_up(maildir)
+  expect index.summary() == ["a=x", "b="]
+}
+
+test "it lists the folder again when events were lost" {
+  maildir = folder_with([])
+  var index = Index.of(maildir)
+  Fs.files["In/cur/a:2,x"] = []  // No event reports this.
+  Watch.emit(-1, :events_lost, false, 0, [])
+
+  index.catch_up(maildir)
+  expect index.summary() == ["a=x"]
+}
+
+test "a folder that was replaced isn't watched in its place" {
+  maildir = folder_with([])
+  io.rename("In", "Old")
+  maildirs.create("In")
+  expect Index.of(maildir) fails io.Error { reason: :changed, .. }
+}
