@@ -1,19 +1,28 @@
 // The command line.
 import cli
 import io
+import ./commands
+import ./legend { Tag }
 import ./maildir { Maildir }
 
 // Tags the messages in Maildir folders, safely beside other mail tools.
 type Command =
-  | init(folder: cli.File)     // make an empty mail folder
+  | init(folder: cli.File)  // make an empty mail folder
   | deliver(folder: cli.File)  // store standard input as a new message, and print its id
+  | list(folder: cli.File, messages: List<Text>, Filter)  // print messages and their tags
+
+data Filter {
+  tags: List<Tag>,  // print only the messages that have this tag
+}
 
 Command is cli.Cli
+Filter is cli.Cli { tags as "--tag TAG" }
 
 fn run(command: Command) {
   match command {
     :init(folder) => maildir.create(folder.path())
     :deliver(folder) => Console.print(Maildir.open(folder.path()).deliver())
+    :list(folder, messages, filter) => commands.list(folder.path(), messages, filter.tags)
   }
 }
 

@@ -1,6 +1,6 @@
 // These tests run the real main on a simulated machine.
 import io
-import server/scenarios { CommandResult, main_host, power_loss, read_file, run_command }
+import server/scenarios { CommandResult, main_host, power_loss, read_file, run_command, write_file }
 
 with scenarios
 
@@ -49,5 +49,28 @@ test "a folder that isn't a Maildir is refused" {
       == refusal(`"In/cur" isn't a mail folder: it needs cur, new and tmp`)
     expect run_command("deliver Gone") == refusal(`"Gone": no such file or folder`)
     expect run_command("deliver").exit_code == 2
+  })
+}
+
+test "list reads letters through the legend, and adds the side file's tags" {
+  with_folders(() => {
+    write_file("In/dovecot-keywords", "0 urgent\n2 call back\n")
+    write_file("In/mailtag-side.json", `{"tags_by_message":{"one":["rare"],"gone":["old"]}}`)
+    for name in ["cur/one:2,Sac", "cur/two:2,a", "new/three"] { write_file("In/{name}", "") }
+
+    expect mailtag("list In") == "one\tcall back\trare\turgent\nthree\ntwo\turgent\n"
+    expect mailtag("list In In/cur/two:2,a three") == "two\turgent\nthree\n"
+    expect mailtag("list In --tag urgent --tag rare") == "one\tcall back\trare\turgent\n"
+    expect run_command("list In two gone") == refusal("no such message: gone")
+  })
+}
+
+test "a damaged legend or side file is reported" {
+  with_folders(() => {
+    write_file("In/dovecot-keywords", "0 urgent\nlead\n")
+    expect run_command("list In") == refusal(`"In/dovecot-keywords" is damaged at line 2`)
+    write_file("Out/mailtag-side.json", `{"tags_by`)
+    result = run_command("list Out")
+    expect result.exit_code == 1 and result.stderr.contains(`"Out/mailtag-side.json" is damaged`)
   })
 }

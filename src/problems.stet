@@ -1,13 +1,22 @@
 // The reasons to refuse a command, apart from the errors of single files.
+import json
 import system
 
-pub type Problem = not_maildir(folder: Text) | cannot_watch(folder: Text, reason: system.FsError)
+pub type Problem =
+  | not_maildir(folder: Text)
+  | cannot_watch(folder: Text, reason: system.FsError)
+  | damaged_legend(file: Text, line_number: Int)
+  | damaged_side_file(file: Text, reason: json.Error)
+  | no_such_message(id: Text)
 
 pub Problem is Shown {
   fn text(self) -> LogLine {
     match self {
       :not_maildir(folder) => "{folder} isn't a mail folder: it needs cur, new and tmp"
       :cannot_watch(folder, reason) => "can't watch {folder} with inotify: {reason}"
+      :damaged_legend(file, line_number) => "{file} is damaged at line {line_number}"
+      :damaged_side_file(file, reason) => "{file} is damaged: {reason}"
+      :no_such_message(id) => "no such message: {id}"
     }
   }
 }
