@@ -11,6 +11,20 @@ pub type Legend = [Tag?; letter_count]
 
 pub const empty_legend: Legend = [none; letter_count]
 
+pub fn letter_of(legend: Legend, tag: Tag) -> Letter? {
+  for letter in 0..letter_count {
+    if legend[letter] == tag { return letter }
+  }
+
+  none
+}
+
+pub fn with_meaning(legend: Legend, letter: Letter, meaning: Tag?) -> Legend {
+  var changed = legend
+  changed[letter] = meaning
+  changed
+}
+
 pub data BadLine { number: Int }
 
 // Reads lines such as `0 urgent`, where 0 is the letter a. A line that makes no sense isn't

@@ -1,6 +1,6 @@
 // What's recorded about one message's tags, and what that means under a legend.
-import ./legend { Legend, Tag }
-import ./letters { Letters, letter_count, no_letters }
+import ./legend { Legend, Tag, letter_of, with_meaning }
+import ./letters { Letter, Letters, letter_count, no_letters }
 
 pub data Marks {
   letters: Letters = no_letters,  // in its file's name
@@ -34,4 +34,44 @@ pub fn Marks.tags(self, legend: Legend) -> List<Tag> {
   tags.sort()
   tags.dedup()
   tags
+}
+
+// Records the tag by its letter if it has one, and otherwise on the side.
+pub fn Marks.add(edit self, legend: Legend, added: Tag) {
+  claim every tag: Tag {
+    has_tag(legend, self, tag) == (tag == added or has_tag(legend, old self, tag))
+  }
+
+  if letter_of(legend, added) is some(letter) {
+    @letters[letter] = true
+  } else {
+    @side.push_unique(added)
+  }
+}
+
+pub fn Marks.remove(edit self, legend: Legend, removed: Tag) {
+  claim every tag: Tag {
+    has_tag(legend, self, tag) == (tag != removed and has_tag(legend, old self, tag))
+  }
+
+  @side.retain(tag => tag != removed)
+
+  // Another program's legend may give one tag several letters.
+  for letter in 0..letter_count {
+    if legend[letter] == removed { @letters[letter] = false }
+  }
+}
+
+// Rewrites the marks for a legend in which `letter` stands for `meaning`.
+pub fn Marks.reassign(edit self, legend: Legend, letter: Letter, meaning: Tag?) {
+  claim every tag: Tag {
+    has_tag(with_meaning(legend, letter, meaning), self, tag) == has_tag(legend, old self, tag)
+  }
+
+  if @letters[letter] and legend[letter] is some(evicted) { @side.push_unique(evicted) }
+  @letters[letter] = false
+  if meaning is some(promoted) and @side.has(promoted) {
+    @side.retain(tag => tag != promoted)
+    @letters[letter] = true
+  }
 }

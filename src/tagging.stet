@@ -1,13 +1,52 @@
 // One folder's tags, as a plain value.
-import ./legend { Legend, Tag, empty_legend }
-import ./marks { Marks }
+import ./legend { Legend, Tag, empty_legend, with_meaning }
+import ./letters { Letter }
+import ./marks { Marks, has_tag }
 
 pub data Tagging {
   legend: Legend = empty_legend,
-  messages: Map<Text, Marks> = Map(),  // by message id
+  messages: Map<Text, Marks> = Map(),  // by message id, with those that are about to move in
+}
+
+pub spec fn Tagging.has(self, id: Text, tag: Tag) -> Bool {
+  @messages.get(id) is some(marks) and has_tag(@legend, marks, tag)
 }
 
 // Returns a message's tags, or none if there's no such message.
-pub fn Tagging.tags_of(self, id: Str) -> List<Tag>? {
+pub fn Tagging.tags_of(self, id: Text) -> List<Tag>? {
+  claim (result is not none) == @messages.has(id)
+  claim if result is some(tags) {
+    every tag: Tag { tags.has(tag) == @has(id, tag) }
+  }
+
   @messages.get(id).map(marks => marks.tags(@legend))
+}
+
+// Adds tags to a message. One that isn't here yet is counted from now on, as a pending move.
+pub fn Tagging.add(edit self, message: Text, added: [Tag]) {
+  claim every id: Text, tag: Tag {
+    @has(id, tag) == ((old self).has(id, tag) or (id == message and added.has(tag)))
+  }
+
+  edit marks = @messages.get_or_insert(message, Marks {})
+  for tag in added { marks.add(@legend, tag) }
+}
+
+pub fn Tagging.remove(edit self, message: Text, removed: Tag) {
+  claim every id: Text, tag: Tag {
+    @has(id, tag) == ((old self).has(id, tag) and not (id == message and tag == removed))
+  }
+
+  if edit @messages.get(message) is some(marks) { marks.remove(@legend, removed) }
+}
+
+// Gives a letter a new meaning, or none. The tag that it stood for goes to the side file, and the
+// new one comes from there.
+pub fn Tagging.reassign(edit self, letter: Letter, meaning: Tag?) {
+  // No message gains or loses a tag.
+  claim every id: Text, tag: Tag { @has(id, tag) == (old self).has(id, tag) }
+  claim @legend == with_meaning(old @legend, letter, meaning)
+
+  for _, edit marks in @messages { marks.reassign(@legend, letter, meaning) }
+  @legend[letter] = meaning
 }
