@@ -1,0 +1,105 @@
+// Decides which tags get the letters.
+import ./legend { Tag, letter_of }
+import ./letters { Letter, letter_count, no_letters }
+import ./tagging { Tagging }
+
+// Counts the messages that carry a letter, or have its tag in the side file.
+pub fn use_count(tagging: Tagging, letter: Letter) -> Int {
+  tagging.messages.count((_, marks) => {
+    marks.letters[letter] or (tagging.legend[letter] is some(tag) and marks.side.has(tag))
+  })
+}
+
+// A letter that's in use but isn't in the legend means something that we don't know, so it stays.
+spec fn is_stray(tagging: Tagging, letter: Letter) -> Bool {
+  tagging.legend[letter] is none and use_count(tagging, letter) > 0
+}
+
+spec fn is_rarest(tagging: Tagging, letter: Letter) -> Bool {
+  not is_stray(tagging, letter) and every other in 0..letter_count {
+    is_stray(tagging, other) or use_count(tagging, letter) <= use_count(tagging, other)
+  }
+}
+
+data Candidate { letter: Letter, use_count: Int }
+
+// Returns the letter that's cheapest to give a new meaning.
+fn rarest_letter(tagging: Tagging) -> Candidate? {
+  claim (result is none) == every letter in 0..letter_count { is_stray(tagging, letter) }
+  claim if result is some(rarest) {
+    is_rarest(tagging, rarest.letter) and rarest.use_count == use_count(tagging, rarest.letter)
+  }
+
+  var rarest: Candidate? = none
+  for letter in 0..letter_count {
+    candidate = Candidate { letter, use_count: use_count(tagging, letter) }
+
+    // Recycle a letter only when there's no blank one.
+    if tagging.legend[letter] is none {
+      if candidate.use_count == 0 { return candidate }
+    } else if rarest is not some(best) or candidate.use_count < best.use_count {
+      rarest = candidate
+    }
+  }
+
+  rarest
+}
+
+// Counts the messages of each tag that has no letter.
+fn letterless_counts(tagging: Tagging) -> Map<Tag, Int> {
+  var counts = Map<Tag, Int>()
+  for _, marks in tagging.messages {
+    for tag in marks.side { counts.increment(tag) }
+  }
+
+  counts.filter((tag, _) => letter_of(tagging.legend, tag) is none)
+}
+
+fn commonest_first(counts: Map<Tag, Int>) -> List<Tag> {
+  counts.keys().sorted_by(tag => (-counts[tag], tag[..]))
+}
+
+spec fn adds(additions: Map<Text, List<Tag>>, id: Text, tag: Tag) -> Bool {
+  additions.get(id) is some(tags) and tags.has(tag)
+}
+
+// Adds tags to messages, and finds letters for them.
+pub fn add_tags(edit tagging: Tagging, additions: Map<Text, List<Tag>>) {
+  claim every id: Text, tag: Tag {
+    tagging.has(id, tag) == ((old tagging).has(id, tag) or adds(additions, id, tag))
+  }
+
+  earlier = letterless_counts(tagging)
+  for message, tags in additions {
+    invariant every id: Text, tag: Tag {
+      tagging.has(id, tag)
+        == ((old tagging).has(id, tag) or (not _rest.has(id) and adds(additions, id, tag)))
+    }
+
+    tagging.add(message, tags)
+  }
+
+  grown = letterless_counts(tagging).filter((tag, count) => earlier.get(tag) != count)
+  give_letters(edit tagging, commonest_first(grown), Set.of(earlier.keys()))
+}
+
+// Any of these tags may have an unused letter. When there's none, a tag that's new to the folder
+// takes the rarest tag's. One that was evicted doesn't, or two tags could take turns forever.
+fn give_letters(edit tagging: Tagging, tags: [Tag], evicted: Set<Tag>) {
+  claim every id: Text, tag: Tag { tagging.has(id, tag) == (old tagging).has(id, tag) }
+  claim before Tagging.reassign(now, letter, _) { is_rarest(now, letter) }
+
+  var rarest = rarest_letter(tagging), given = no_letters
+  for tag in tags {
+    invariant if rarest is some(next) { is_rarest(tagging, next.letter) }
+
+    // If the rarest is a tag that came before this one, then this one is rarer still.
+    Candidate { letter, use_count: count } = rarest else return
+    if given[letter] { return }
+    if count > 0 and evicted.has(tag) { continue }
+
+    tagging.reassign(letter, tag)
+    given[letter] = true
+    rarest = rarest_letter(tagging)
+  }
+}
