@@ -17,6 +17,12 @@ pub spec fn has_tag(legend: Legend, marks: Marks, tag: Tag) -> Bool {
   spells(legend, marks.letters, tag) or marks.side.has(tag)
 }
 
+pub fn Marks.has(self, legend: Legend, tag: Tag) -> Bool {
+  claim result == has_tag(legend, self, tag)
+
+  @side.has(tag) or any letter in 0..letter_count { @letters[letter] and legend[letter] == tag }
+}
+
 // Returns the message's tags, sorted, with no repeats.
 pub fn Marks.tags(self, legend: Legend) -> List<Tag> {
   claim every tag: Tag { result.has(tag) == has_tag(legend, self, tag) }
