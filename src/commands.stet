@@ -2,9 +2,11 @@
 import io
 import system
 import ./legend { Tag }
+import ./maildir { Maildir }
 import ./names
 import ./problems { Problem }
-import ./store
+import ./recycling
+import ./store { Store }
 import ./tagging { Tagging }
 
 // Prints a line for each message, with its id and its tags, separated by tabs.
@@ -13,11 +15,35 @@ pub fn list(folder: Path, messages: [Text], required: [Tag]) {
   ids = if messages.is_empty() { tagging.messages.keys().sorted() } else { ids_of(messages) }
   require_messages(tagging, ids)
   io.with_stdout(
-    add => for id in ids {
+    print => for id in ids {
       tags = tagging.tags_of(id) else panic("every id was found above")
-      if required.all(tag => tags.has(tag)) { add(row([id] + tags)) }
+      if required.all(tag => tags.has(tag)) { print(row([id] + tags)) }
     }
   )
+}
+
+pub fn add(folder: Path, tag: Tag, messages: [Text]) {
+  ids = ids_of(messages)
+  change(folder, (edit tagging) => {
+    require_messages(tagging, ids)
+    recycling.add_tags(edit tagging, Map.of(ids, id => (id, [tag])))
+  })
+}
+
+pub fn remove(folder: Path, tag: Tag, messages: [Text]) {
+  ids = ids_of(messages)
+  change(folder, (edit tagging) => {
+    require_messages(tagging, ids)
+    for id in ids { tagging.remove(id, tag) }
+  })
+}
+
+// The lock is held from the read to the last write, so no other tool's change can be lost.
+fn change<E>(folder: Path, plan: fn(edit Tagging) fails E) {
+  var locked = Store.open(Maildir.open(folder))
+  var goal = copy locked.tagging
+  plan(edit goal)
+  locked.commit(goal)
 }
 
 fn ids_of(messages: [Text]) -> List<Text> {

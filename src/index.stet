@@ -39,11 +39,41 @@ pub fn Index.of(maildir: Maildir) -> Index {
 
 // Returns each message's letters. If several files have one id, they count as one message.
 pub fn Index.letters(self) -> List<(Text, Letters)> {
-  @files.map((id, files) => {
-    var letters = no_letters
-    for file in files { letters = union(letters, file.letters()) }
-    (id, letters)
-  })
+  @files.map((id, files) => (id, letters_of(files)))
+}
+
+fn letters_of(files: [FileName]) -> Letters {
+  var letters = no_letters
+  for file in files { letters = union(letters, file.letters()) }
+  letters
+}
+
+// Finishes each relabeling that a power cut left with both names. Twins that have the same letters
+// are left alone, since a reader may have linked one and be about to unlink the other.
+pub fn Index.merge_twins(edit self, maildir: Maildir) {
+  for id, files in @files.filter((_, files) => files.size > 1) {
+    is_split = files.any(first => files.any(second => {
+      first.letters() != second.letters() and maildir.are_twins(first, maildir, second)
+    }))
+
+    if is_split { @relabel(maildir, id, _ => letters_of(files)) }
+  }
+}
+
+// Renames a message's files to have the letters that `change` returns, and keeps whatever flags a
+// reader gives them meanwhile. It doesn't sync.
+pub fn Index.relabel(edit self, maildir: Maildir, id: Str, change: fn(Letters) -> Letters) {
+  while @take_file(id, file => change(file.letters()) != file.letters()) is some(file) {
+    renamed = file.with_letters(change(file.letters()))
+    if maildir.rename(file, maildir, renamed) { @add(renamed) } else { @catch_up(maildir) }
+  }
+}
+
+// Removes a name from the index. If the file turns out not to have it any more, the caller has to
+// catch up, to learn its new name.
+fn Index.take_file(edit self, id: Str, is_wanted: fn(FileName) -> Bool) -> FileName? {
+  edit files = @files.get(id) else return none
+  files.remove(try files.find_where(is_wanted))
 }
 
 // Adds every name that has appeared so far.

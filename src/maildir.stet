@@ -2,7 +2,7 @@
 import codec
 import io
 import system
-import ./names { Place }
+import ./names { FileName, Place }
 import ./problems { Problem }
 
 pub type Maildir {
@@ -41,6 +41,36 @@ pub fn Maildir.identity(self) -> system.Stat { @top.stat() else fail @top.error(
 
 pub fn Maildir.is_at_its_path(self) -> Bool {
   io.stat(@path) is some(found) and found.is_same_file(@identity())
+}
+
+// Renames a message's file, and never replaces another. Returns false if no file has that name.
+pub fn Maildir.rename(self, from: FileName, target: Maildir, to: FileName) -> Bool {
+  (source, destination) = (@folder(from.place), target.folder(to.place))
+  source.rename_new(from.name, to.name, durable: false, into: destination) catch e {
+    // The same error comes from a destination that was deleted, where the message is still here.
+    if e.reason is :missing and target.top.exists(to.place.name) { return false }
+    if e.reason is not :exists or not @are_twins(from, target, to) { fail e }
+
+    destination.sync()
+    source.remove(from.name, durable: false)
+  }
+
+  true
+}
+
+// Whether two names belong to one file. A power cut can leave both names of a rename.
+pub fn Maildir.are_twins(self, file: FileName, other: Maildir, other_file: FileName) -> Bool {
+  first = @folder(file.place).stat(file.name) else return false
+  second = other.folder(other_file.place).stat(other_file.name) else return false
+  first.is_same_file(second)
+}
+
+// Makes every rename in the folder durable, including those of a tool that was killed. cur/
+// goes before new/, so that a file's new name is safe before its old one is gone.
+pub fn Maildir.sync(self) {
+  @top.sync()
+  @cur.sync()
+  @new.sync()
 }
 
 // Stores standard input as a new message, and returns its id. The message has no letters, so it

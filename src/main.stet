@@ -10,6 +10,10 @@ type Command =
   | init(folder: cli.File)  // make an empty mail folder
   | deliver(folder: cli.File)  // store standard input as a new message, and print its id
   | list(folder: cli.File, messages: List<Text>, Filter)  // print messages and their tags
+  | add(folder: cli.File, tag: Tag, messages: Messages)  // give messages a tag
+  | remove(folder: cli.File, tag: Tag, messages: Messages)  // take a tag from messages
+
+type Messages = List<Text> where it.size > 0
 
 data Filter {
   tags: List<Tag>,  // print only the messages that have this tag
@@ -23,6 +27,8 @@ fn run(command: Command) {
     :init(folder) => maildir.create(folder.path())
     :deliver(folder) => Console.print(Maildir.open(folder.path()).deliver())
     :list(folder, messages, filter) => commands.list(folder.path(), messages, filter.tags)
+    :add(folder, tag, messages) => commands.add(folder.path(), tag, messages)
+    :remove(folder, tag, messages) => commands.remove(folder.path(), tag, messages)
   }
 }
 

@@ -1,6 +1,9 @@
 // These tests run the real main on a simulated machine.
 import io
-import server/scenarios { CommandResult, main_host, power_loss, read_file, run_command, write_file }
+import server/scenarios {
+  CommandResult, check_all_or_nothing, check_concurrent, main_host, power_loss, read_file,
+  run_command, write_file,
+}
 
 with scenarios
 
@@ -73,4 +76,86 @@ test "a damaged legend or side file is reported" {
     result = run_command("list Out")
     expect result.exit_code == 1 and result.stderr.contains(`"Out/mailtag-side.json" is damaged`)
   })
+}
+
+// Fills a folder's legend with NAME0 to NAME25. NAME-all has all of those tags, and NAME-most lacks
+// NAME7, which is at the letter h and so is the rarest.
+fn fill(folder: Str, name: Str) {
+  var legend = ""
+  for letter in 0..26 { legend.add("{letter} {name}{letter}\n") }
+  write_file("{folder}/dovecot-keywords", legend)
+  write_file("{folder}/cur/{name}-all:2,Sabcdefghijklmnopqrstuvwxyz", "all of {name}")
+  write_file("{folder}/cur/{name}-most:2,abcdefgijklmnopqrstuvwxyz", "most of {name}")
+  write_file("{folder}/new/{name}-plain", "plain {name}")
+}
+
+// Runs a scene in which neither folder has a letter to spare.
+fn with_full_folders(scene: fn()) {
+  with_folders(() => {
+    fill("In", "i")
+    fill("Out", "o")
+    scene()
+  })
+}
+
+test "a tag becomes a letter in the file's name, and removing it keeps the flags" {
+  with_folders(() => {
+    for name in ["cur/one:2,S", "new/two"] { write_file("In/{name}", "") }
+    _ = mailtag("add In urgent one two")
+    _ = mailtag("add In lead one")
+    expect names_in("In/cur") == ["one:2,Sab", "two:2,a"]
+    expect read_file("In/dovecot-keywords") == "0 urgent\n1 lead\n"
+
+    _ = mailtag("remove In urgent one")
+    expect names_in("In/cur") == ["one:2,Sb", "two:2,a"]
+  })
+}
+
+test "a command that names a missing message changes nothing" {
+  with_full_folders(() => {
+    before = mailtag("list In")
+    command = each("add In fresh", "remove In i0")
+    expect run_command("{command} i-all gone") == refusal("no such message: gone")
+    expect mailtag("list In") == before
+  })
+}
+
+test "the 27th tag sends the rarest one to the side file" {
+  with_full_folders(() => {
+    others = mailtag("list In i-all i-most")
+    _ = mailtag("add In fresh i-plain")
+    expect mailtag("list In i-all i-most") == others
+    expect names_in("In/cur") == [
+      "i-all:2,Sabcdefgijklmnopqrstuvwxyz",
+      "i-most:2,abcdefgijklmnopqrstuvwxyz",
+      "i-plain:2,h",
+    ]
+    expect read_file("In/mailtag-side.json") == `{"tags_by_message":{"i-all":["i7"]}}`
+  })
+}
+
+table Writer     | arguments: Str {
+  add_known      | "add In i3 i-plain"
+  add_fresh      | "add In fresh i-plain"
+  add_to_carrier | "add In other i-all"
+  add_rarest     | "add In i7 i-plain"
+  remove_rarest  | "remove In i7 i-all"
+}
+
+const reads: List<Text> = ["list In", "list Out"]
+
+test "two commands at once act as if one ran after the other" (first: Writer, second: Writer) {
+  with_full_folders(() => check_concurrent(first.arguments, second.arguments, reads: reads))
+}
+
+test "a reader never sees half of a change" (writer: Writer, reads_first: Bool) {
+  with_full_folders(() => if reads_first {
+    check_concurrent("list In", writer.arguments, reads: reads)
+  } else {
+    check_concurrent(writer.arguments, "list In", reads: reads)
+  })
+}
+
+test "whatever fails, the tags are the old ones or the new ones" {
+  with_full_folders(() => check_all_or_nothing(each(Writer.all).arguments, reads: reads))
 }

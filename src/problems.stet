@@ -8,6 +8,7 @@ pub type Problem =
   | damaged_legend(file: Text, line_number: Int)
   | damaged_side_file(file: Text, reason: json.Error)
   | no_such_message(id: Text)
+  | unexpected_letters(id: Text)
 
 pub Problem is Shown {
   fn text(self) -> LogLine {
@@ -17,6 +18,7 @@ pub Problem is Shown {
       :damaged_legend(file, line_number) => "{file} is damaged at line {line_number}"
       :damaged_side_file(file, reason) => "{file} is damaged: {reason}"
       :no_such_message(id) => "no such message: {id}"
+      :unexpected_letters(id) => "another program changed the letters of {id}, so try again"
     }
   }
 }

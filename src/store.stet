@@ -3,9 +3,11 @@ import io
 import json { Json }
 import ./index { Index }
 import ./legend as legends { Legend, Tag }
+import ./letters { union }
 import ./maildir { Maildir }
 import ./marks { Marks }
 import ./problems { Problem }
+import ./rewrite { Rewrite }
 import ./tagging { Tagging }
 
 const legend_name = "dovecot-keywords"
@@ -26,6 +28,84 @@ pub fn snapshot(path: Path) -> Tagging {
   tagging = tagging_of(index, load_legend(maildir), load_side(maildir))
   _ = take lock  // Closing the watch is slow, and nobody should wait for that.
   tagging
+}
+
+// A folder that no other mailtag can read or change until this is dropped.
+pub type Store {
+  lock: io.Lock,
+  maildir: Maildir,
+  index: Index,
+  pub readonly tagging: Tagging,  // as it is on the disk
+  side: SideFile,                 // which may still mention messages that have left
+}
+
+pub fn Store.open(take maildir: Maildir) -> Store {
+  lock = lock_folder(maildir, shared: false)
+  var index = Index.of(maildir)
+  index.catch_up(maildir)
+  index.merge_twins(maildir)
+  side = load_side(maildir)
+  tagging = tagging_of(index, load_legend(maildir), side)
+
+  // A tool that was killed may have left changes that a power cut would undo from under ours.
+  maildir.sync()
+  Store { lock, maildir, index, tagging, side }
+}
+
+// Changes the disk to match `goal`, in the stages that rewrite.stet describes. Each is durable
+// before the next begins.
+pub fn Store.commit(edit self, take goal: Tagging) {
+  rewrite = Rewrite.new(@tagging.legend, goal.legend)
+  @save_side(side_file(goal, (id, marks) => rewrite.bridge(@marks_of(id), marks)))
+
+  if goal.legend != @tagging.legend {
+    while @strip_carriers(rewrite) {}
+    @maildir.sync()
+    @maildir.top.save(legend_name, legends.format(goal.legend))
+  }
+
+  for id, marks in goal.messages {
+    if marks.letters != rewrite.kept(@marks_of(id).letters) {
+      @index.relabel(@maildir, id, _ => marks.letters)
+    }
+  }
+
+  @maildir.sync()
+  @save_side(side_file(goal, (_, marks) => marks.side))
+  @tagging = goal
+}
+
+// A message that's about to move in has no marks yet.
+fn Store.marks_of(self, id: Str) -> Marks { @tagging.messages.get(id) else Marks {} }
+
+// Takes the reassigned letters out of file names. Returns false if no name had one.
+fn Store.strip_carriers(edit self, rewrite: Rewrite) -> Bool {
+  @index.catch_up(@maildir)
+  carriers = @index.letters().filter(((_, letters)) => rewrite.kept(letters) != letters)
+  for (id, letters) in carriers {
+    // The side file only covers the letters that were there when we looked.
+    known = @marks_of(id).letters
+    if union(known, letters) != known { fail Problem.unexpected_letters(id) }
+    @index.relabel(@maildir, id, carried => rewrite.kept(carried))
+  }
+
+  not carriers.is_empty()
+}
+
+fn side_file(tagging: Tagging, entry: fn(Str, Marks) -> List<Tag>) -> SideFile {
+  var side = SideFile {}
+  for id, marks in tagging.messages {
+    tags = entry(id, marks)
+    if not tags.is_empty() { side.tags_by_message[id] = tags }
+  }
+
+  side
+}
+
+fn Store.save_side(edit self, take side: SideFile) {
+  if side == @side { return }
+  @maildir.top.save(side_name, json.encode(side))
+  @side = side
 }
 
 // The kernel releases the lock however this process ends, so it's never left stale.
