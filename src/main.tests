@@ -1,8 +1,9 @@
 // These tests run the real main on a simulated machine.
 import io
+import sim
 import server/scenarios {
   CommandResult, check_all_or_nothing, check_concurrent, main_host, power_loss, read_file,
-  run_command, write_file,
+  remove_file, run_command, start_command, write_file,
 }
 
 with scenarios
@@ -158,4 +159,61 @@ test "a reader never sees half of a change" (writer: Writer, reads_first: Bool) 
 
 test "whatever fails, the tags are the old ones or the new ones" {
   with_full_folders(() => check_all_or_nothing(each(Writer.all).arguments, reads: reads))
+}
+
+// Does what a mail reader would, with no lock: it moves every message to cur/ and flags it.
+fn flag_every_message(folder: Path) {
+  main_host().run_function(
+    () => for place in ["cur", "new"] {
+      for name in io.list_names("{folder}/{place}") {
+        (id, flags) = name.cut_text(":2,")
+        io.rename("{folder}/{place}/{name}", "{folder}/cur/{id}:2,F{flags else ""}", durable: false)
+      }
+    }
+  )
+}
+
+// Runs a command, and runs `interruption` before one of its file operations. The test is repeated
+// for each of them.
+fn interrupt(arguments: Str, interruption: concurrent fn()) -> CommandResult {
+  last_tried = 100
+  operation = each(1..=last_tried)
+  (result, interrupted) =
+    sim.pause_at_file_operation(operation, 1m, () => run_command(arguments), _ => interruption())
+
+  if operation == last_tried { expect interrupted is none }  // So no operation was left out.
+  if interrupted is none { interruption() }
+  result
+}
+
+test "a reader may rename every message at any point in an eviction" {
+  with_full_folders(() => {
+    expected = mailtag("list In").replace("i-plain", "i-plain\tfresh")
+    expect interrupt("add In fresh i-plain", () => flag_every_message("In")).exit_code == 0
+    expect mailtag("list In") == expected
+    expect names_in("In/cur").count(name => name.contains(":2,F")) == 3
+  })
+}
+
+test "a message may be deleted at any point in an eviction" {
+  with_full_folders(() => {
+    result = interrupt(
+      "add In fresh i-plain",
+      () => for name in names_in("In/cur") {
+        if name.starts_with("i-all") { remove_file("In/cur/{name}") }
+      },
+    )
+
+    expect result.exit_code == 0
+    expect mailtag("list In --tag fresh") == "i-plain\tfresh\n"
+  })
+}
+
+test "mail arrives while the folder is locked" {
+  with_folders(() => main_host().run_function(() => {
+    _lock = io.lock("In/")
+    writer = start_command("add In urgent gone")
+    id = mailtag("deliver In", input: "hello")
+    expect names_in("In/new") == [id.trim()] and writer.exit_code() is none
+  }))
 }

@@ -1,0 +1,18 @@
+import system { Disks, FakeDisk }
+import unix { FakeWatch }
+import ./maildir as maildirs
+
+with Fs, Disk, Disks, FileInfo, FileControl = FakeDisk.new(), Watch = FakeWatch.new()
+
+test "a letter keeps its meaning if a file turns up with it during the change" {
+  maildirs.create("In")
+  io.save("In/dovecot-keywords", "0 lead\n")
+  var locked = Store.open(Maildir.open("In"))
+  var goal = copy locked.tagging
+  goal.reassign(0, "quote")
+  io.save("In/cur/restored:2,a", "")
+
+  expect locked.commit(goal) fails Problem.unexpected_letters("restored")
+  expect io.read_text("In/dovecot-keywords") == "0 lead\n"
+  expect io.list_names("In/cur") == ["restored:2,a"]
+}
