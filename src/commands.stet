@@ -3,6 +3,7 @@ import io
 import system
 import ./legend { Tag }
 import ./maildir { Maildir }
+import ./moves
 import ./names
 import ./problems { Problem }
 import ./recycling
@@ -36,6 +37,10 @@ pub fn remove(folder: Path, tag: Tag, messages: [Text]) {
     require_messages(tagging, ids)
     for id in ids { tagging.remove(id, tag) }
   })
+}
+
+pub fn move(from: Path, to: Path, messages: [Text]) {
+  moves.move(Maildir.open(from), Maildir.open(to), ids_of(messages))
 }
 
 // The lock is held from the read to the last write, so no other tool's change can be lost.

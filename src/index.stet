@@ -69,9 +69,23 @@ pub fn Index.relabel(edit self, maildir: Maildir, id: Str, change: fn(Letters) -
   }
 }
 
+// Opens one of a message's files. Returns none if the message is gone.
+pub fn Index.open(edit self, maildir: Maildir, id: Str) -> io.File? {
+  loop {
+    name = try @take_file(id, _ => true)
+    file = maildir.folder(name.place).open(name.name) catch io.Error { reason: :missing, .. } {
+      @catch_up(maildir)
+      continue
+    }
+
+    @add(name)
+    return file
+  }
+}
+
 // Removes a name from the index. If the file turns out not to have it any more, the caller has to
 // catch up, to learn its new name.
-fn Index.take_file(edit self, id: Str, is_wanted: fn(FileName) -> Bool) -> FileName? {
+pub fn Index.take_file(edit self, id: Str, is_wanted: fn(FileName) -> Bool) -> FileName? {
   edit files = @files.get(id) else return none
   files.remove(try files.find_where(is_wanted))
 }
@@ -127,6 +141,6 @@ fn Index.list(edit self, maildir: Maildir) {
   }
 }
 
-fn Index.add(edit self, take file: FileName) {
+pub fn Index.add(edit self, take file: FileName) {
   if is_message(file.name) { @files.get_or_insert(file.id(), []).push_unique(file) }
 }

@@ -1,7 +1,7 @@
-// A mail folder's layout, and the two jobs that need no lock: making a folder and delivering to it.
+// A mail folder's layout, and the operations on its files that know nothing of tags.
 import codec
 import io
-import system
+import unix
 import ./names { FileName, Place }
 import ./problems { Problem }
 
@@ -14,6 +14,7 @@ pub type Maildir {
 }
 
 const subfolders: List<Text> = ["tmp", "new", "cur"]
+const pending_move_marker = "mailtag-moving"
 
 // Mail is private, so nobody else may look in a new folder.
 pub fn create(path: Path) {
@@ -37,10 +38,14 @@ pub fn Maildir.folder(self, place: Place) -> read io.Folder {
   }
 }
 
-pub fn Maildir.identity(self) -> system.Stat { @top.stat() else fail @top.error("", :missing) }
+// Returns the device and inode, which are the same however a path to the folder is spelled.
+pub fn identity(folder: io.Folder) -> (Int, Int) {
+  stat = folder.stat() else fail folder.error("", :missing)
+  (stat.device, stat.inode)
+}
 
 pub fn Maildir.is_at_its_path(self) -> Bool {
-  io.stat(@path) is some(found) and found.is_same_file(@identity())
+  io.stat(@path) is some(found) and (found.device, found.inode) == identity(@top)
 }
 
 // Renames a message's file, and never replaces another. Returns false if no file has that name.
@@ -65,12 +70,41 @@ pub fn Maildir.are_twins(self, file: FileName, other: Maildir, other_file: FileN
   first.is_same_file(second)
 }
 
-// Makes every rename in the folder durable, including those of a tool that was killed. cur/
-// goes before new/, so that a file's new name is safe before its old one is gone.
+// Makes every rename in the folder durable. cur/ goes before new/, so that a file's new name is
+// safe before its old one is gone.
 pub fn Maildir.sync(self) {
   @top.sync()
   @cur.sync()
   @new.sync()
+}
+
+// Until a move out of this folder is durable, a power cut could bring the messages back with their
+// old letters. So a marker warns the next tool, in case this one is killed.
+pub fn Maildir.begin_move(self) {
+  @top.create_new(pending_move_marker, replacing: none).close()
+}
+
+pub fn Maildir.finish_move(self, target: Maildir) {
+  target.sync()
+  @sync()
+  @top.remove(pending_move_marker, durable: false)
+}
+
+// Makes durable whatever a tool had done before it was killed, so that it's safe to build on.
+pub fn Maildir.settle(self) {
+  if @top.exists(pending_move_marker) {
+    // We don't know where the messages went, but a rename stays on its disk.
+    match FileControl.sync_filesystem(@top.handle) {
+      :done => {}
+      :failed(:invalid) => {}  // On this kind of disk, the folder's own sync is all that there is.
+      :failed(reason) => fail @top.error("", reason)
+      :timed_out | :canceled | :malformed => fail NoAnswer {}
+    }
+
+    @top.remove(pending_move_marker, durable: false)
+  }
+
+  @sync()
 }
 
 // Stores standard input as a new message, and returns its id. The message has no letters, so it

@@ -12,6 +12,7 @@ type Command =
   | list(folder: cli.File, messages: List<Text>, Filter)  // print messages and their tags
   | add(folder: cli.File, tag: Tag, messages: Messages)  // give messages a tag
   | remove(folder: cli.File, tag: Tag, messages: Messages)  // take a tag from messages
+  | move(from: cli.File, to: cli.File, messages: Messages)  // move messages, with their tags
 
 type Messages = List<Text> where it.size > 0
 
@@ -29,6 +30,7 @@ fn run(command: Command) {
     :list(folder, messages, filter) => commands.list(folder.path(), messages, filter.tags)
     :add(folder, tag, messages) => commands.add(folder.path(), tag, messages)
     :remove(folder, tag, messages) => commands.remove(folder.path(), tag, messages)
+    :move(from, to, messages) => commands.move(from.path(), to.path(), messages)
   }
 }
 

@@ -140,12 +140,15 @@ table Writer     | arguments: Str {
   add_fresh      | "add In fresh i-plain"
   add_to_carrier | "add In other i-all"
   add_rarest     | "add In i7 i-plain"
+  move_in        | "move Out In o-all"
+  move_out       | "move In Out i-all"
   remove_rarest  | "remove In i7 i-all"
 }
 
 const reads: List<Text> = ["list In", "list Out"]
 
 test "two commands at once act as if one ran after the other" (first: Writer, second: Writer) {
+  set_time_limit(300s)
   with_full_folders(() => check_concurrent(first.arguments, second.arguments, reads: reads))
 }
 
@@ -158,7 +161,8 @@ test "a reader never sees half of a change" (writer: Writer, reads_first: Bool) 
 }
 
 test "whatever fails, the tags are the old ones or the new ones" {
-  with_full_folders(() => check_all_or_nothing(each(Writer.all).arguments, reads: reads))
+  writer = each(Writer.all.filter(writer => not writer.arguments.starts_with("move")))
+  with_full_folders(() => check_all_or_nothing(writer.arguments, reads: reads))
 }
 
 // Does what a mail reader would, with no lock: it moves every message to cur/ and flags it.
@@ -216,4 +220,88 @@ test "mail arrives while the folder is locked" {
     id = mailtag("deliver In", input: "hello")
     expect names_in("In/new") == [id.trim()] and writer.exit_code() is none
   }))
+}
+
+test "a move translates the letters, and keeps the flags" {
+  with_folders(() => {
+    write_file("In/dovecot-keywords", "0 urgent\n1 lead\n")
+    write_file("In/mailtag-side.json", `{"tags_by_message":{"one":["rare"]}}`)
+    write_file("Out/dovecot-keywords", "0 won\n4 urgent\n")
+    for name in ["cur/one:2,Sab", "new/two"] { write_file("In/{name}", name) }
+
+    _ = mailtag("move In Out one two one")
+    expect names_in("Out/cur") == ["one:2,Sbce"] and names_in("Out/new") == ["two"]
+    expect mailtag("list Out") == "one\tlead\trare\turgent\ntwo\n" and mailtag("list In") == ""
+    expect read_file("In/mailtag-side.json") == `{"tags_by_message":{}}`
+  })
+}
+
+test "a move that would lose something is refused" {
+  with_full_folders(() => {
+    write_file("Out/cur/i-plain:2,S", each("plain", "plain j", "plain i and more"))
+    write_file("Out/dovecot-keywords", "0 only\n")
+    before = mailtag("list In") + mailtag("list Out")
+
+    expect run_command("move In Out i-all i-plain")
+      == refusal("a different message is already called i-plain")
+    expect run_command("move Out In o-all")
+      == refusal(`"o-all" has the letter b, which isn't in its legend`)
+    expect run_command("move In Out i-all gone") == refusal("no such message: gone")
+    expect run_command("move In ./In/ i-all") == refusal("a move needs two different folders")
+    expect mailtag("list In") + mailtag("list Out") == before
+  })
+}
+
+test "a side entry that a crash left behind doesn't attach to a message that arrives" {
+  with_folders(() => {
+    write_file("Out/mailtag-side.json", `{"tags_by_message":{"one":["stale"]}}`)
+    write_file("In/new/one", "")
+    _ = mailtag("move In Out one")
+    expect mailtag("list Out") == "one\n"
+  })
+}
+
+test "a reader may rename every message at any point in a move" {
+  with_full_folders(() => {
+    expected = mailtag("list In i-all") + mailtag("list Out")
+    result = interrupt("move In Out i-all", () => {
+      flag_every_message("In")
+      flag_every_message("Out")
+    })
+
+    expect result.exit_code == 0 and mailtag("list Out") == expected
+    expect not mailtag("list In").contains("i-all")
+  })
+}
+
+test "a move that's killed has happened or hasn't" {
+  with_full_folders(() => {
+    check_all_or_nothing("move In Out i-all", reads: reads, except: [:power_loss, :error])
+  })
+}
+
+// A power cut can keep both names of a rename, so the message may be in both folders for now.
+test "whatever fails in a move, the message keeps its tags, and a second run finishes it" {
+  with_full_folders(() => {
+    _ = mailtag("add In fresh i-all")  // It now has 27 tags, so it needs both side files.
+    moved = mailtag("list In i-all")
+    (staying, waiting) = (mailtag("list In i-most i-plain"), mailtag("list Out"))
+
+    result = simulate(() => run_command("move In Out i-all"))
+    expect [staying, moved + staying].has(mailtag("list In"))
+    expect [waiting, moved + waiting].has(mailtag("list Out"))
+
+    // Another tool may write to just one of the folders before the power fails.
+    _ = mailtag(each("list In", "remove In i0 i-plain", "remove Out o0 o-plain"))
+    power_loss()
+    (source, target) = (mailtag("list In"), mailtag("list Out"))
+    expect [staying, moved + staying].has(source) and [waiting, moved + waiting].has(target)
+    expect source != staying or target != waiting
+    if result.exit_code == 0 { expect source == staying }
+
+    _ = mailtag("move In Out i-all")
+    power_loss()
+    expect mailtag("list In") == staying and mailtag("list Out") == moved + waiting
+    expect read_file("Out/cur/{names_in("Out/cur")[0]}") == "all of i"
+  })
 }

@@ -23,6 +23,15 @@ pub fn Marks.has(self, legend: Legend, tag: Tag) -> Bool {
   @side.has(tag) or any letter in 0..letter_count { @letters[letter] and legend[letter] == tag }
 }
 
+// Returns one of the message's letters that the legend doesn't explain.
+pub fn Marks.stray_letter(self, legend: Legend) -> Letter? {
+  for letter in 0..letter_count {
+    if @letters[letter] and legend[letter] is none { return letter }
+  }
+
+  none
+}
+
 // Returns the message's tags, sorted, with no repeats.
 pub fn Marks.tags(self, legend: Legend) -> List<Tag> {
   claim every tag: Tag { result.has(tag) == has_tag(legend, self, tag) }

@@ -8,6 +8,9 @@ pub type Problem =
   | damaged_legend(file: Text, line_number: Int)
   | damaged_side_file(file: Text, reason: json.Error)
   | no_such_message(id: Text)
+  | same_folder
+  | id_is_taken(id: Text)
+  | unknown_letter(id: Text, letter: Char)
   | unexpected_letters(id: Text)
 
 pub Problem is Shown {
@@ -18,6 +21,9 @@ pub Problem is Shown {
       :damaged_legend(file, line_number) => "{file} is damaged at line {line_number}"
       :damaged_side_file(file, reason) => "{file} is damaged: {reason}"
       :no_such_message(id) => "no such message: {id}"
+      :same_folder => "a move needs two different folders"
+      :id_is_taken(id) => "a different message is already called {id}"
+      :unknown_letter(id, letter) => "{id} has the letter {letter}, which isn't in its legend"
       :unexpected_letters(id) => "another program changed the letters of {id}, so try again"
     }
   }

@@ -33,22 +33,20 @@ pub fn snapshot(path: Path) -> Tagging {
 // A folder that no other mailtag can read or change until this is dropped.
 pub type Store {
   lock: io.Lock,
-  maildir: Maildir,
-  index: Index,
+  pub readonly maildir: Maildir,
+  pub index: Index,
   pub readonly tagging: Tagging,  // as it is on the disk
   side: SideFile,                 // which may still mention messages that have left
 }
 
 pub fn Store.open(take maildir: Maildir) -> Store {
   lock = lock_folder(maildir, shared: false)
+  maildir.settle()
   var index = Index.of(maildir)
   index.catch_up(maildir)
   index.merge_twins(maildir)
   side = load_side(maildir)
   tagging = tagging_of(index, load_legend(maildir), side)
-
-  // A tool that was killed may have left changes that a power cut would undo from under ours.
-  maildir.sync()
   Store { lock, maildir, index, tagging, side }
 }
 

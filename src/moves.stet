@@ -1,0 +1,119 @@
+// Moves messages between folders, and translates their letters.
+//
+// Both folders are locked throughout. The target's legend and side file are made ready first, and
+// then one rename both moves a message and gives it the target's letters.
+import io
+import ./legend { Tag }
+import ./letters { letter_char }
+import ./maildir { Maildir, identity }
+import ./names { FileName, Place }
+import ./problems { Problem }
+import ./recycling
+import ./store { Store }
+import ./tagging { Tagging }
+
+pub fn move(take from: Maildir, take to: Maildir, ids: [Text]) {
+  var (source, target) = lock_both(from, to)
+  for id in ids { check(edit source, edit target, id) }
+
+  target.commit(with_arrivals(source.tagging, target.tagging, ids))
+  var remaining = copy source.tagging
+  source.maildir.begin_move()
+  for id in ids {
+    if remaining.messages.swap_remove(id) is not none { transfer(edit source, edit target, id) }
+  }
+
+  // The messages have to be safe in the target before the source forgets them.
+  source.maildir.finish_move(target.maildir)
+  source.commit(remaining)
+}
+
+// Every tool locks two folders in the same order, so that opposite moves can't deadlock.
+fn lock_both(take from: Maildir, take to: Maildir) -> (Store, Store) {
+  if Place.all.any(place => identity(from.folder(place)) == identity(to.folder(place))) {
+    fail Problem.same_folder
+  }
+
+  if identity(from.top) < identity(to.top) {
+    source = Store.open(from)
+    (source, Store.open(to))
+  } else {
+    target = Store.open(to)
+    (Store.open(from), target)
+  }
+}
+
+// An interrupted move can be run again, so a message may be in the target already, or in both.
+fn check(edit source: Store, edit target: Store, id: Text) {
+  is_in_target = target.tagging.messages.has(id)
+  marks = source.tagging.messages.get(id) else {
+    if is_in_target { return }
+    fail Problem.no_such_message(id)
+  }
+
+  if marks.stray_letter(source.tagging.legend) is some(letter) {
+    fail Problem.unknown_letter(id, letter_char(letter))
+  }
+
+  if is_in_target and source.index.open(source.maildir, id) is some(original) {
+    _ = has_copy(edit target, id, original)
+  }
+}
+
+// Returns the target's tagging as it will be once these messages have arrived.
+fn with_arrivals(source: Tagging, target: Tagging, ids: [Text]) -> Tagging {
+  // A message brings all of its tags and no others, and those that were there keep theirs.
+  claim every id: Text, tag: Tag {
+    result.has(id, tag) == (target.has(id, tag) or (ids.has(id) and source.has(id, tag)))
+  }
+
+  var arrivals = Map<Text, List<Tag>>()
+  for id in ids {
+    if source.tags_of(id) is some(tags) { arrivals[id] = tags }
+  }
+
+  var goal = copy target
+  recycling.add_tags(edit goal, arrivals)
+  goal
+}
+
+// Moves a message's files, wherever a reader renames them to meanwhile.
+fn transfer(edit source: Store, edit target: Store, id: Text) {
+  letters = target.tagging.messages[id].letters
+  while source.index.take_file(id, _ => true) is some(name) {
+    translated = name.with_letters(letters)
+    if target.index.open(target.maildir, id) is not none {
+      remove_if_copied(source.maildir, edit target, name)
+    } else if source.maildir.rename(name, target.maildir, translated) {
+      target.index.add(translated)
+      continue
+    }
+
+    source.index.catch_up(source.maildir)
+  }
+}
+
+fn remove_if_copied(source: Maildir, edit target: Store, name: FileName) {
+  folder = source.folder(name.place)
+  original = folder.open(name.name) catch io.Error { reason: :missing, .. } { return }
+  if has_copy(edit target, name.id(), original) {
+    target.maildir.sync()
+    folder.remove(name.name, durable: false)
+  }
+}
+
+// Whether the folder has this message already. Fails if it has a different one with the same id.
+fn has_copy(edit folder: Store, id: Str, original: io.File) -> Bool {
+  other = folder.index.open(folder.maildir, id) else return false
+  if not has_same_contents(original, other) { fail Problem.id_is_taken(id) }
+  true
+}
+
+fn has_same_contents(first: io.File, second: io.File) -> Bool {
+  var at: Size = 0
+  loop {
+    start = at
+    chunk = first.next_at(edit at) else return second.size() == start
+    if second.read_exact(start, chunk.size) != chunk { return false }
+  }
+}
