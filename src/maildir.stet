@@ -1,5 +1,6 @@
 // A mail folder's layout, and the operations on its files that know nothing of tags.
 import codec
+import file_details
 import io
 import unix
 import ./names { FileName, Place }
@@ -15,6 +16,7 @@ pub type Maildir {
 
 const subfolders: List<Text> = ["tmp", "new", "cur"]
 const pending_move_marker = "mailtag-moving"
+const copy_draft = "mailtag-copy"
 
 // Mail is private, so nobody else may look in a new folder.
 pub fn create(path: Path) {
@@ -111,15 +113,33 @@ pub fn Maildir.settle(self) {
 // doesn't depend on the legend, and needn't wait for a tool that's changing it.
 pub fn Maildir.deliver(self) -> Text {
   id = "{Clock.now().seconds()}.R{codec.hex(Random.bytes(12))}.mailtag"
-  draft = @tmp.create_new(id, replacing: none, mode: 0o600)
-  {
+  @publish(id, FileName { place: :new, name: id }, draft => {
     while io.read_stdin_chunk() is some(chunk) { draft.add(chunk) }
-    draft.close()
-    @tmp.rename_new(id, id, into: @new)
-  } catch e {
-    @tmp.remove(id, durable: false) catch _ {}  // The first failure is the one to report.
-    fail e
-  }
+  })
 
   id
+}
+
+// Copies a message here, with the time by which readers know when it came. The folder has to be
+// locked, since every copy uses the same draft.
+pub fn Maildir.store_copy(self, original: io.File, name: FileName) {
+  @tmp.remove(copy_draft, durable: false)
+  @publish(copy_draft, name, draft => {
+    original.read_with(chunk => draft.add(chunk))
+    details = file_details.metadata_of(original)
+    file_details.set_metadata(draft, mode: details.mode & 0o777, modified: details.modified)
+  })
+}
+
+// Writes a message in tmp/, so that nobody sees it until it's whole and durable.
+fn Maildir.publish(self, draft_name: Str, name: FileName, write: fn(io.File) fails io.Error) {
+  draft = @tmp.create_new(draft_name, replacing: none, mode: 0o600)
+  {
+    write(draft)
+    draft.close()
+    @tmp.rename_new(draft_name, name.name, into: @folder(name.place))
+  } catch e {
+    @tmp.remove(draft_name, durable: false) catch _ {}  // The first failure is the one to report.
+    fail e
+  }
 }

@@ -180,7 +180,7 @@ fn flag_every_message(folder: Path) {
 // Runs a command, and runs `interruption` before one of its file operations. The test is repeated
 // for each of them.
 fn interrupt(arguments: Str, interruption: concurrent fn()) -> CommandResult {
-  last_tried = 100
+  last_tried = 200
   operation = each(1..=last_tried)
   (result, interrupted) =
     sim.pause_at_file_operation(operation, 1m, () => run_command(arguments), _ => interruption())
@@ -263,6 +263,7 @@ test "a side entry that a crash left behind doesn't attach to a message that arr
 
 test "a reader may rename every message at any point in a move" {
   with_full_folders(() => {
+    maybe_put_out_on_another_disk()
     expected = mailtag("list In i-all") + mailtag("list Out")
     result = interrupt("move In Out i-all", () => {
       flag_every_message("In")
@@ -280,9 +281,16 @@ test "a move that's killed has happened or hasn't" {
   })
 }
 
-// A power cut can keep both names of a rename, so the message may be in both folders for now.
+fn maybe_put_out_on_another_disk() {
+  if each(false, true) { main_host().edit_disk(disk => disk.mount("Out")) }
+}
+
+// A copy can be interrupted, and a power cut can keep both names of a rename. So the message may be
+// in both folders for now.
 test "whatever fails in a move, the message keeps its tags, and a second run finishes it" {
+  set_time_limit(300s)
   with_full_folders(() => {
+    maybe_put_out_on_another_disk()
     _ = mailtag("add In fresh i-all")  // It now has 27 tags, so it needs both side files.
     moved = mailtag("list In i-all")
     (staying, waiting) = (mailtag("list In i-most i-plain"), mailtag("list Out"))

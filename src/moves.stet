@@ -1,7 +1,8 @@
 // Moves messages between folders, and translates their letters.
 //
 // Both folders are locked throughout. The target's legend and side file are made ready first, and
-// then one rename both moves a message and gives it the target's letters.
+// then one rename both moves a message and gives it the target's letters. Between disks it's
+// copied instead, and removed once the copy is durable.
 import io
 import ./legend { Tag }
 import ./letters { letter_char }
@@ -68,8 +69,12 @@ fn with_arrivals(source: Tagging, target: Tagging, ids: [Text]) -> Tagging {
   }
 
   var arrivals = Map<Text, List<Tag>>()
-  for id in ids {
-    if source.tags_of(id) is some(tags) { arrivals[id] = tags }
+  for at, message in ids {
+    invariant every id: Text, tag: Tag {
+      recycling.adds(arrivals, id, tag) == (ids[..at].has(id) and source.has(id, tag))
+    }
+
+    if source.tags_of(message) is some(tags) { arrivals[message] = tags }
   }
 
   var goal = copy target
@@ -82,24 +87,36 @@ fn transfer(edit source: Store, edit target: Store, id: Text) {
   letters = target.tagging.messages[id].letters
   while source.index.take_file(id, _ => true) is some(name) {
     translated = name.with_letters(letters)
-    if target.index.open(target.maildir, id) is not none {
-      remove_if_copied(source.maildir, edit target, name)
-    } else if source.maildir.rename(name, target.maildir, translated) {
-      target.index.add(translated)
-      continue
+    if not try_rename(source.maildir, name, edit target, translated) {
+      copy_and_remove(source.maildir, name, edit target, translated)
+      source.index.catch_up(source.maildir)
     }
-
-    source.index.catch_up(source.maildir)
   }
 }
 
-fn remove_if_copied(source: Maildir, edit target: Store, name: FileName) {
+// Returns false if the name is gone, the target is on another disk, or it has the message already.
+fn try_rename(source: Maildir, name: FileName, edit target: Store, translated: FileName) -> Bool {
+  if target.index.open(target.maildir, name.id()) is not none { return false }
+  renamed = source.rename(name, target.maildir, translated) catch e {
+    if e.reason is :cross_device { return false }
+    fail e
+  }
+
+  if renamed { target.index.add(translated) }
+  renamed
+}
+
+// Does nothing if the name is gone.
+fn copy_and_remove(source: Maildir, name: FileName, edit target: Store, translated: FileName) {
   folder = source.folder(name.place)
   original = folder.open(name.name) catch io.Error { reason: :missing, .. } { return }
-  if has_copy(edit target, name.id(), original) {
-    target.maildir.sync()
-    folder.remove(name.name, durable: false)
+  if not has_copy(edit target, name.id(), original) {
+    target.maildir.store_copy(original, translated)
+    target.index.add(translated)
   }
+
+  target.maildir.sync()
+  folder.remove(name.name, durable: false)
 }
 
 // Whether the folder has this message already. Fails if it has a different one with the same id.

@@ -59,7 +59,7 @@ fn commonest_first(counts: Map<Tag, Int>) -> List<Tag> {
   counts.keys().sorted_by(tag => (-counts[tag], tag[..]))
 }
 
-spec fn adds(additions: Map<Text, List<Tag>>, id: Text, tag: Tag) -> Bool {
+pub spec fn adds(additions: Map<Text, List<Tag>>, id: Text, tag: Tag) -> Bool {
   additions.get(id) is some(tags) and tags.has(tag)
 }
 
