@@ -2,6 +2,7 @@
 import io
 import system
 import ./legend { Tag }
+import ./letters { letter_char, letter_count }
 import ./maildir { Maildir }
 import ./moves
 import ./names
@@ -21,6 +22,22 @@ pub fn list(folder: Path, messages: [Text], required: [Tag]) {
       if required.all(tag => tags.has(tag)) { print(row([id] + tags)) }
     }
   )
+}
+
+// Prints a line for each letter and each tag that has none: the letter, its count and its tag.
+pub fn legend(folder: Path) {
+  tagging = store.snapshot(folder)
+  var output = List<u8>()
+  for letter in 0..letter_count {
+    (meaning, count) = (tagging.legend[letter], recycling.use_count(tagging, letter))
+    if meaning is none and count == 0 { continue }
+    name: Str = if meaning is some(tag) { tag } else { "" }
+    output.append(row(["{letter_char(letter)}", "{count}", name]))
+  }
+
+  counts = recycling.letterless_counts(tagging)
+  for tag in recycling.commonest_first(counts) { output.append(row(["-", "{counts[tag]}", tag])) }
+  io.write_stdout(output)
 }
 
 pub fn add(folder: Path, tag: Tag, messages: [Text]) {
@@ -43,6 +60,10 @@ pub fn move(from: Path, to: Path, messages: [Text]) {
   moves.move(Maildir.open(from), Maildir.open(to), ids_of(messages))
 }
 
+pub fn tidy(folder: Path) {
+  change(folder, (edit tagging) => recycling.tidy(edit tagging))
+}
+
 // The lock is held from the read to the last write, so no other tool's change can be lost.
 fn change<E>(folder: Path, plan: fn(edit Tagging) fails E) {
   var locked = Store.open(Maildir.open(folder))
@@ -61,7 +82,8 @@ fn require_messages(tagging: Tagging, ids: [Text]) {
   }
 }
 
-// Names that aren't UTF-8 are printed as they were given, so that they can be passed back.
+// Names that aren't UTF-8 are printed as they were given, so that they can be passed back. A
+// control character in one would break the line up, so it's printed as a question mark.
 fn row(cells: [Text]) -> List<u8> {
   var line = List<u8>()
   for column, cell in cells {

@@ -13,6 +13,8 @@ type Command =
   | add(folder: cli.File, tag: Tag, messages: Messages)  // give messages a tag
   | remove(folder: cli.File, tag: Tag, messages: Messages)  // take a tag from messages
   | move(from: cli.File, to: cli.File, messages: Messages)  // move messages, with their tags
+  | legend(folder: cli.File)  // print each tag's letter and count
+  | tidy(folder: cli.File)  // free unused letters, and favor common tags
 
 type Messages = List<Text> where it.size > 0
 
@@ -31,6 +33,8 @@ fn run(command: Command) {
     :add(folder, tag, messages) => commands.add(folder.path(), tag, messages)
     :remove(folder, tag, messages) => commands.remove(folder.path(), tag, messages)
     :move(from, to, messages) => commands.move(from.path(), to.path(), messages)
+    :legend(folder) => commands.legend(folder.path())
+    :tidy(folder) => commands.tidy(folder.path())
   }
 }
 

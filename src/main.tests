@@ -313,3 +313,30 @@ test "whatever fails in a move, the message keeps its tags, and a second run fin
     expect read_file("Out/cur/{names_in("Out/cur")[0]}") == "all of i"
   })
 }
+
+test "legend shows the letters, a letter that isn't explained, and the side file's tags" {
+  with_folders(() => {
+    write_file("In/dovecot-keywords", "0 urgent\n2 unused\n")
+    write_file("In/mailtag-side.json", `{"tags_by_message":{"one":["rare"]}}`)
+    for name in ["one:2,az", "two:2,a"] { write_file("In/cur/{name}", "") }
+    expect mailtag("legend In") == "a\t2\turgent\nc\t0\tunused\nz\t1\t\n-\t1\trare\n"
+
+    _ = mailtag("tidy In")
+    expect mailtag("legend In") == "a\t2\turgent\nb\t1\trare\nz\t1\t\n"
+  })
+}
+
+test "whatever fails, tidying changes no tag" {
+  with_full_folders(() => {
+    // Tidying will pass the letter h from "fresh" back to i7. The message i-all has both.
+    _ = mailtag("add In fresh i-all")
+    _ = mailtag("add In i7 i-plain")
+
+    before = mailtag("list In")
+    _ = simulate(() => run_command("tidy In"))
+    expect mailtag("list In") == before
+    _ = mailtag("tidy In")
+    power_loss()
+    expect mailtag("list In") == before and mailtag("legend In").contains("h\t2\ti7\n")
+  })
+}

@@ -46,7 +46,7 @@ fn rarest_letter(tagging: Tagging) -> Candidate? {
 }
 
 // Counts the messages of each tag that has no letter.
-fn letterless_counts(tagging: Tagging) -> Map<Tag, Int> {
+pub fn letterless_counts(tagging: Tagging) -> Map<Tag, Int> {
   var counts = Map<Tag, Int>()
   for _, marks in tagging.messages {
     for tag in marks.side { counts.increment(tag) }
@@ -55,7 +55,7 @@ fn letterless_counts(tagging: Tagging) -> Map<Tag, Int> {
   counts.filter((tag, _) => letter_of(tagging.legend, tag) is none)
 }
 
-fn commonest_first(counts: Map<Tag, Int>) -> List<Tag> {
+pub fn commonest_first(counts: Map<Tag, Int>) -> List<Tag> {
   counts.keys().sorted_by(tag => (-counts[tag], tag[..]))
 }
 
@@ -101,5 +101,24 @@ fn give_letters(edit tagging: Tagging, tags: [Tag], evicted: Set<Tag>) {
     tagging.reassign(letter, tag)
     given[letter] = true
     rarest = rarest_letter(tagging)
+  }
+}
+
+// Frees the unused letters, and gives the letters to the commonest tags.
+pub fn tidy(edit tagging: Tagging) {
+  claim every id: Text, tag: Tag { tagging.has(id, tag) == (old tagging).has(id, tag) }
+
+  // Reassigning a letter to its own tag clears what an interrupted eviction left in the side file.
+  for letter in 0..letter_count {
+    if tagging.legend[letter] is some(tag) {
+      tagging.reassign(letter, if use_count(tagging, letter) > 0 { tag } else { none })
+    }
+  }
+
+  counts = letterless_counts(tagging)
+  for tag in commonest_first(counts) {
+    rarest = rarest_letter(tagging) else return
+    if rarest.use_count >= counts[tag] { return }
+    tagging.reassign(rarest.letter, tag)
   }
 }

@@ -62,3 +62,29 @@ test "a letter that the legend doesn't explain is never given out" {
   add(edit tagging, ["two"], ["homeless"])
   expect tagging.messages["two"] == Marks { side: ["homeless"] }
 }
+
+test "tidy frees unused letters, and swaps a side tag only for a rarer one" {
+  var tagging = full_folder()
+  add(edit tagging, ["three"], ["fresh"])
+  tidy(edit tagging)
+  expect tagging.legend[7] == "t7" and tagging.messages["three"].side == ["fresh"]
+
+  add(edit tagging, ["one"], ["fresh"])
+  tidy(edit tagging)
+  expect tagging.legend[7] == "t7"
+
+  for id in ["one", "two", "three"] {
+    tagging.remove(id, "t3")
+    tagging.remove(id, "t4")
+  }
+
+  tidy(edit tagging)
+  expect tagging.legend[3] == "fresh" and tagging.legend[4] is none
+}
+
+test "tidy drops a side entry for a tag that has a letter" {
+  var tagging = full_folder()
+  tagging.messages["three"].side.push("t7")
+  tidy(edit tagging)
+  expect tagging.messages["three"] == Marks { letters: [true; 26] }
+}
