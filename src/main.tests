@@ -1,6 +1,7 @@
 // These tests run the real main on a simulated machine.
 import io
 import sim
+import tasks
 import server/scenarios {
   CommandResult, check_all_or_nothing, check_concurrent, main_host, power_loss, read_file,
   remove_file, run_command, start_command, write_file,
@@ -338,5 +339,87 @@ test "whatever fails, tidying changes no tag" {
     _ = mailtag("tidy In")
     power_loss()
     expect mailtag("list In") == before and mailtag("legend In").contains("h\t2\ti7\n")
+  })
+}
+
+type Message = Int where 0 <= it < 4
+type TagNumber = Int where 0 <= it < 32
+
+type Step =
+  | add(Message, TagNumber)
+  | remove(Message, TagNumber)
+  | move(Message)
+  | tidy(Message)
+  | flag(Message)
+
+type Steps = List<Step> where it.size <= 14
+
+// What the user believes about a message, with no letters in it.
+data Belief { folder: Text, tags: Set<Text> }
+
+fn believed_listing(beliefs: [Belief], folder: Str) -> Text {
+  var listing = ""
+  for number, belief in beliefs {
+    if belief.folder != folder { continue }
+    listing.add("m{number}")
+    for tag in belief.tags.keys().sorted() { listing.add("\t{tag}") }
+    listing.add("\n")
+  }
+
+  listing
+}
+
+// Puts two messages in a folder, with 26 tags from `first_tag` on, so that letters are short.
+fn crowd(edit beliefs: List<Belief>, folder: Str, first_tag: Int) {
+  var legend = "", tags = List<Text>()
+  for letter in 0..26 {
+    legend.add("{letter} t{first_tag + letter}\n")
+    tags.push("t{first_tag + letter}")
+  }
+
+  write_file("{folder}/dovecot-keywords", legend)
+  write_file("{folder}/cur/m{beliefs.size}:2,abcdefghijklmnopqrstuvwxyz", "")
+  beliefs.push(Belief { folder, tags: Set.of(tags) })
+  write_file("{folder}/cur/m{beliefs.size}:2,abc", "")
+  beliefs.push(Belief { folder, tags: Set.of(tags[..3]) })
+}
+
+test "the folders agree with a plain set of tags for each message" (steps: Steps) {
+  with_folders(() => {
+    var beliefs = List<Belief>()
+    crowd(edit beliefs, "In", 0)
+    crowd(edit beliefs, "Out", 4)
+    for step in steps {
+      match step {
+        :add(message, tag) => {
+          _ = mailtag("add {beliefs[message].folder} t{tag} m{message}")
+          beliefs[message].tags.add("t{tag}")
+        }
+        :remove(message, tag) => {
+          _ = mailtag("remove {beliefs[message].folder} t{tag} m{message}")
+          beliefs[message].tags.swap_remove("t{tag}")
+        }
+        :move(message) => {
+          target = if beliefs[message].folder == "In" { "Out" } else { "In" }
+          _ = mailtag("move {beliefs[message].folder} {target} m{message}")
+          beliefs[message].folder = target
+        }
+        :tidy(message) => _ = mailtag("tidy {beliefs[message].folder}")
+        :flag(message) => flag_every_message("./{beliefs[message].folder}")
+      }
+
+      for folder in ["In", "Out"] {
+        expect mailtag("list {folder}") == believed_listing(beliefs, folder)
+      }
+    }
+  })
+}
+
+test "three tools that add different tags to one message all succeed" {
+  with_full_folders(() => {
+    results =
+      simulate(only: [], () => tasks.map_index(3, n => run_command("add In new{n} i-plain")))
+    expect results.all(result => result == CommandResult {})
+    expect mailtag("list In i-plain") == "i-plain\tnew0\tnew1\tnew2\n"
   })
 }

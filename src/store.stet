@@ -53,13 +53,15 @@ pub fn Store.open(take maildir: Maildir) -> Store {
 // Changes the disk to match `goal`, in the stages that rewrite.stet describes. Each is durable
 // before the next begins.
 pub fn Store.commit(edit self, take goal: Tagging) {
+  // The legend changes only after a fresh look has found no file with a reassigned letter.
+  claim before Store.save_legend(_, _) { last Store.strip_carriers returned false }
+
   rewrite = Rewrite.new(@tagging.legend, goal.legend)
   @save_side(side_file(goal, (id, marks) => rewrite.bridge(@marks_of(id), marks)))
 
   if goal.legend != @tagging.legend {
     while @strip_carriers(rewrite) {}
-    @maildir.sync()
-    @maildir.top.save(legend_name, legends.format(goal.legend))
+    @save_legend(goal.legend)
   }
 
   for id, marks in goal.messages {
@@ -98,6 +100,11 @@ fn side_file(tagging: Tagging, entry: fn(Str, Marks) -> List<Tag>) -> SideFile {
   }
 
   side
+}
+
+fn Store.save_legend(self, legend: Legend) {
+  @maildir.sync()  // Otherwise a power cut could bring back a name that has an old letter.
+  @maildir.top.save(legend_name, legends.format(legend))
 }
 
 fn Store.save_side(edit self, take side: SideFile) {
