@@ -12,3 +12,39 @@ mailtag init Inbox
 id=$(echo 'Subject: quote' | mailtag deliver Inbox)
 same "$(cat "Inbox/new/$id")" 'Subject: quote'
 same "$(stat -c %a Inbox "Inbox/new/$id" | xargs)" '700 600'
+
+tab=$(printf '\t')
+mailtag init Won
+mailtag add Inbox urgent "$id"
+mailtag add Inbox 'call back' "Inbox/cur/$id:2,a"
+same "$(ls Inbox/cur)" "$id:2,ab"
+mailtag remove Inbox urgent "$id"
+mailtag move Inbox Won "$id"
+same "$(ls Won/cur)" "$id:2,a"
+same "$(mailtag list Won --tag 'call back')" "$id${tab}call back"
+mailtag tidy Inbox
+same "$(mailtag legend Inbox)" ''
+
+# A name needn't be UTF-8, and a folder may be reached through a link.
+odd=$(printf 'caf\351')
+: > "Inbox/new/$odd"
+ln -s Inbox Link
+mailtag add Link été "$odd"
+same "$(mailtag list Inbox)" "$odd${tab}été"
+if mailtag move Inbox Link "$odd" 2> err; then exit 1; fi
+same "$(cat err)" 'mailtag: a move needs two different folders'
+
+# A move to another disk keeps the contents, the mode and the time.
+if far=$(mktemp -d -p /dev/shm); then
+  trap 'rm -rf "$far"' EXIT
+  head -c 30000000 /dev/urandom > large
+  id=$(mailtag deliver Inbox < large)
+  touch -d @1000000000 "Inbox/new/$id"
+  mailtag add Inbox contract "$id"
+  mailtag init "$far"
+  mailtag move Inbox "$far" "$id"
+  cmp large "$far/cur/$id:2,a"
+  same "$(stat -c '%a %Y' "$far/cur/$id:2,a")" '600 1000000000'
+  same "$(mailtag list "$far")" "$id${tab}contract"
+  same "$(mailtag list Inbox)" "$odd${tab}été"
+fi
