@@ -1,0 +1,54 @@
+#!/usr/bin/env python3
+"""Runs each command on a large folder, and prints its time. MESSAGES sets the size."""
+import os
+import string
+import subprocess
+import time
+
+PROGRAM = os.environ["PROGRAM"]
+COUNT = int(os.environ.get("MESSAGES", 100_000))
+
+# Moving this many overflows inotify's queue, and still fits on a command line.
+BATCH = min(COUNT, 20_000)
+
+
+def mailtag(*arguments):
+    start = time.monotonic()
+    output = subprocess.run([PROGRAM, *arguments], check=True, stdout=subprocess.PIPE, text=True)
+    print(f"{time.monotonic() - start:6.2f} s  {' '.join(arguments[:3])}")
+    return output.stdout
+
+
+def listed(folder):
+    rows = [line.split("\t") for line in mailtag("list", folder).splitlines()]
+    return {row[0]: set(row[1:]) for row in rows}
+
+
+mailtag("init", "A")
+mailtag("init", "B")
+with open("A/dovecot-keywords", "w") as legend:
+    legend.writelines(f"{letter} tag{letter}\n" for letter in range(26))
+
+# Each tag is on over a tenth of the messages, so even the rarest takes many renames.
+expected = {}
+for number in range(COUNT):
+    letters = sorted({number % 26, (number + 5) % 26, (number + 11) % 26})
+    message = f"{1700000000 + number}.M{number}P1.host"
+    flags = "".join(string.ascii_lowercase[letter] for letter in letters)
+    os.close(os.open(f"A/cur/{message}:2,S{flags}", os.O_CREAT | os.O_WRONLY))
+    expected[message] = {f"tag{letter}" for letter in letters}
+
+batch = list(expected)[:BATCH]
+mailtag("add", "A", "tag3", batch[0])
+expected[batch[0]].add("tag3")
+mailtag("add", "A", "fresh", *batch)
+mailtag("remove", "A", "tag4", *batch)
+for message in batch:
+    expected[message] = (expected[message] | {"fresh"}) - {"tag4"}
+assert listed("A") == expected
+
+mailtag("move", "A", "B", *batch)
+mailtag("tidy", "A")
+assert "fresh" not in mailtag("legend", "A")
+assert listed("B") == {message: expected.pop(message) for message in batch}
+assert listed("A") == expected
