@@ -12,6 +12,7 @@ import ./tagging { Tagging }
 
 const legend_name = "dovecot-keywords"
 const side_name = "mailtag-side.json"
+const private_mode = 0o600  // Tags say who her customers are. An existing file keeps its mode.
 
 // The tags that aren't written as letters.
 data SideFile { tags_by_message: Map<Text, List<Tag>> = Map() }
@@ -104,12 +105,12 @@ fn side_file(tagging: Tagging, entry: fn(Str, Marks) -> List<Tag>) -> SideFile {
 
 fn Store.save_legend(self, legend: Legend) {
   @maildir.sync()  // Otherwise a power cut could bring back a name that has an old letter.
-  @maildir.top.save(legend_name, legends.format(legend))
+  @maildir.top.save(legend_name, legends.format(legend), mode: private_mode)
 }
 
 fn Store.save_side(edit self, take side: SideFile) {
   if side == @side { return }
-  @maildir.top.save(side_name, json.encode(side))
+  @maildir.top.save(side_name, json.encode(side), mode: private_mode)
   @side = side
 }
 

@@ -16,3 +16,12 @@ test "a letter keeps its meaning if a file turns up with it during the change" {
   expect io.read_text("In/dovecot-keywords") == "0 lead\n"
   expect io.list_names("In/cur") == ["restored:2,a"]
 }
+
+test "a folder on a read-only disk can still be listed" {
+  maildirs.create("In")
+  io.save("In/dovecot-keywords", "0 lead\n")
+  io.save("In/cur/one:2,a", "")
+  FileControl.set_times_in.answer_next(:failed(:read_only))
+  expect snapshot("In").tags_of("one") == ["lead"]
+  expect FileControl.set_times_in returned :failed(:read_only)
+}

@@ -18,6 +18,7 @@ mailtag init Won
 mailtag add Inbox urgent "$id"
 mailtag add Inbox 'call back' "Inbox/cur/$id:2,a"
 same "$(ls Inbox/cur)" "$id:2,ab"
+same "$(stat -c %a Inbox/dovecot-keywords)" 600
 mailtag remove Inbox urgent "$id"
 mailtag move Inbox Won "$id"
 same "$(ls Won/cur)" "$id:2,a"
