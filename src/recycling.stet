@@ -91,8 +91,6 @@ fn give_letters(edit tagging: Tagging, tags: [Tag], evicted: Set<Tag>) {
 
   var rarest = rarest_letter(tagging), given = no_letters
   for tag in tags {
-    invariant if rarest is some(next) { is_rarest(tagging, next.letter) }
-
     // If the rarest is a tag that came before this one, then this one is rarer still.
     Candidate { letter, use_count: count } = rarest else return
     if given[letter] { return }

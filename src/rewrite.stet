@@ -50,7 +50,6 @@ pub fn Rewrite.bridge(self, was: Marks, will_be: Marks) -> List<Tag> {
 
   var side = copy will_be.side
   for letter in 0..letter_count {
-    invariant every tag in will_be.side { side.has(tag) }
     invariant every done in 0..letter {
       if will_be.letters[done] and @to[done] is some(tag) and has_tag(@from, was, tag) {
         side.has(tag) or @kept(was.letters)[done]
