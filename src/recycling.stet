@@ -56,6 +56,11 @@ pub fn letterless_counts(tagging: Tagging) -> Map<Tag, Int> {
 }
 
 pub fn commonest_first(counts: Map<Tag, Int>) -> List<Tag> {
+  claim every tag: Tag { result.has(tag) == counts.has(tag) }
+  claim every later in 0..result.size, earlier in 0..later {
+    result[earlier] != result[later] and counts[result[earlier]] >= counts[result[later]]
+  }
+
   counts.keys().sorted_by(tag => (-counts[tag], tag[..]))
 }
 

@@ -40,6 +40,18 @@ test "many rare tags at once evict only one common tag" {
   expect tagging.messages["four"] == Marks { letters: letters_in("h"), side: ["y", "z"] }
 }
 
+test "tags are ranked by count, and then by name" {
+  counts = Map<Tag, Int>.of_pairs([("c", 1), ("d", 3), ("a", 1), ("b", 2)])
+  expect commonest_first(counts) == ["d", "b", "a", "c"]
+}
+
+test "of several new tags, the commonest get the letters" {
+  var tagging = full_folder()
+  arrivals = Map<Text, List<Tag>>.of_pairs([("four", ["a", "b", "c"]), ("five", ["c"])])
+  add_tags(edit tagging, arrivals)
+  expect tagging.legend[7] == "c" and tagging.messages["four"].side == ["a", "b"]
+}
+
 test "an evicted tag gets a letter again only when one is unused" {
   var tagging = full_folder()
   add(edit tagging, ["three"], ["fresh"])
@@ -80,6 +92,17 @@ test "tidy frees unused letters, and swaps a side tag only for a rarer one" {
 
   tidy(edit tagging)
   expect tagging.legend[3] == "fresh" and tagging.legend[4] is none
+}
+
+test "tidy promotes the commonest side tags, past one that's too rare" {
+  var tagging = full_folder()
+  for id in ["one", "two", "three", "four"] { tagging.add(id, ["common"]) }
+  for id in ["one", "two", "three"] { tagging.add(id, ["average"]) }
+  tagging.add("one", ["rare"])
+
+  tidy(edit tagging)
+  expect tagging.legend[7] == "common"
+  expect tagging.messages["one"].side == ["average", "rare", "t7"]
 }
 
 test "tidy drops a side entry for a tag that has a letter" {
