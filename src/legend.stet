@@ -12,6 +12,9 @@ pub type Legend = [Tag?; letter_count]
 pub const empty_legend: Legend = [none; letter_count]
 
 pub fn letter_of(legend: Legend, tag: Tag) -> Letter? {
+  claim (result is none) == every letter in 0..letter_count { legend[letter] != tag }
+  claim if result is some(letter) { legend[letter] == tag }
+
   for letter in 0..letter_count {
     if legend[letter] == tag { return letter }
   }

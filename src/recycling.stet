@@ -5,6 +5,13 @@ import ./tagging { Tagging }
 
 // Counts the messages that carry a letter, or have its tag in the side file.
 pub fn use_count(tagging: Tagging, letter: Letter) -> Int {
+  // That's its tag's count, unless another program's legend gives the tag a second letter.
+  claim if tagging.legend[letter] is some(tag) {
+    result <= tagging.count(tag) and (result == tagging.count(tag) or is_duplicate(tagging, letter))
+  }
+
+  claim if tagging.legend[letter] is none { (result > 0) == is_stray(tagging, letter) }
+
   tagging.messages.count((_, marks) => {
     marks.letters[letter] or (tagging.legend[letter] is some(tag) and marks.side.has(tag))
   })
@@ -12,7 +19,13 @@ pub fn use_count(tagging: Tagging, letter: Letter) -> Int {
 
 // A letter that's in use but isn't in the legend means something that we don't know, so it stays.
 spec fn is_stray(tagging: Tagging, letter: Letter) -> Bool {
-  tagging.legend[letter] is none and use_count(tagging, letter) > 0
+  tagging.legend[letter] is none and any _, marks in tagging.messages { marks.letters[letter] }
+}
+
+spec fn is_duplicate(tagging: Tagging, letter: Letter) -> Bool {
+  any other in 0..letter_count {
+    other != letter and tagging.legend[other] == tagging.legend[letter]
+  }
 }
 
 spec fn is_rarest(tagging: Tagging, letter: Letter) -> Bool {
@@ -47,9 +60,36 @@ fn rarest_letter(tagging: Tagging) -> Candidate? {
 
 // Counts the messages of each tag that has no letter.
 pub fn letterless_counts(tagging: Tagging) -> Map<Tag, Int> {
+  claim every tag: Tag {
+    result.has(tag) == (not tagging.has_letter(tag) and tagging.count(tag) > 0)
+  }
+
+  claim every tag, count in result { count == tagging.count(tag) }
+
   var counts = Map<Tag, Int>()
   for _, marks in tagging.messages {
-    for tag in marks.side { counts.increment(tag) }
+    invariant every tag: Tag {
+      (counts.get(tag) else 0) + _rest.entry_list().count(entry => entry.value.side.has(tag))
+        == tagging.messages.count((_, each) => each.side.has(tag))
+    }
+
+    invariant every _, count in counts { count > 0 }
+
+    // A side file that was edited by hand may repeat a tag.
+    spec earlier = counts
+    tags = Set.of(marks.side)
+    for counted in tags {
+      invariant every tag: Tag {
+        counts.get(tag)
+          == if tags.has(tag) and not _rest.has(tag) {
+            (earlier.get(tag) else 0) + 1
+          } else {
+            earlier.get(tag)
+          }
+      }
+
+      counts.increment(counted)
+    }
   }
 
   counts.filter((tag, _) => letter_of(tagging.legend, tag) is none)

@@ -40,6 +40,11 @@ test "many rare tags at once evict only one common tag" {
   expect tagging.messages["four"] == Marks { letters: letters_in("h"), side: ["y", "z"] }
 }
 
+test "a tag that the side file repeats counts once" {
+  tagging = Tagging { messages: Map.of_pairs([("one", Marks { side: ["twice", "twice"] })]) }
+  expect letterless_counts(tagging)["twice"] == 1
+}
+
 test "tags are ranked by count, and then by name" {
   counts = Map<Tag, Int>.of_pairs([("c", 1), ("d", 3), ("a", 1), ("b", 2)])
   expect commonest_first(counts) == ["d", "b", "a", "c"]

@@ -1,6 +1,6 @@
 // One folder's tags, as a plain value.
 import ./legend { Legend, Tag, empty_legend, with_meaning }
-import ./letters { Letter }
+import ./letters { Letter, letter_count }
 import ./marks { Marks, has_tag }
 
 pub data Tagging {
@@ -10,6 +10,15 @@ pub data Tagging {
 
 pub spec fn Tagging.has(self, id: Text, tag: Tag) -> Bool {
   @messages.get(id) is some(marks) and has_tag(@legend, marks, tag)
+}
+
+// The number of messages that have the tag. This is what makes a tag rare or common.
+pub spec fn Tagging.count(self, tag: Tag) -> Int {
+  @messages.count((_, marks) => has_tag(@legend, marks, tag))
+}
+
+pub spec fn Tagging.has_letter(self, tag: Tag) -> Bool {
+  any letter in 0..letter_count { @legend[letter] == tag }
 }
 
 // Returns a message's tags, or none if there's no such message.
@@ -45,6 +54,7 @@ pub fn Tagging.remove(edit self, message: Text, removed: Tag) {
 pub fn Tagging.reassign(edit self, letter: Letter, meaning: Tag?) {
   // No message gains or loses a tag.
   claim every id: Text, tag: Tag { @has(id, tag) == (old self).has(id, tag) }
+  claim every tag: Tag { @count(tag) == (old self).count(tag) }
   claim @legend == with_meaning(old @legend, letter, meaning)
 
   for _, edit marks in @messages { marks.reassign(@legend, letter, meaning) }
