@@ -83,6 +83,9 @@ pub fn Marks.reassign(edit self, legend: Legend, letter: Letter, meaning: Tag?) 
     has_tag(with_meaning(legend, letter, meaning), self, tag) == has_tag(legend, old self, tag)
   }
 
+  claim every other in 0..letter_count { other == letter or @letters[other] == old @letters[other] }
+  claim if meaning is none { not @letters[letter] }
+
   if @letters[letter] and legend[letter] is some(evicted) { @side.push_unique(evicted) }
   @letters[letter] = false
   if meaning is some(promoted) and @side.has(promoted) {

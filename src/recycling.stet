@@ -1,6 +1,10 @@
 // Decides which tags get the letters.
 import ./legend { Tag, letter_of }
 import ./letters { Letter, letter_count, no_letters }
+import ./rarity {
+  evicts_nothing, evicts_only_rarest, has_only_strays, is_blank, is_duplicate, is_new, is_outranked,
+  is_stray, keeps_strays,
+}
 import ./tagging { Tagging }
 
 // Counts the messages that carry a letter, or have its tag in the side file.
@@ -17,17 +21,6 @@ pub fn use_count(tagging: Tagging, letter: Letter) -> Int {
   })
 }
 
-// A letter that's in use but isn't in the legend means something that we don't know, so it stays.
-spec fn is_stray(tagging: Tagging, letter: Letter) -> Bool {
-  tagging.legend[letter] is none and any _, marks in tagging.messages { marks.letters[letter] }
-}
-
-spec fn is_duplicate(tagging: Tagging, letter: Letter) -> Bool {
-  any other in 0..letter_count {
-    other != letter and tagging.legend[other] == tagging.legend[letter]
-  }
-}
-
 spec fn is_rarest(tagging: Tagging, letter: Letter) -> Bool {
   not is_stray(tagging, letter) and every other in 0..letter_count {
     is_stray(tagging, other) or use_count(tagging, letter) <= use_count(tagging, other)
@@ -38,9 +31,20 @@ data Candidate { letter: Letter, use_count: Int }
 
 // Returns the letter that's cheapest to give a new meaning.
 fn rarest_letter(tagging: Tagging) -> Candidate? {
-  claim (result is none) == every letter in 0..letter_count { is_stray(tagging, letter) }
+  claim (result is none) == has_only_strays(tagging)
   claim if result is some(rarest) {
     is_rarest(tagging, rarest.letter) and rarest.use_count == use_count(tagging, rarest.letter)
+  }
+
+  // A blank letter goes first, and other ties go to the earliest letter.
+  claim if result is some(rarest) {
+    if tagging.legend[rarest.letter] is none {
+      every earlier in 0..rarest.letter { not is_blank(tagging, earlier) }
+    } else {
+      is_outranked(tagging, rarest.use_count) and every earlier in 0..rarest.letter {
+        is_stray(tagging, earlier) or use_count(tagging, earlier) > rarest.use_count
+      }
+    }
   }
 
   var rarest: Candidate? = none
@@ -108,11 +112,42 @@ pub spec fn adds(additions: Map<Text, List<Tag>>, id: Text, tag: Tag) -> Bool {
   additions.get(id) is some(tags) and tags.has(tag)
 }
 
+spec fn is_added(additions: Map<Text, List<Tag>>, tag: Tag) -> Bool {
+  any _, tags in additions { tags.has(tag) }
+}
+
 // Adds tags to messages, and finds letters for them.
 pub fn add_tags(edit tagging: Tagging, additions: Map<Text, List<Tag>>) {
   claim every id: Text, tag: Tag {
     tagging.has(id, tag) == ((old tagging).has(id, tag) or adds(additions, id, tag))
   }
+
+  // A new tag gets a letter, if there's any to give. When it comes with other tags, it goes without
+  // only if every tag that has one is at least as common.
+  claim every tag: Tag {
+    if is_added(additions, tag) and is_new(old tagging, tag) and not tagging.has_letter(tag) {
+      is_outranked(tagging, tagging.count(tag))
+        and (has_only_strays(old tagging)
+          or any other: Tag { other != tag and is_added(additions, other) })
+    }
+  }
+
+  // No tag spreads without a letter while one is unused.
+  claim every tag: Tag {
+    if tagging.count(tag) > (old tagging).count(tag) {
+      tagging.has_letter(tag) or is_outranked(tagging, 1)
+    }
+  }
+
+  // A letter only passes to an added tag, and only a new tag evicts one that's in use.
+  claim every letter in 0..letter_count {
+    tagging.legend[letter] == (old tagging).legend[letter]
+      or (tagging.legend[letter] is some(tag) and is_added(additions, tag))
+  }
+
+  claim evicts_nothing(old tagging, tagging)
+    or any tag: Tag { is_added(additions, tag) and is_new(old tagging, tag) }
+  claim evicts_only_rarest(old tagging, tagging) and keeps_strays(old tagging, tagging)
 
   earlier = letterless_counts(tagging)
   for message, tags in additions {
@@ -121,21 +156,93 @@ pub fn add_tags(edit tagging: Tagging, additions: Map<Text, List<Tag>>) {
         == ((old tagging).has(id, tag) or (not _rest.has(id) and adds(additions, id, tag)))
     }
 
+    invariant every tag: Tag {
+      is_added(additions, tag) or tagging.count(tag) == (old tagging).count(tag)
+    }
+
+    invariant tagging.legend == (old tagging).legend and keeps_strays(old tagging, tagging)
+
     tagging.add(message, tags)
   }
 
+  prove every tag: Tag {
+    if is_added(additions, tag) { tagging.count(tag) > 0 }
+  }
+
   grown = letterless_counts(tagging).filter((tag, count) => earlier.get(tag) != count)
-  give_letters(edit tagging, commonest_first(grown), Set.of(earlier.keys()))
+  prove every tag: Tag {
+    if grown.has(tag) {
+      is_added(additions, tag)
+        and not tagging.has_letter(tag)
+        and grown[tag] == tagging.count(tag)
+        and tagging.count(tag) > 0
+    }
+  }
+
+  prove every tag: Tag {
+    if grown.has(tag) and not earlier.has(tag) { is_new(old tagging, tag) }
+  }
+
+  ranked = commonest_first(grown)
+  evicted = Set.of(earlier.keys())
+  prove every tag in ranked {
+    evicted.has(tag) or (is_added(additions, tag) and is_new(old tagging, tag))
+  }
+
+  give_letters(edit tagging, ranked, evicted)
 }
 
 // Any of these tags may have an unused letter. When there's none, a tag that's new to the folder
 // takes the rarest tag's. One that was evicted doesn't, or two tags could take turns forever.
 fn give_letters(edit tagging: Tagging, tags: [Tag], evicted: Set<Tag>) {
+  proved require every tag in tags { not tagging.has_letter(tag) and tagging.count(tag) > 0 }
+  proved require every later in 0..tags.size, earlier in 0..later {
+    tags[earlier] != tags[later] and tagging.count(tags[earlier]) >= tagging.count(tags[later])
+  }
+
   claim every id: Text, tag: Tag { tagging.has(id, tag) == (old tagging).has(id, tag) }
+  claim every tag: Tag { tagging.count(tag) == (old tagging).count(tag) }
   claim before Tagging.reassign(now, letter, _) { is_rarest(now, letter) }
+  claim every tag in tags {
+    tagging.has_letter(tag)
+      or is_outranked(tagging, if evicted.has(tag) { 1 } else { tagging.count(tag) })
+  }
+
+  claim if tags.all(tag => evicted.has(tag)) {
+    evicts_nothing(old tagging, tagging)
+  } else {
+    has_only_strays(tagging) or tagging.legend != (old tagging).legend
+  }
+
+  claim every letter in 0..letter_count {
+    tagging.legend[letter] == (old tagging).legend[letter]
+      or (tagging.legend[letter] is some(tag) and tags.has(tag))
+  }
+
+  claim evicts_only_rarest(old tagging, tagging) and keeps_strays(old tagging, tagging)
 
   var rarest = rarest_letter(tagging), given = no_letters
-  for tag in tags {
+  for at, tag in tags {
+    invariant every each: Tag { tagging.count(each) == (old tagging).count(each) }
+    invariant keeps_strays(old tagging, tagging)
+    invariant rarest == rarest_letter(tagging)
+    invariant every letter in 0..letter_count {
+      if given[letter] {
+        tagging.legend[letter] is some(holder)
+          and tags[..at].has(holder)
+          and not is_duplicate(tagging, letter)
+      } else {
+        tagging.legend[letter] == (old tagging).legend[letter]
+      }
+    }
+
+    invariant every done in tags[..at] {
+      tagging.has_letter(done) or (evicted.has(done) and is_outranked(tagging, 1))
+    }
+
+    invariant if tags.all(each => evicted.has(each)) { evicts_nothing(old tagging, tagging) }
+    invariant evicts_only_rarest(old tagging, tagging)
+
     // If the rarest is a tag that came before this one, then this one is rarer still.
     Candidate { letter, use_count: count } = rarest else return
     if given[letter] { return }

@@ -21,6 +21,10 @@ pub spec fn Tagging.has_letter(self, tag: Tag) -> Bool {
   any letter in 0..letter_count { @legend[letter] == tag }
 }
 
+pub spec fn Tagging.is_carried(self, letter: Letter) -> Bool {
+  any _, marks in @messages { marks.letters[letter] }
+}
+
 // Returns a message's tags, or none if there's no such message.
 pub fn Tagging.tags_of(self, id: Text) -> List<Tag>? {
   claim (result is not none) == @messages.has(id)
@@ -35,6 +39,12 @@ pub fn Tagging.tags_of(self, id: Text) -> List<Tag>? {
 pub fn Tagging.add(edit self, message: Text, added: [Tag]) {
   claim every id: Text, tag: Tag {
     @has(id, tag) == ((old self).has(id, tag) or (id == message and added.has(tag)))
+  }
+
+  claim every tag: Tag { added.has(tag) or @count(tag) == (old self).count(tag) }
+  claim @legend == old @legend
+  claim every letter in 0..letter_count {
+    if @legend[letter] is none { @is_carried(letter) == (old self).is_carried(letter) }
   }
 
   edit marks = @messages.get_or_insert(message, Marks {})
@@ -56,6 +66,11 @@ pub fn Tagging.reassign(edit self, letter: Letter, meaning: Tag?) {
   claim every id: Text, tag: Tag { @has(id, tag) == (old self).has(id, tag) }
   claim every tag: Tag { @count(tag) == (old self).count(tag) }
   claim @legend == with_meaning(old @legend, letter, meaning)
+  claim every other in 0..letter_count {
+    other == letter or @is_carried(other) == (old self).is_carried(other)
+  }
+
+  claim if meaning is none { not @is_carried(letter) }
 
   for _, edit marks in @messages { marks.reassign(@legend, letter, meaning) }
   @legend[letter] = meaning
