@@ -84,6 +84,10 @@ pub fn Marks.reassign(edit self, legend: Legend, letter: Letter, meaning: Tag?) 
   }
 
   claim every other in 0..letter_count { other == letter or @letters[other] == old @letters[other] }
+  claim every tag: Tag {
+    if (old @side).has(tag) and meaning != tag { @side.has(tag) }
+  }
+
   claim if meaning is none { not @letters[letter] }
 
   if @letters[letter] and legend[letter] is some(evicted) { @side.push_unique(evicted) }

@@ -63,3 +63,34 @@ pub spec fn evicts_only_rarest(was: Tagging, now: Tagging) -> Bool {
     }
   }
 }
+
+pub spec fn has_no_unused_letter(tagging: Tagging) -> Bool {
+  every letter in 0..letter_count {
+    if tagging.legend[letter] is some(tag) { tagging.count(tag) > 0 }
+  }
+}
+
+// A tag that's in use goes without a letter only if it has none to gain.
+pub spec fn favors_commonest(tagging: Tagging) -> Bool {
+  every tag: Tag {
+    if tagging.count(tag) > 0 {
+      tagging.has_letter(tag) or is_outranked(tagging, tagging.count(tag))
+    }
+  }
+}
+
+// Whether this is the only letter of a tag that's in use.
+pub spec fn is_needed(tagging: Tagging, letter: Letter) -> Bool {
+  tagging.legend[letter] is some(tag)
+    and tagging.count(tag) > 0
+    and not is_duplicate(tagging, letter)
+}
+
+// A needed letter has kept its tag, or has passed to one that's on more messages.
+pub spec fn yields_only_to_commoner(was: Tagging, now: Tagging) -> Bool {
+  every letter in 0..letter_count {
+    if is_needed(was, letter) and was.legend[letter] is some(first) {
+      now.legend[letter] is some(last) and (last == first or now.count(last) > now.count(first))
+    }
+  }
+}

@@ -2,13 +2,16 @@
 import ./legend { Tag, letter_of }
 import ./letters { Letter, letter_count, no_letters }
 import ./rarity {
-  evicts_nothing, evicts_only_rarest, has_only_strays, is_blank, is_duplicate, is_new, is_outranked,
-  is_stray, keeps_strays,
+  favors_commonest, has_no_unused_letter, is_needed, yields_only_to_commoner, evicts_nothing,
+  evicts_only_rarest, has_only_strays, is_blank, is_duplicate, is_new, is_outranked, is_stray,
+  keeps_strays,
 }
 import ./tagging { Tagging }
 
 // Counts the messages that carry a letter, or have its tag in the side file.
 pub fn use_count(tagging: Tagging, letter: Letter) -> Int {
+  claim result == tagging.reach(letter)
+
   // That's its tag's count, unless another program's legend gives the tag a second letter.
   claim if tagging.legend[letter] is some(tag) {
     result <= tagging.count(tag) and (result == tagging.count(tag) or is_duplicate(tagging, letter))
@@ -25,6 +28,10 @@ spec fn is_rarest(tagging: Tagging, letter: Letter) -> Bool {
   not is_stray(tagging, letter) and every other in 0..letter_count {
     is_stray(tagging, other) or use_count(tagging, letter) <= use_count(tagging, other)
   }
+}
+
+spec fn is_below_every_letter(tagging: Tagging, count: Int) -> Bool {
+  every letter in 0..letter_count { is_stray(tagging, letter) or count <= tagging.reach(letter) }
 }
 
 data Candidate { letter: Letter, use_count: Int }
@@ -257,18 +264,73 @@ fn give_letters(edit tagging: Tagging, tags: [Tag], evicted: Set<Tag>) {
 // Frees the unused letters, and gives the letters to the commonest tags.
 pub fn tidy(edit tagging: Tagging) {
   claim every id: Text, tag: Tag { tagging.has(id, tag) == (old tagging).has(id, tag) }
+  claim has_no_unused_letter(tagging) and keeps_strays(old tagging, tagging)
+  claim favors_commonest(tagging) and yields_only_to_commoner(old tagging, tagging)
+
+  free_unused_letters(edit tagging)
+  promote_common_tags(edit tagging)
+}
+
+fn free_unused_letters(edit tagging: Tagging) {
+  claim every id: Text, tag: Tag { tagging.has(id, tag) == (old tagging).has(id, tag) }
+  claim every tag: Tag { tagging.count(tag) == (old tagging).count(tag) }
+  claim has_no_unused_letter(tagging) and keeps_strays(old tagging, tagging)
+  claim every letter in 0..letter_count {
+    tagging.legend[letter] == (old tagging).legend[letter]
+      or (tagging.legend[letter] is none and not is_needed(old tagging, letter))
+  }
 
   // Reassigning a letter to its own tag clears what an interrupted eviction left in the side file.
   for letter in 0..letter_count {
+    invariant every tag: Tag { tagging.count(tag) == (old tagging).count(tag) }
+    invariant keeps_strays(old tagging, tagging)
+    invariant every done in 0..letter {
+      if tagging.legend[done] is some(tag) { tagging.count(tag) > 0 }
+    }
+
+    invariant every each in 0..letter_count {
+      tagging.legend[each] == (old tagging).legend[each]
+        or (each < letter and tagging.legend[each] is none and not is_needed(old tagging, each))
+    }
+
     if tagging.legend[letter] is some(tag) {
       tagging.reassign(letter, if use_count(tagging, letter) > 0 { tag } else { none })
     }
   }
+}
+
+fn promote_common_tags(edit tagging: Tagging) {
+  proved require has_no_unused_letter(tagging)
+  claim every id: Text, tag: Tag { tagging.has(id, tag) == (old tagging).has(id, tag) }
+  claim every tag: Tag { tagging.count(tag) == (old tagging).count(tag) }
+  claim has_no_unused_letter(tagging) and keeps_strays(old tagging, tagging)
+  claim favors_commonest(tagging) and yields_only_to_commoner(old tagging, tagging)
 
   counts = letterless_counts(tagging)
-  for tag in commonest_first(counts) {
+  ranked = commonest_first(counts)
+  for at, tag in ranked {
+    invariant every each: Tag { tagging.count(each) == (old tagging).count(each) }
+    invariant has_no_unused_letter(tagging) and keeps_strays(old tagging, tagging)
+    invariant yields_only_to_commoner(old tagging, tagging)
+    invariant every letter in 0..letter_count {
+      tagging.legend[letter] == (old tagging).legend[letter]
+        or (tagging.legend[letter] is some(holder)
+          and ranked[..at].has(holder)
+          and not is_duplicate(tagging, letter))
+    }
+
+    invariant every each: Tag {
+      if not tagging.has_letter(each) and tagging.count(each) > 0 {
+        ranked[at..].has(each)
+          or (is_below_every_letter(tagging, tagging.count(each))
+            and is_outranked(tagging, tagging.count(each)))
+      }
+    }
+
     rarest = rarest_letter(tagging) else return
     if rarest.use_count >= counts[tag] { return }
+    prove not tagging.has_letter(tag)
     tagging.reassign(rarest.letter, tag)
+    prove use_count(tagging, rarest.letter) == tagging.count(tag)
   }
 }

@@ -25,6 +25,14 @@ pub spec fn Tagging.is_carried(self, letter: Letter) -> Bool {
   any _, marks in @messages { marks.letters[letter] }
 }
 
+// The number of messages that a letter could serve. It's less than its tag's count only when some
+// of them have that tag by a second letter.
+pub spec fn Tagging.reach(self, letter: Letter) -> Int {
+  @messages.count((_, marks) => {
+    marks.letters[letter] or (@legend[letter] is some(tag) and marks.side.has(tag))
+  })
+}
+
 // Returns a message's tags, or none if there's no such message.
 pub fn Tagging.tags_of(self, id: Text) -> List<Tag>? {
   claim (result is not none) == @messages.has(id)
@@ -68,6 +76,10 @@ pub fn Tagging.reassign(edit self, letter: Letter, meaning: Tag?) {
   claim @legend == with_meaning(old @legend, letter, meaning)
   claim every other in 0..letter_count {
     other == letter or @is_carried(other) == (old self).is_carried(other)
+  }
+
+  claim every other in 0..letter_count {
+    if other != letter and @legend[other] != meaning { @reach(other) >= (old self).reach(other) }
   }
 
   claim if meaning is none { not @is_carried(letter) }
