@@ -41,6 +41,14 @@ pub fn legend(folder: Path) {
 }
 
 pub fn add(folder: Path, tag: Tag, messages: [Text]) {
+  claim if succeeds { Store.commit returned _ }
+  claim before Store.commit(locked, goal) {
+    every id: Text, each: Tag {
+      goal.has(id, each)
+        == (locked.tagging.has(id, each) or (each == tag and ids_of(messages).has(id)))
+    }
+  }
+
   ids = ids_of(messages)
   change(folder, (edit tagging) => {
     require_messages(tagging, ids)
@@ -49,6 +57,14 @@ pub fn add(folder: Path, tag: Tag, messages: [Text]) {
 }
 
 pub fn remove(folder: Path, tag: Tag, messages: [Text]) {
+  claim if succeeds { Store.commit returned _ }
+  claim before Store.commit(locked, goal) {
+    every id: Text, each: Tag {
+      goal.has(id, each)
+        == (locked.tagging.has(id, each) and not (each == tag and ids_of(messages).has(id)))
+    }
+  }
+
   ids = ids_of(messages)
   change(folder, (edit tagging) => {
     require_messages(tagging, ids)
@@ -61,6 +77,11 @@ pub fn move(from: Path, to: Path, messages: [Text]) {
 }
 
 pub fn tidy(folder: Path) {
+  claim if succeeds { Store.commit returned _ }
+  claim before Store.commit(locked, goal) {
+    every id: Text, tag: Tag { goal.has(id, tag) == locked.tagging.has(id, tag) }
+  }
+
   change(folder, (edit tagging) => recycling.tidy(edit tagging))
 }
 

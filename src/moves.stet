@@ -14,6 +14,30 @@ import ./store { Store }
 import ./tagging { Tagging }
 
 pub fn move(take from: Maildir, take to: Maildir, ids: [Text]) {
+  // In both folders, a message that wasn't named keeps exactly its tags.
+  claim before Store.commit(folder, goal) {
+    every id: Text, tag: Tag {
+      ids.has(id) or goal.has(id, tag) == folder.tagging.has(id, tag)
+    }
+  }
+
+  // A message leaves only once the target has a record of its tags, and of no others but those of a
+  // copy that was there already.
+  claim before transfer(leaving, arriving, id) {
+    ids.has(id) and any with_arrivals(_, earlier, _) returned _ {
+      every tag: Tag {
+        arriving.tagging.has(id, tag) == (leaving.tagging.has(id, tag) or earlier.has(id, tag))
+      }
+    }
+  }
+
+  // The source is marked before a message leaves, and forgets its tags only once that's durable.
+  claim before transfer(_, _, _) {
+    Maildir.begin_move returned _ and not Maildir.finish_move called
+  }
+
+  claim before Store.commit(_, _) { not Store.commit called or Maildir.finish_move returned _ }
+
   var (source, target) = lock_both(from, to)
   for id in ids { check(edit source, edit target, id) }
 

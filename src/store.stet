@@ -56,6 +56,7 @@ pub fn Store.open(take maildir: Maildir) -> Store {
 pub fn Store.commit(edit self, take goal: Tagging) {
   // The legend changes only after a fresh look has found no file with a reassigned letter.
   claim before Store.save_legend(_, _) { last Store.strip_carriers returned false }
+  claim if succeeds { identical(@tagging, old goal) }
 
   rewrite = Rewrite.new(@tagging.legend, goal.legend)
   @save_side(side_file(goal, (id, marks) => rewrite.bridge(@marks_of(id), marks)))
