@@ -4,7 +4,7 @@ import sim
 import tasks
 import server/scenarios {
   CommandResult, check_all_or_nothing, check_concurrent, main_host, power_loss, read_file,
-  remove_file, run_command, start_command, write_file,
+  read_file_bytes, remove_file, run_command, start_command, write_file,
 }
 
 with scenarios
@@ -250,6 +250,40 @@ test "a move that would lose something is refused" {
     expect run_command("move In Out i-all gone") == refusal("no such message: gone")
     expect run_command("move In ./In/ i-all") == refusal("a move needs two different folders")
     expect mailtag("list In") + mailtag("list Out") == before
+  })
+}
+
+// Long enough to be compared in several pieces.
+fn long_message() -> List<u8> { List.filled_by(150_000, at => u8(at % 251)) }
+
+test "a message that differs from the target's in just one byte isn't deleted" {
+  with_folders(() => {
+    var other = long_message()
+    match each(0, 4096, 65_535, 65_536, 149_999, 150_000, -1) {
+      -1 => _ = other.pop()
+      150_000 => other.push(0)
+      at => other[at] ^= 1
+    }
+
+    write_file("In/new/one", long_message())
+    write_file("Out/new/one", other)
+    expect run_command("move In Out one") == refusal("a different message is already called one")
+    expect read_file_bytes("In/new/one") == long_message()
+    expect read_file_bytes("Out/new/one") == other
+  })
+}
+
+test "moving a message onto its own copy leaves one, with the tags of both" {
+  with_folders(() => {
+    contents = long_message().first_items(each(0, 65_536, 150_000)).map(byte => byte)
+    for folder in ["In", "Out"] {
+      write_file("{folder}/new/one", contents)
+      _ = mailtag("add {folder} {folder} one")
+    }
+
+    _ = mailtag("move In Out one")
+    expect mailtag("list In") == "" and mailtag("list Out") == "one\tIn\tOut\n"
+    expect names_in("Out/cur") == ["one:2,ab"] and read_file_bytes("Out/cur/one:2,ab") == contents
   })
 }
 

@@ -13,6 +13,8 @@ import ./recycling
 import ./store { Store }
 import ./tagging { Tagging }
 
+const max_chunk_size = 65_536
+
 pub fn move(take from: Maildir, take to: Maildir, ids: [Text]) {
   // In both folders, a message that wasn't named keeps exactly its tags.
   claim before Store.commit(folder, goal) {
@@ -151,10 +153,30 @@ fn has_copy(edit folder: Store, id: Str, original: io.File) -> Bool {
 }
 
 fn has_same_contents(first: io.File, second: io.File) -> Bool {
-  var at: Size = 0
-  loop {
-    start = at
-    chunk = first.next_at(edit at) else return second.size() == start
-    if second.read_exact(start, chunk.size) != chunk { return false }
+  claim never uses files except [files.read]
+  claim every original: List<u8>, other: List<u8> {
+    if succeeds and io.holds(first.name, original) and io.holds(second.name, other) {
+      result == (original == other)
+    }
   }
+
+  size = first.size()
+  if second.size() != size { return false }
+
+  var at = 0
+  while at < size {
+    invariant 0 <= at <= size
+    invariant every original: List<u8>, other: List<u8> {
+      if io.holds(first.name, original) and io.holds(second.name, other) {
+        original.size == size and other.size == size and original[..at] == other[..at]
+      }
+    }
+
+    chunk_size = min(size - at, max_chunk_size)
+    chunk = first.read_exact(at, chunk_size) else return false
+    if second.read_exact(at, chunk_size) != chunk { return false }
+    at += chunk_size
+  }
+
+  true
 }
