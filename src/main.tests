@@ -287,6 +287,16 @@ test "moving a message onto its own copy leaves one, with the tags of both" {
   })
 }
 
+test "a copy that another program hasn't synced is made durable before the original goes" {
+  with_folders(() => {
+    write_file("In/new/one", "precious")
+    main_host().run_function(() => io.create_new("Out/new/one", replacing: none).add("precious"))
+    _ = mailtag("move In Out one")
+    power_loss()
+    expect read_file("Out/new/one") == "precious"
+  })
+}
+
 test "a side entry that a crash left behind doesn't attach to a message that arrives" {
   with_folders(() => {
     write_file("Out/mailtag-side.json", `{"tags_by_message":{"one":["stale"]}}`)

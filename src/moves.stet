@@ -147,8 +147,13 @@ fn copy_and_remove(source: Maildir, name: FileName, edit target: Store, translat
 
 // Whether the folder has this message already. Fails if it has a different one with the same id.
 fn has_copy(edit folder: Store, id: Str, original: io.File) -> Bool {
+  claim if succeeds and result {
+    last has_same_contents returned true and io.File.sync returned _
+  }
+
   other = folder.index.open(folder.maildir, id) else return false
   if not has_same_contents(original, other) { fail Problem.id_is_taken(id) }
+  other.sync()  // Another program may have made the copy, and left it in the cache.
   true
 }
 
