@@ -52,6 +52,13 @@ pub fn Maildir.is_at_its_path(self) -> Bool {
 
 // Renames a message's file, and never replaces another. Returns false if no file has that name.
 pub fn Maildir.rename(self, from: FileName, target: Maildir, to: FileName) -> Bool {
+  // The old name is removed only if the same file has the new one, durably.
+  claim before Maildir.remove(_, removed) {
+    removed == from and last Maildir.are_twins returned true and io.Folder.sync returned _
+  }
+
+  claim never uses files except [files.read, io.Folder.rename_new, io.Folder.sync, Maildir.remove]
+
   (source, destination) = (@folder(from.place), target.folder(to.place))
   source.rename_new(from.name, to.name, durable: false, into: destination) catch e {
     // The same error comes from a destination that was deleted, where the message is still here.
@@ -59,10 +66,15 @@ pub fn Maildir.rename(self, from: FileName, target: Maildir, to: FileName) -> Bo
     if e.reason is not :exists or not @are_twins(from, target, to) { fail e }
 
     destination.sync()
-    source.remove(from.name, durable: false)
+    @remove(from)
   }
 
   true
+}
+
+// Removes one name of a message. main.stet lists the functions that may do that.
+pub fn Maildir.remove(self, file: FileName) {
+  @folder(file.place).remove(file.name, durable: false)
 }
 
 // Whether two names belong to one file. A power cut can leave both names of a rename.
@@ -112,6 +124,8 @@ pub fn Maildir.settle(self) {
 // Stores standard input as a new message, and returns its id. The message has no letters, so it
 // doesn't depend on the legend, and needn't wait for a tool that's changing it.
 pub fn Maildir.deliver(self) -> Text {
+  claim if succeeds { Maildir.publish returned _ }
+
   id = "{Clock.now().seconds()}.R{codec.hex(Random.bytes(12))}.mailtag"
   @publish(id, FileName { place: :new, name: id }, draft => {
     while io.read_stdin_chunk() is some(chunk) { draft.add(chunk) }
@@ -133,6 +147,12 @@ pub fn Maildir.store_copy(self, original: io.File, name: FileName) {
 
 // Writes a message in tmp/, so that nobody sees it until it's whole and durable.
 fn Maildir.publish(self, draft_name: Str, name: FileName, write: fn(io.File) fails io.Error) {
+  claim before io.Folder.rename_new(_, _, _, is_durable, _) {
+    is_durable and io.File.close returned _
+  }
+
+  claim if succeeds { io.Folder.rename_new returned _ }
+
   draft = @tmp.create_new(draft_name, replacing: none, mode: 0o600)
   {
     write(draft)

@@ -2,8 +2,11 @@
 import cli
 import io
 import ./commands
+import ./index { Index }
 import ./legend { Tag }
 import ./maildir { Maildir }
+import ./moves
+import ./store { Store }
 
 // Tags the messages in Maildir folders, safely beside other mail tools.
 type Command =
@@ -25,7 +28,35 @@ data Filter {
 Command is cli.Cli
 Filter is cli.Cli { tags as "--tag TAG" }
 
+// A message is removed only where a claim shows that it has another copy or name.
+claim never uses Maildir.remove except [Maildir.rename, moves.copy_and_remove]
+
+// Nothing else changes the disk. A new way to do so needs its own claims, and a place in this list.
+claim never uses files except [
+  files.read,
+  io.Folder.lock,
+  io.Folder.sync,
+  io.File.sync,
+  maildir.create,
+  Maildir.open,
+  Maildir.deliver,
+  Maildir.store_copy,
+  Maildir.rename,
+  Maildir.remove,
+  Maildir.begin_move,
+  Maildir.finish_move,
+  Maildir.settle,
+  Store.save_legend,
+  Store.save_side,
+  Index.read_to_fence,
+]
+
 fn run(command: Command) {
+  // Delivery waits for no other tool.
+  claim if command is :deliver(_) {
+    io.Folder.lock never called and io.lock never called and io.File.lock never called
+  }
+
   match command {
     :init(folder) => maildir.create(folder.path())
     :deliver(folder) => Console.print(Maildir.open(folder.path()).deliver())

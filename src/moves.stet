@@ -134,15 +134,24 @@ fn try_rename(source: Maildir, name: FileName, edit target: Store, translated: F
 
 // Does nothing if the name is gone.
 fn copy_and_remove(source: Maildir, name: FileName, edit target: Store, translated: FileName) {
-  folder = source.folder(name.place)
-  original = folder.open(name.name) catch io.Error { reason: :missing, .. } { return }
+  // The original goes only once the target has a copy, and then has been synced.
+  claim before Maildir.remove(_, removed) { removed == name and Maildir.sync returned _ }
+  claim before Maildir.sync(synced) {
+    identical(synced, old target.maildir)
+      and (has_copy returned true or Maildir.store_copy returned _)
+  }
+
+  original = source.folder(name.place).open(name.name) catch io.Error { reason: :missing, .. } {
+    return
+  }
+
   if not has_copy(edit target, name.id(), original) {
     target.maildir.store_copy(original, translated)
     target.index.add(translated)
   }
 
   target.maildir.sync()
-  folder.remove(name.name, durable: false)
+  source.remove(name)
 }
 
 // Whether the folder has this message already. Fails if it has a different one with the same id.
