@@ -31,6 +31,10 @@ Filter is cli.Cli { tags as "--tag TAG" }
 // A message is removed only where a claim shows that it has another copy or name.
 claim never uses Maildir.remove except [Maildir.rename, moves.copy_and_remove]
 
+// Tags reach the legend and the side file only in the stages of a commit.
+claim never uses Store.save_legend except [Store.commit]
+claim never uses Store.save_side except [Store.commit]
+
 // Nothing else changes the disk. A new way to do so needs its own claims, and a place in this list.
 claim never uses files except [
   files.read,

@@ -18,6 +18,8 @@ const private_mode = 0o600  // Tags say who her customers are. An existing file 
 data SideFile { tags_by_message: Map<Text, List<Tag>> = Map() }
 SideFile is Json { is_saved = true }
 
+fn SideFile.tags_of(self, id: Str) -> List<Tag> { @tags_by_message.get(id) else [] }
+
 // Returns the folder's tags as they were at one moment.
 pub fn snapshot(path: Path) -> Tagging {
   maildir = Maildir.open(path)
@@ -56,7 +58,25 @@ pub fn Store.open(take maildir: Maildir) -> Store {
 pub fn Store.commit(edit self, take goal: Tagging) {
   // The legend changes only after a fresh look has found no file with a reassigned letter.
   claim before Store.save_legend(_, _) { last Store.strip_carriers returned false }
-  claim if succeeds { identical(@tagging, old goal) }
+
+  // The side file gets each message's bridge, then names and the legend change, and then it gets
+  // its final contents.
+  claim before Store.save_side(store, side) {
+    every id, marks in goal.messages {
+      side.tags_of(id)
+        == if Store.save_side called {
+          marks.side
+        } else {
+          Rewrite.new(store.tagging.legend, goal.legend).bridge(store.marks_of(id), marks)
+        }
+    }
+  }
+
+  claim before Index.relabel(_, _, _, _) { is_bridged() }
+  claim before Store.save_legend(_, legend) { is_bridged() and legend == goal.legend }
+  claim if succeeds {
+    Store.save_side.calls.size == 2 and identical(@tagging, old goal)
+  }
 
   rewrite = Rewrite.new(@tagging.legend, goal.legend)
   @save_side(side_file(goal, (id, marks) => rewrite.bridge(@marks_of(id), marks)))
@@ -77,11 +97,20 @@ pub fn Store.commit(edit self, take goal: Tagging) {
   @tagging = goal
 }
 
+spec fn is_bridged() -> Bool {
+  Store.save_side returned _ and Store.save_side.calls.size == 1
+}
+
 // A message that's about to move in has no marks yet.
 fn Store.marks_of(self, id: Str) -> Marks { @tagging.messages.get(id) else Marks {} }
 
 // Takes the reassigned letters out of file names. Returns false if no name had one.
 fn Store.strip_carriers(edit self, rewrite: Rewrite) -> Bool {
+  claim if succeeds and not result {
+    Index.catch_up returned _
+      and every (_, letters) in @index.letters() { rewrite.kept(letters) == letters }
+  }
+
   @index.catch_up(@maildir)
   carriers = @index.letters().filter(((_, letters)) => rewrite.kept(letters) != letters)
   for (id, letters) in carriers {
@@ -95,8 +124,14 @@ fn Store.strip_carriers(edit self, rewrite: Rewrite) -> Bool {
 }
 
 fn side_file(tagging: Tagging, entry: fn(Str, Marks) -> List<Tag>) -> SideFile {
+  claim every id, marks in tagging.messages { result.tags_of(id) == entry(id, marks) }
+
   var side = SideFile {}
   for id, marks in tagging.messages {
+    invariant every each, its_marks in tagging.messages {
+      side.tags_of(each) == if _rest.has(each) { [] } else { entry(each, its_marks) }
+    }
+
     tags = entry(id, marks)
     if not tags.is_empty() { side.tags_by_message[id] = tags }
   }
@@ -105,6 +140,8 @@ fn side_file(tagging: Tagging, entry: fn(Str, Marks) -> List<Tag>) -> SideFile {
 }
 
 fn Store.save_legend(self, legend: Legend) {
+  claim before io.Folder.save(_, _, _, _, is_durable) { is_durable and Maildir.sync returned _ }
+
   @maildir.sync()  // Otherwise a power cut could bring back a name that has an old letter.
   @maildir.top.save(legend_name, legends.format(legend), mode: private_mode)
 }
@@ -124,9 +161,7 @@ fn lock_folder(maildir: Maildir, shared: Bool) -> io.Lock {
 
 fn tagging_of(index: Index, legend: Legend, side: SideFile) -> Tagging {
   var messages = Map<Text, Marks>()
-  for (id, letters) in index.letters() {
-    messages[id] = Marks { letters, side: side.tags_by_message.get(id) else [] }
-  }
+  for (id, letters) in index.letters() { messages[id] = Marks { letters, side: side.tags_of(id) } }
 
   Tagging { legend, messages }
 }
