@@ -3,8 +3,8 @@ import io
 import sim
 import tasks
 import server/scenarios {
-  CommandResult, check_all_or_nothing, check_concurrent, main_host, power_loss, read_file,
-  read_file_bytes, remove_file, run_command, start_command, write_file,
+  CommandResult, HostProcess, check_all_or_nothing, check_concurrent, main_host, power_loss,
+  read_file, read_file_bytes, remove_file, run_command, start_command, write_file,
 }
 
 with scenarios
@@ -161,6 +161,53 @@ test "a reader never sees half of a change" (writer: Writer, reads_first: Bool) 
   })
 }
 
+test "tidy and another command at once act as if one ran after the other" {
+  set_time_limit(300s)
+  other = each(Writer.all.map(writer => "{writer.arguments}") + ["tidy In", "list In", "legend In"])
+  (first, second) = each(("tidy In", other[..]), (other[..], "tidy In"))
+  with_full_folders(() => {
+    // Tidying will pass the letter h from i7 to this tag.
+    write_file(
+      "In/mailtag-side.json",
+      `{"tags_by_message":{"i-all":["common"],"i-most":["common"]}}`,
+    )
+    check_concurrent(first, second, reads: reads + ["legend In"])
+  })
+}
+
+// Starts a command, and checks that it's kept waiting.
+fn start_waiting(arguments: Str) -> HostProcess {
+  process = start_command(arguments)
+  expect process.wait_for_exit(10s) is none
+  process
+}
+
+test "readers share a folder, but one that comes after a waiting writer waits behind it" {
+  with_folders(() => main_host().run_function(() => {
+    write_file("In/new/one", "")
+    first_reader = io.lock("In/", shared: true)
+    expect start_command("list In").wait_for_exit(10s) == 0
+
+    writer = start_waiting("add In urgent one")
+    late_reader = start_waiting("list In")
+    _ = take first_reader
+    expect writer.wait_for_exit(10s) == 0 and late_reader.wait_for_exit(10s) == 0
+    expect late_reader.stdout() == "one\turgent\n"
+  }))
+}
+
+test "opposite moves that wait for one folder don't deadlock" {
+  with_full_folders(() => main_host().run_function(() => {
+    lock = io.lock("./{each("In", "Out")}/")
+    commands =
+      each(["move In Out i-all", "move Out In o-all"], ["move Out In o-all", "move In Out i-all"])
+
+    movers = commands.map(command => start_waiting(command))
+    _ = take lock
+    expect movers.all(mover => mover.wait_for_exit(1m) == 0)
+  }))
+}
+
 test "whatever fails, the tags are the old ones or the new ones" {
   writer = each(Writer.all.filter(writer => not writer.arguments.starts_with("move")))
   with_full_folders(() => check_all_or_nothing(writer.arguments, reads: reads))
@@ -221,6 +268,26 @@ test "mail arrives while the folder is locked" {
     id = mailtag("deliver In", input: "hello")
     expect names_in("In/new") == [id.trim()] and writer.exit_code() is none
   }))
+}
+
+test "mail that arrives at any point in an eviction is kept, and has no tags" {
+  with_full_folders(() => {
+    expected = mailtag("list In").replace("i-plain", "i-plain\tfresh") + "late\n"
+    result = interrupt("add In fresh i-plain", () => main_host().run_function(() => {
+      io.save("In/tmp/late", "hello")
+      io.rename("In/tmp/late", "In/new/late")
+    }))
+
+    expect result.exit_code == 0 and mailtag("list In") == expected
+    expect read_file("In/new/late") == "hello"
+  })
+}
+
+test "deliveries in the same second each get an id of their own" {
+  with_folders(() => {
+    ids = tasks.map_index(100, n => mailtag("deliver In", input: "{n}"))
+    for n, id in ids { expect read_file("In/new/{id.trim()}") == "{n}" }
+  })
 }
 
 test "a move translates the letters, and keeps the flags" {
