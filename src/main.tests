@@ -456,10 +456,12 @@ test "whatever fails, tidying changes no tag" {
 type Message = Int where 0 <= it < 4
 type TagNumber = Int where 0 <= it < 32
 
+type Named = List<Message> where 1 <= it.size <= 4  // in any order, and maybe more than once
+
 type Step =
-  | add(Message, TagNumber)
-  | remove(Message, TagNumber)
-  | move(Message)
+  | add(Named, TagNumber)
+  | remove(Named, TagNumber)
+  | move(Named)
   | tidy(Message)
   | flag(Message)
 
@@ -495,32 +497,81 @@ fn crowd(edit beliefs: List<Belief>, folder: Str, first_tag: Int) {
   beliefs.push(Belief { folder, tags: Set.of(tags[..3]) })
 }
 
+fn operands(named: [Message]) -> Text { named.map(message => "m{message}").join(" ") }
+
+// Adds or removes a tag. Naming messages of both folders has to be refused, with no change.
+fn change_tag(beliefs: [Belief], verb: Str, tag: Str, named: [Message]) {
+  for folder in ["In", "Out"] {
+    present = named.filter(message => beliefs[message].folder == folder)
+    if named.first_where(message => not present.has(message)) is some(absent) {
+      before = mailtag("list {folder}")
+      expect run_command("{verb} {folder} {tag} {operands(named)}")
+        == refusal("no such message: m{absent}")
+      expect mailtag("list {folder}") == before
+    }
+
+    if present.is_empty() { continue }
+    is_new = not legend_of(folder).any(row => row.tag == tag)
+    _ = mailtag("{verb} {folder} {tag} {operands(present)}")
+    if verb == "add" and is_new {
+      expect legend_of(folder).any(row => row.tag == tag and row.has_letter)
+    }
+  }
+}
+
+data LegendRow { has_letter: Bool, count: Int, tag: Text }
+
+fn legend_of(folder: Str) -> List<LegendRow> {
+  mailtag("legend {folder}").lines().map(line => {
+    [letter, count, tag] = line.split('\t').list() else panic("a row has three cells")
+    LegendRow { has_letter: letter != "-", count: count.to_int() else panic("no count"), tag }
+  })
+}
+
+// Every letter is in use, and a tag goes without only if 26 others are at least as common.
+fn is_tidy(rows: [LegendRow]) -> Bool {
+  rows.all(row => {
+    row.count > 0
+      and (row.has_letter
+        or rows.count(other => other.has_letter and other.count >= row.count) == 26)
+  })
+}
+
 test "the folders agree with a plain set of tags for each message" (steps: Steps) {
+  set_time_limit(120s)
   with_folders(() => {
     var beliefs = List<Belief>()
     crowd(edit beliefs, "In", 0)
     crowd(edit beliefs, "Out", 4)
     for step in steps {
       match step {
-        :add(message, tag) => {
-          _ = mailtag("add {beliefs[message].folder} t{tag} m{message}")
-          beliefs[message].tags.add("t{tag}")
+        :add(named, tag) => {
+          change_tag(beliefs, "add", "t{tag}", named)
+          for message in named { beliefs[message].tags.add("t{tag}") }
         }
-        :remove(message, tag) => {
-          _ = mailtag("remove {beliefs[message].folder} t{tag} m{message}")
-          beliefs[message].tags.swap_remove("t{tag}")
+        :remove(named, tag) => {
+          change_tag(beliefs, "remove", "t{tag}", named)
+          for message in named { beliefs[message].tags.swap_remove("t{tag}") }
         }
-        :move(message) => {
-          target = if beliefs[message].folder == "In" { "Out" } else { "In" }
-          _ = mailtag("move {beliefs[message].folder} {target} m{message}")
-          beliefs[message].folder = target
+        :move(named) => {
+          // Some of the others may be in the target already.
+          target = if beliefs[named[0]].folder == "In" { "Out" } else { "In" }
+          _ = mailtag("move {beliefs[named[0]].folder} {target} {operands(named)}")
+          for message in named { beliefs[message].folder = target }
         }
-        :tidy(message) => _ = mailtag("tidy {beliefs[message].folder}")
+        :tidy(message) => {
+          _ = mailtag("tidy {beliefs[message].folder}")
+          expect is_tidy(legend_of(beliefs[message].folder))
+        }
         :flag(message) => flag_every_message("./{beliefs[message].folder}")
       }
 
       for folder in ["In", "Out"] {
         expect mailtag("list {folder}") == believed_listing(beliefs, folder)
+        for row in legend_of(folder) {
+          expect row.count
+            == beliefs.count(belief => belief.folder == folder and belief.tags.has(row.tag))
+        }
       }
     }
   })
