@@ -1,4 +1,5 @@
 // These tests run the real main on a simulated machine.
+import file_details
 import io
 import sim
 import tasks
@@ -361,6 +362,57 @@ test "a copy that another program hasn't synced is made durable before the origi
     _ = mailtag("move In Out one")
     power_loss()
     expect read_file("Out/new/one") == "precious"
+  })
+}
+
+fn contents_of(folder: Str) -> List<Text> {
+  ["new", "cur"]
+    .flat_map(place => names_in("./{folder}/{place}").map(name => {
+      read_file("{folder}/{place}/{name}") else panic("it was just listed")
+    }))
+    .sorted()
+}
+
+// Gives In two different files that share the id `one`, and so count as one message.
+fn write_namesakes() {
+  write_file("In/dovecot-keywords", "0 lead\n1 urgent\n")
+  write_file("In/cur/one:2,a", "first")
+  write_file("In/cur/one:2,b", "second")
+}
+
+test "a file isn't replaced by another that shares its id" {
+  with_folders(() => {
+    write_namesakes()
+    _ = mailtag("tidy In")
+    expect names_in("In/cur") == ["one:2,a", "one:2,b"]
+
+    result = run_command("add In fresh one")  // Both files would have to be called one:2,abc.
+    expect result.exit_code == 1 and result.stderr.contains("already exists")
+    expect contents_of("In") == ["first", "second"]
+  })
+}
+
+test "a move doesn't take a file for a copy of another that shares its id" {
+  with_folders(() => {
+    maybe_put_out_on_another_disk()
+    write_namesakes()
+    expect run_command("move In Out one") == refusal("a different message is already called one")
+    expect (contents_of("In") + contents_of("Out")).sorted() == ["first", "second"]
+    expect mailtag("list Out") == "one\tlead\turgent\n"
+  })
+}
+
+test "two links to one file both keep its tags, and move as one" {
+  with_folders(() => {
+    write_file("In/dovecot-keywords", "0 lead\n")
+    write_file("In/cur/one:2,a", "hello")
+    main_host().run_function(() => file_details.make_hard_link("In/cur/one:2,a", "In/cur/one:2,Sa"))
+
+    _ = mailtag("add In urgent one")
+    expect names_in("In/cur") == ["one:2,Sab", "one:2,ab"]
+    _ = mailtag("move In Out one")
+    expect contents_of("In").is_empty() and contents_of("Out") == ["hello"]
+    expect mailtag("list Out") == "one\tlead\turgent\n"
   })
 }
 
