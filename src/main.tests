@@ -71,6 +71,13 @@ test "list reads letters through the legend, and adds the side file's tags" {
   })
 }
 
+test "a file's name can't pass itself off as a tag or another message" {
+  with_folders(() => {
+    write_file("In/new/one\turgent\ntwo", "")
+    expect mailtag("list In") == "one?urgent?two\n"
+  })
+}
+
 test "a damaged legend or side file is reported" {
   with_folders(() => {
     write_file("In/dovecot-keywords", "0 urgent\nlead\n")
@@ -78,6 +85,18 @@ test "a damaged legend or side file is reported" {
     write_file("Out/mailtag-side.json", `{"tags_by`)
     result = run_command("list Out")
     expect result.exit_code == 1 and result.stderr.contains(`"Out/mailtag-side.json" is damaged`)
+  })
+}
+
+test "a damaged legend or side file stops every change, and isn't overwritten" {
+  with_full_folders(() => {
+    damaged = "In/{each("dovecot-keywords", "mailtag-side.json")}"
+    write_file(damaged, "damaged")
+    before = names_in("In/cur")
+    result = run_command(each(Writer.all.map(writer => "{writer.arguments}") + ["tidy In"]))
+    expect result.exit_code == 1 and result.stderr.contains("is damaged")
+    expect read_file(damaged) == "damaged" and names_in("In/cur") == before
+    _ = mailtag("deliver In")
   })
 }
 

@@ -22,6 +22,9 @@ fn SideFile.tags_of(self, id: Str) -> List<Tag> { @tags_by_message.get(id) else 
 
 // Returns the folder's tags as they were at one moment.
 pub fn snapshot(path: Path) -> Tagging {
+  claim before Index.of(_) { lock_folder returned _ }
+  claim before tagging_of(_, _, _) { Index.catch_up called }
+
   maildir = Maildir.open(path)
   lock = lock_folder(maildir, shared: true)
   var index = Index.of(maildir)
@@ -43,6 +46,14 @@ pub type Store {
 }
 
 pub fn Store.open(take maildir: Maildir) -> Store {
+  // Nothing is read before it's locked and durable, or trusted before the listing has caught up.
+  claim before Maildir.settle(_) { lock_folder(shared: false) returned _ }
+  claim before Index.of(_) { Maildir.settle returned _ }
+  claim before load_legend(_) { Maildir.settle returned _ }
+  claim before load_side(_) { Maildir.settle returned _ }
+  claim before Index.merge_twins(_, _) { Index.catch_up returned _ }
+  claim before tagging_of(_, _, _) { Index.merge_twins returned _ }
+
   lock = lock_folder(maildir, shared: false)
   maildir.settle()
   var index = Index.of(maildir)

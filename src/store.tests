@@ -17,11 +17,12 @@ test "a letter keeps its meaning if a file turns up with it during the change" {
   expect io.list_names("In/cur") == ["restored:2,a"]
 }
 
-test "a folder on a read-only disk can still be listed" {
+test "a folder that's on a read-only disk, or someone else's, can still be listed" {
+  reason: system.FsError = each(:read_only, :denied)
   maildirs.create("In")
   io.save("In/dovecot-keywords", "0 lead\n")
   io.save("In/cur/one:2,a", "")
-  FileControl.set_times_in.answer_next(:failed(:read_only))
+  FileControl.set_times_in.answer_next(:failed(reason))
   expect snapshot("In").tags_of("one") == ["lead"]
-  expect FileControl.set_times_in returned :failed(:read_only)
+  expect FileControl.set_times_in.calls[0].result == :failed(reason)
 }

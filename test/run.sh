@@ -35,6 +35,14 @@ same "$(mailtag list Inbox)" "$odd${tab}été"
 if mailtag move Inbox Link "$odd" 2> err; then exit 1; fi
 same "$(cat err)" 'mailtag: a move needs two different folders'
 
+# Such a name can have a tag in the side file too, which is as private as the mail.
+mailtag init Full
+: > "Full/new/$odd"
+for number in $(seq 27); do mailtag add Full "tag$number" "$odd"; done
+same "$(mailtag list Full --tag tag1 --tag tag27 | cut -f 1)" "$odd"
+same "$(mailtag legend Full | tail -n 1)" "-${tab}1${tab}tag1"
+same "$(stat -c %a Full/mailtag-side.json)" 600
+
 # A move to another disk keeps the contents, the mode and the time.
 if far=$(mktemp -d -p /dev/shm); then
   trap 'rm -rf "$far"' EXIT
