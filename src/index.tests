@@ -26,9 +26,10 @@ test "it learns of a message that the listing missed" {
   index.files.clear()
   io.rename("In/cur/a:2,x", "In/cur/a:2,Sx")
   io.save("In/new/b", "")
+  io.create_new("In/cur/c:2,y", replacing: none).close()  // A link is reported in the same way.
 
   index.catch_up(maildir)
-  expect index.summary() == ["a=x", "b="]
+  expect index.summary() == ["a=x", "b=", "c=y"]
 }
 
 test "it lists the folder again when events were lost" {

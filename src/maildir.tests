@@ -29,6 +29,16 @@ test "a rename onto another link to the same file keeps one name through a power
   expect io.read_text("In/cur/one:2,a") == "hello"
 }
 
+test "a message that leaves new/ survives a power cut at any point in the sync" {
+  maildir = inbox()
+  expect maildir.rename(arrived, maildir, tagged)
+  Disk.power_loss_after = each(0..4)
+  maildir.sync() catch _ {}
+
+  Disk.restart(each(0..20))
+  expect io.exists("In/new/one") or io.exists("In/cur/one:2,a")
+}
+
 test "a copy that fails leaves no draft, and one that was killed isn't in the way" {
   maildir = inbox()
   original = io.open("In/new/one")

@@ -17,6 +17,20 @@ test "a letter keeps its meaning if a file turns up with it during the change" {
   expect io.list_names("In/cur") == ["restored:2,a"]
 }
 
+test "what a killed tool left unsynced is made durable before the next one builds on it" {
+  maildirs.create("In")
+  io.save("In/dovecot-keywords", "0 lead\n")
+  io.save("In/cur/one:2,a", "")
+  io.rename("In/cur/one:2,a", "In/cur/one:2,", durable: false)
+  io.save("In/draft", "0 quote\n")
+  io.rename("In/draft", "In/dovecot-keywords", durable: false)
+
+  _ = Store.open(Maildir.open("In"))
+  Disk.restart(0)
+  expect io.read_text("In/dovecot-keywords") == "0 quote\n"
+  expect io.list_names("In/cur") == ["one:2,"]
+}
+
 test "a folder that's on a read-only disk, or someone else's, can still be listed" {
   reason: system.FsError = each(:read_only, :denied)
   maildirs.create("In")
