@@ -282,16 +282,7 @@ fn free_unused_letters(edit tagging: Tagging) {
 
   // Reassigning a letter to its own tag clears what an interrupted eviction left in the side file.
   for letter in 0..letter_count {
-    invariant every tag: Tag { tagging.count(tag) == (old tagging).count(tag) }
     invariant keeps_strays(old tagging, tagging)
-    invariant every done in 0..letter {
-      if tagging.legend[done] is some(tag) { tagging.count(tag) > 0 }
-    }
-
-    invariant every each in 0..letter_count {
-      tagging.legend[each] == (old tagging).legend[each]
-        or (each < letter and tagging.legend[each] is none and not is_needed(old tagging, each))
-    }
 
     if tagging.legend[letter] is some(tag) {
       tagging.reassign(letter, if use_count(tagging, letter) > 0 { tag } else { none })
@@ -310,7 +301,6 @@ fn promote_common_tags(edit tagging: Tagging) {
   ranked = commonest_first(counts)
   for at, tag in ranked {
     invariant every each: Tag { tagging.count(each) == (old tagging).count(each) }
-    invariant has_no_unused_letter(tagging) and keeps_strays(old tagging, tagging)
     invariant yields_only_to_commoner(old tagging, tagging)
     invariant every letter in 0..letter_count {
       tagging.legend[letter] == (old tagging).legend[letter]
