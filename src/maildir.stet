@@ -87,9 +87,20 @@ pub fn Maildir.are_twins(self, file: FileName, other: Maildir, other_file: FileN
 // Makes every rename in the folder durable. cur/ goes before new/, so that a file's new name is
 // safe before its old one is gone.
 pub fn Maildir.sync(self) {
+  claim if succeeds {
+    was_synced(@top)
+      and was_synced(@cur)
+      and last io.Folder.sync(folder, _) returned _
+      and identical(folder, @new)
+  }
+
   @top.sync()
   @cur.sync()
   @new.sync()
+}
+
+spec fn was_synced(folder: io.Folder) -> Bool {
+  any io.Folder.sync(synced, _) returned _ { identical(synced, folder) }
 }
 
 // Until a move out of this folder is durable, a power cut could bring the messages back with their
