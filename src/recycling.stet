@@ -2,9 +2,9 @@
 import ./legend { Tag, letter_of }
 import ./letters { Letter, letter_count, no_letters }
 import ./rarity {
-  favors_commonest, has_no_unused_letter, is_needed, yields_only_to_commoner, evicts_nothing,
-  evicts_only_rarest, has_only_strays, is_blank, is_duplicate, is_new, is_outranked, is_stray,
-  keeps_strays,
+  evicts_nothing, evicts_only_rarest, favors_commonest, has_no_unused_letter, has_only_strays,
+  is_blank, is_duplicate, is_needed, is_new, is_outranked, is_stray, keeps_strays,
+  yields_only_to_commoner,
 }
 import ./tagging { Tagging }
 
@@ -30,6 +30,7 @@ spec fn is_rarest(tagging: Tagging, letter: Letter) -> Bool {
   }
 }
 
+// Tidying compares with a letter's reach, so this is what keeps an evicted tag outranked.
 spec fn is_below_every_letter(tagging: Tagging, count: Int) -> Bool {
   every letter in 0..letter_count { is_stray(tagging, letter) or count <= tagging.reach(letter) }
 }
@@ -86,9 +87,8 @@ pub fn letterless_counts(tagging: Tagging) -> Map<Tag, Int> {
 
     invariant every _, count in counts { count > 0 }
 
-    // A side file that was edited by hand may repeat a tag.
     spec earlier = counts
-    tags = Set.of(marks.side)
+    tags = Set.of(marks.side)  // A side file that was edited by hand may repeat a tag.
     for counted in tags {
       invariant every tag: Tag {
         counts.get(tag)
