@@ -20,11 +20,12 @@
 - An evicted tag gets a letter again when it's added while one is unused, or when `tidy` finds it commoner than a tag that has one.
 - A letter that's on a message but not in the legend is never given out, and that message can't be moved until the legend explains it.
 - A damaged legend or side file stops every command in that folder but `init` and `deliver`.
-- Commands wait for a lock as long as it takes. So don't run `mailtag` on a folder while you hold its lock yourself.
+- Commands wait for a lock as long as it takes, and `list` and `legend` wait behind a change that's already waiting. So don't run `mailtag` on a folder while you hold its lock yourself.
 - A command that names a missing message changes nothing. One that's interrupted may have dealt with only some of its messages.
 - Moving a message that's only in the target succeeds, so that a move can be repeated. A different message with the same id there is refused.
 - A power cut during a move, or any interruption of one between disks, can leave a message in both folders, with its tags in each. Repeating the move removes the source's copy, and the other gets the tags of both.
 - A message moves from new/ to cur/ when it gets a letter. Files in one folder that share an id count as one message. A reader that changes flags by a link and an unlink, in place of a rename, can leave such a pair.
+- If two different files in a folder share an id, neither is ever overwritten. A change that would give them the same name fails, even an eviction for another message's tag, and a move takes one and refuses the other. Rename or delete one to go on.
 - Changing a folder takes owning it. `list` and `legend` also work on one that's read-only or someone else's, but there they may miss a message that's being renamed.
 - Every command but `init` and `deliver` needs inotify, and fails if the user has run out of watches.
 - A killed delivery leaves its draft in tmp/, as is usual in a Maildir.
