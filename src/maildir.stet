@@ -54,7 +54,7 @@ pub fn Maildir.is_at_its_path(self) -> Bool {
 pub fn Maildir.rename(self, from: FileName, target: Maildir, to: FileName) -> Bool {
   // The old name is removed only if the same file has the new one, durably.
   claim before Maildir.remove(_, removed) {
-    removed == from and last Maildir.are_twins returned true and io.Folder.sync returned _
+    removed == from and last Maildir.are_twins returned true and was_synced(target.folder(to.place))
   }
 
   claim never uses files except [files.read, io.Folder.rename_new, io.Folder.sync, Maildir.remove]

@@ -135,7 +135,10 @@ fn try_rename(source: Maildir, name: FileName, edit target: Store, translated: F
 // Does nothing if the name is gone.
 fn copy_and_remove(source: Maildir, name: FileName, edit target: Store, translated: FileName) {
   // The original goes only once the target has a copy, and then has been synced.
-  claim before Maildir.remove(_, removed) { removed == name and Maildir.sync returned _ }
+  claim before Maildir.remove(folder, removed) {
+    identical(folder, source) and removed == name and Maildir.sync returned _
+  }
+
   claim before Maildir.sync(synced) {
     identical(synced, old target.maildir)
       and (has_copy returned true or Maildir.store_copy returned _)
