@@ -435,6 +435,45 @@ test "two links to one file both keep its tags, and move as one" {
   })
 }
 
+// Some readers flag a message by a link and then an unlink. This is the first half.
+fn link_flagged_names(folder: Path) -> List<Text> {
+  main_host().run_function(() => ["cur", "new"].flat_map(place => {
+    io.list_names("{folder}/{place}").map(name => {
+      (id, flags) = name.cut_text(":2,")
+      file_details.make_hard_link("{folder}/{place}/{name}", "{folder}/cur/{id}:2,F{flags else ""}")
+      "{place}/{name}"
+    })
+  }))
+}
+
+test "a removed tag doesn't come back through a link that a reader made meanwhile" {
+  with_folders(() => {
+    write_file("In/new/one", "")
+    _ = mailtag("add In urgent one")
+    result = interrupt("remove In urgent one", () => _ = link_flagged_names("In"))
+    expect result.exit_code == 0 and mailtag("list In") == "one\n"
+  })
+}
+
+test "a move leaves no link behind that a reader made meanwhile" {
+  with_folders(() => {
+    write_file("In/new/one", "")
+    result = interrupt("move In Out one", () => _ = link_flagged_names("In"))
+    expect result.exit_code == 0 and mailtag("list In") + mailtag("list Out") == "one\n"
+  })
+}
+
+test "a tag is added though a reader unlinks one of two names meanwhile" {
+  with_folders(() => {
+    write_file("In/new/one", "")
+    main_host().run_function(() => file_details.make_hard_link("In/new/one", "In/cur/one:2,"))
+    old_name: Path = each("In/new/one", "In/cur/one:2,")
+    result =
+      interrupt("add In urgent one", () => main_host().run_function(() => io.remove(old_name)))
+    expect result == CommandResult {} and names_in("In/cur") == ["one:2,a"]
+  })
+}
+
 test "a side entry that a crash left behind doesn't attach to a message that arrives" {
   with_folders(() => {
     write_file("Out/mailtag-side.json", `{"tags_by_message":{"one":["stale"]}}`)
