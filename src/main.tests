@@ -435,7 +435,8 @@ test "two links to one file both keep its tags, and move as one" {
   })
 }
 
-// Some readers flag a message by a link and then an unlink. This is the first half.
+// Some readers flag a message by a link and then an unlink. This is the first half, and returns the
+// old names.
 fn link_flagged_names(folder: Path) -> List<Text> {
   main_host().run_function(() => ["cur", "new"].flat_map(place => {
     io.list_names("{folder}/{place}").map(name => {
@@ -444,6 +445,45 @@ fn link_flagged_names(folder: Path) -> List<Text> {
       "{place}/{name}"
     })
   }))
+}
+
+fn unlink_names(folder: Path, paths: [Text]) {
+  main_host().run_function(() => for path in paths { io.Folder.open_to_edit(folder).remove(path) })
+}
+
+// How a reader flags every message, and which part of that falls inside a command.
+type Flagging = rename | link | unlink
+
+// Runs a command while a reader flags every message of In. The test is repeated for each way that
+// it can do so, at each of the command's file operations.
+fn run_beside_reader(arguments: Str) -> CommandResult {
+  match each(Flagging.all) {
+    :rename => interrupt(arguments, () => flag_every_message("In"))
+    :link => interrupt(arguments, () => _ = link_flagged_names("In"))
+    :unlink => {
+      old_names = link_flagged_names("In")
+      interrupt(arguments, () => unlink_names("In", old_names))
+    }
+  }
+}
+
+fn tags_and_letters() -> List<Text> {
+  ["list In", "list Out", "legend In", "legend Out"].map(command => mailtag(command))
+}
+
+test "whenever and however a reader flags messages, a command does what it would have alone" {
+  set_time_limit(300s)
+  writer = each(Writer.all)
+  var alone = List<Text>()
+  with_full_folders(() => {
+    _ = mailtag(writer.arguments)
+    alone = tags_and_letters()
+  })
+
+  with_full_folders(() => {
+    expect run_beside_reader(writer.arguments) == CommandResult {}
+    expect tags_and_letters() == alone
+  })
 }
 
 test "a removed tag doesn't come back through a link that a reader made meanwhile" {
