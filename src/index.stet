@@ -4,6 +4,9 @@
 // seen. Its letters would then look unused. So an Index starts an inotify watch before it lists,
 // and adds each name that the watch reports. It may have names that are gone, but it misses no
 // message.
+//
+// A reader may also link a new name before it unlinks the old one. Renaming the old name then
+// succeeds, and leaves the link as it was. So after any renames, catch up and look again.
 import file_details
 import io
 import system
@@ -48,12 +51,17 @@ fn letters_of(files: [FileName]) -> Letters {
   letters
 }
 
+// Whether the message has such a name, or has had one since it was last taken from the index.
+pub fn Index.has_file(self, id: Str, is_wanted: fn(FileName) -> Bool) -> Bool {
+  @files.get(id) is some(files) and files.any(is_wanted)
+}
+
 // Finishes each relabeling that a power cut left with both names. Twins that have the same letters
 // are left alone, since a reader may have linked one and be about to unlink the other.
 pub fn Index.merge_twins(edit self, maildir: Maildir) {
   for id, files in @files.filter((_, files) => files.size > 1) {
     is_split = files.any(first => files.any(second => {
-      first.letters() != second.letters() and maildir.are_twins(first, maildir, second)
+      first.letters() != second.letters() and maildir.are_twins(first, maildir, second) == true
     }))
 
     if is_split { @relabel(maildir, id, _ => letters_of(files)) }

@@ -54,22 +54,29 @@ pub fn Maildir.is_at_its_path(self) -> Bool {
 pub fn Maildir.rename(self, from: FileName, target: Maildir, to: FileName) -> Bool {
   // The old name is removed only if the same file has the new one, durably.
   claim before Maildir.remove(_, removed) {
-    removed == from and last Maildir.are_twins returned true and was_synced(target.folder(to.place))
+    removed == from
+      and last Maildir.are_twins returned some(true)
+      and was_synced(target.folder(to.place))
   }
 
   claim never uses files except [files.read, io.Folder.rename_new, io.Folder.sync, Maildir.remove]
 
   (source, destination) = (@folder(from.place), target.folder(to.place))
-  source.rename_new(from.name, to.name, durable: false, into: destination) catch e {
-    // The same error comes from a destination that was deleted, where the message is still here.
-    if e.reason is :missing and target.top.exists(to.place.name) { return false }
-    if e.reason is not :exists or not @are_twins(from, target, to) { fail e }
+  loop {
+    source.rename_new(from.name, to.name, durable: false, into: destination) catch e {
+      // The same error comes from a destination that was deleted, where the message is still here.
+      if e.reason is :missing and target.top.exists(to.place.name) { return false }
+      if e.reason is not :exists { fail e }
 
-    destination.sync()
-    @remove(from)
+      // A reader has just taken one name away.
+      is_twin = @are_twins(from, target, to) else continue
+      if not is_twin { fail e }
+      destination.sync()
+      @remove(from)
+    }
+
+    return true
   }
-
-  true
 }
 
 // Removes one name of a message. main.stet lists the functions that may do that.
@@ -77,10 +84,11 @@ pub fn Maildir.remove(self, file: FileName) {
   @folder(file.place).remove(file.name, durable: false)
 }
 
-// Whether two names belong to one file. A power cut can leave both names of a rename.
-pub fn Maildir.are_twins(self, file: FileName, other: Maildir, other_file: FileName) -> Bool {
-  first = @folder(file.place).stat(file.name) else return false
-  second = other.folder(other_file.place).stat(other_file.name) else return false
+// Whether two names belong to one file, or none if either is gone. A power cut can leave both names
+// of a rename.
+pub fn Maildir.are_twins(self, file: FileName, other: Maildir, other_file: FileName) -> Bool? {
+  first = try @folder(file.place).stat(file.name)
+  second = try other.folder(other_file.place).stat(other_file.name)
   first.is_same_file(second)
 }
 

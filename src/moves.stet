@@ -4,6 +4,7 @@
 // then one rename both moves a message and gives it the target's letters. Between disks it's
 // copied instead, and removed once the copy is durable.
 import io
+import ./index { Index }
 import ./legend { Tag }
 import ./letters { letter_char }
 import ./maildir { Maildir, identity }
@@ -38,6 +39,7 @@ pub fn move(take from: Maildir, take to: Maildir, ids: [Text]) {
     Maildir.begin_move returned _ and not Maildir.finish_move called
   }
 
+  claim before Maildir.finish_move(_, _) { last has_any returned false }
   claim before Store.commit(_, _) { not Store.commit called or Maildir.finish_move returned _ }
 
   var (source, target) = lock_both(from, to)
@@ -45,9 +47,12 @@ pub fn move(take from: Maildir, take to: Maildir, ids: [Text]) {
 
   target.commit(with_arrivals(source.tagging, target.tagging, ids))
   var remaining = copy source.tagging
+  for id in ids { remaining.messages.swap_remove(id) }
+
+  departing = ids.filter(id => source.tagging.messages.has(id))
   source.maildir.begin_move()
-  for id in ids {
-    if remaining.messages.swap_remove(id) is not none { transfer(edit source, edit target, id) }
+  while has_any(edit source, departing) {
+    for id in departing { transfer(edit source, edit target, id) }
   }
 
   // The messages have to be safe in the target before the source forgets them.
@@ -106,6 +111,14 @@ fn with_arrivals(source: Tagging, target: Tagging, ids: [Text]) -> Tagging {
   var goal = copy target
   recycling.add_tags(edit goal, arrivals)
   goal
+}
+
+// Whether a fresh look finds a file of any of these messages.
+fn has_any(edit folder: Store, ids: [Text]) -> Bool {
+  claim if succeeds { Index.catch_up returned _ }
+
+  folder.index.catch_up(folder.maildir)
+  ids.any(id => folder.index.has_file(id, _ => true))
 }
 
 // Moves a message's files, wherever a reader renames them to meanwhile.

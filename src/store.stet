@@ -83,6 +83,10 @@ pub fn Store.commit(edit self, take goal: Tagging) {
     }
   }
 
+  claim before Store.save_side(_, _) {
+    not Store.save_side called or last Store.write_letters returned false
+  }
+
   claim before Index.relabel(_, _, _, _) { is_bridged() }
   claim before Store.save_legend(_, legend) { is_bridged() and legend == goal.legend }
   claim if succeeds {
@@ -97,11 +101,9 @@ pub fn Store.commit(edit self, take goal: Tagging) {
     @save_legend(goal.legend)
   }
 
-  for id, marks in goal.messages {
-    if marks.letters != rewrite.kept(@marks_of(id).letters) {
-      @index.relabel(@maildir, id, _ => marks.letters)
-    }
-  }
+  changed =
+    goal.messages.filter((id, marks) => marks.letters != rewrite.kept(@marks_of(id).letters))
+  while @write_letters(changed) {}
 
   @maildir.sync()
   @save_side(side_file(goal, (_, marks) => marks.side))
@@ -132,6 +134,17 @@ fn Store.strip_carriers(edit self, rewrite: Rewrite) -> Bool {
   }
 
   not carriers.is_empty()
+}
+
+// Gives these messages' files their letters. Returns false if every name had them already.
+fn Store.write_letters(edit self, messages: Map<Text, Marks>) -> Bool {
+  claim if succeeds { Index.catch_up returned _ }
+
+  @index.catch_up(@maildir)
+  wrong =
+    messages.filter((id, marks) => @index.has_file(id, file => file.letters() != marks.letters))
+  for id, marks in wrong { @index.relabel(@maildir, id, _ => marks.letters) }
+  not wrong.is_empty()
 }
 
 fn side_file(tagging: Tagging, entry: fn(Str, Marks) -> List<Tag>) -> SideFile {
