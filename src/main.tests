@@ -421,6 +421,18 @@ test "a move doesn't take a file for a copy of another that shares its id" {
   })
 }
 
+test "a second copy of one message doesn't keep another from getting a new tag" {
+  with_full_folders(() => {
+    // A backup has brought back the name that this message had before it got the rarest tag.
+    for name in ["twice:2,h", "twice:2,"] { write_file("In/cur/{name}", "the same") }
+    _ = mailtag("remove In i7 i-all")
+
+    _ = mailtag("add In fresh i-plain")
+    expect mailtag("list In i-plain twice") == "i-plain\tfresh\ntwice\ti7\n"
+    expect contents_of("In").has("the same")
+  })
+}
+
 test "two links to one file both keep its tags, and move as one" {
   with_folders(() => {
     write_file("In/dovecot-keywords", "0 lead\n")
