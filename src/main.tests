@@ -433,6 +433,46 @@ test "a second copy of one message doesn't keep another from getting a new tag" 
   })
 }
 
+// One of the files of the message `twice`. In a full folder, a is i0 and h is i7.
+data Duplicate { is_new: Bool, is_seen: Bool, has_a: Bool, has_h: Bool }
+type Duplicates = List<Duplicate> where 2 <= it.size <= 4
+
+fn Duplicate.path(self) -> Text {
+  flags = "{if @is_seen { "S" } else { "" }}{if @has_a { "a" } else { "" }}{if @has_h { "h" } else { "" }}"
+  if @is_new and flags.is_empty() { "In/new/twice" } else { "In/cur/twice:2,{flags}" }
+}
+
+// Returns how the folders end up, when the message starts as these files.
+fn outcome_with(files: [Duplicate], arguments: Str) -> List<Text> {
+  var outcome = List<Text>()
+  with_full_folders(() => {
+    _ = mailtag("remove In i7 i-all")  // So that it's the rarest, even if `twice` has it.
+    for file in files { write_file(file.path(), "the same") }
+    _ = mailtag(arguments)
+    power_loss()
+    outcome =
+      tags_and_letters() + ["In", "Out"].flat_map(folder => Set.of(contents_of(folder)).keys())
+  })
+
+  outcome
+}
+
+test "a message that a folder holds several times acts as one" (files: Duplicates) {
+  set_time_limit(120s)
+  arguments = each(
+    "add In fresh i-plain",
+    "add In fresh twice",
+    "add In i0 twice",
+    "remove In i7 twice",
+    "move In Out twice",
+    "move Out In o-all",
+  )
+
+  (has_a, has_h) = (files.any(file => file.has_a), files.any(file => file.has_h))
+  single = Duplicate { is_new: false, is_seen: false, has_a, has_h }
+  expect outcome_with(files, arguments) == outcome_with([single], arguments)
+}
+
 test "two links to one file both keep its tags, and move as one" {
   with_folders(() => {
     write_file("In/dovecot-keywords", "0 lead\n")
