@@ -81,7 +81,7 @@ pub fn Index.relabel(edit self, maildir: Maildir, id: Str, change: fn(Letters) -
 pub fn Index.open(edit self, maildir: Maildir, id: Str) -> io.File? {
   loop {
     name = try @take_file(id, _ => true)
-    file = maildir.folder(name.place).open(name.name) catch io.Error { reason: :missing, .. } {
+    file = maildir.open_file(name) else {
       @catch_up(maildir)
       continue
     }

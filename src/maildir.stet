@@ -3,6 +3,7 @@ import codec
 import file_details
 import io
 import unix
+import ./copies { is_safe_copy }
 import ./names { FileName, Place }
 import ./problems { Problem }
 
@@ -50,16 +51,30 @@ pub fn Maildir.is_at_its_path(self) -> Bool {
   io.stat(@path) is some(found) and (found.device, found.inode) == identity(@top)
 }
 
-// Renames a message's file, and never replaces another. Returns false if no file has that name.
+// Returns none if no file has that name.
+pub fn Maildir.open_file(self, file: FileName) -> io.File? {
+  @folder(file.place).open(file.name) catch io.Error { reason: :missing, .. } { return none }
+}
+
+// Renames a message's file, and never replaces another. If the new name has the same message
+// already, it just drops the old one. Returns false if no file has the old name.
 pub fn Maildir.rename(self, from: FileName, target: Maildir, to: FileName) -> Bool {
-  // The old name is removed only if the same file has the new one, durably.
-  claim before Maildir.remove(_, removed) {
-    removed == from
-      and last Maildir.are_twins returned some(true)
+  // The old name is removed only if the same message has the new one, durably.
+  claim before Maildir.remove(folder, removed) {
+    identical(folder, self)
+      and removed == from
+      and last Maildir.is_kept_as(_, from, keeper, to) returned some(true)
+      and identical(keeper, target)
       and was_synced(target.folder(to.place))
   }
 
-  claim never uses files except [files.read, io.Folder.rename_new, io.Folder.sync, Maildir.remove]
+  claim never uses files except [
+    files.read,
+    io.Folder.rename_new,
+    io.Folder.sync,
+    io.File.sync,
+    Maildir.remove,
+  ]
 
   (source, destination) = (@folder(from.place), target.folder(to.place))
   loop {
@@ -68,15 +83,25 @@ pub fn Maildir.rename(self, from: FileName, target: Maildir, to: FileName) -> Bo
       if e.reason is :missing and target.top.exists(to.place.name) { return false }
       if e.reason is not :exists { fail e }
 
-      // A reader has just taken one name away.
-      is_twin = @are_twins(from, target, to) else continue
-      if not is_twin { fail e }
+      // If a reader has just taken either name away, start again.
+      is_kept = @is_kept_as(from, target, to) else continue
+      if not is_kept { fail e }
       destination.sync()
       @remove(from)
     }
 
     return true
   }
+}
+
+// Whether the other name is a link to this file or a safe copy of it, or none if either is gone.
+fn Maildir.is_kept_as(self, file: FileName, other: Maildir, other_file: FileName) -> Bool? {
+  claim if succeeds and result == true {
+    Maildir.are_twins(_, file, _, other_file) returned some(true) or is_safe_copy returned true
+  }
+
+  if try @are_twins(file, other, other_file) { return true }
+  is_safe_copy(try @open_file(file), try other.open_file(other_file))
 }
 
 // Removes one name of a message. main.stet lists the functions that may do that.

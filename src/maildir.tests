@@ -29,6 +29,16 @@ test "a rename onto another link to the same file keeps one name through a power
   expect io.read_text("In/cur/one:2,a") == "hello"
 }
 
+test "a rename onto a copy that isn't synced keeps the message through a power cut" {
+  maildir = inbox()
+  io.create_new("In/cur/one:2,a", replacing: none).add("hello")
+  expect maildir.rename(arrived, maildir, tagged)
+  expect io.list_names("In/new").is_empty()
+
+  Disk.restart(each(0..20))
+  expect io.read_text("In/cur/one:2,a") == "hello"
+}
+
 test "a message that leaves new/ survives a power cut at any point in the sync" {
   maildir = inbox()
   expect maildir.rename(arrived, maildir, tagged)

@@ -4,6 +4,7 @@
 // then one rename both moves a message and gives it the target's letters. Between disks it's
 // copied instead, and removed once the copy is durable.
 import io
+import ./copies { is_safe_copy }
 import ./index { Index }
 import ./legend { Tag }
 import ./letters { letter_char }
@@ -13,8 +14,6 @@ import ./problems { Problem }
 import ./recycling
 import ./store { Store }
 import ./tagging { Tagging }
-
-const max_chunk_size = 65_536
 
 pub fn move(take from: Maildir, take to: Maildir, ids: [Text]) {
   // In both folders, a message that wasn't named keeps exactly its tags.
@@ -157,10 +156,7 @@ fn copy_and_remove(source: Maildir, name: FileName, edit target: Store, translat
       and (has_copy returned true or Maildir.store_copy returned _)
   }
 
-  original = source.folder(name.place).open(name.name) catch io.Error { reason: :missing, .. } {
-    return
-  }
-
+  original = source.open_file(name) else return
   if not has_copy(edit target, name.id(), original) {
     target.maildir.store_copy(original, translated)
     target.index.add(translated)
@@ -173,40 +169,10 @@ fn copy_and_remove(source: Maildir, name: FileName, edit target: Store, translat
 // Whether the folder has this message already. Fails if it has a different one with the same id.
 fn has_copy(edit folder: Store, id: Str, original: io.File) -> Bool {
   claim if succeeds and result {
-    last has_same_contents returned true and io.File.sync returned _
+    last is_safe_copy(compared, _) returned true and identical(compared, original)
   }
 
   other = folder.index.open(folder.maildir, id) else return false
-  if not has_same_contents(original, other) { fail Problem.id_is_taken(id) }
-  other.sync()  // Another program may have made the copy, and left it in the cache.
-  true
-}
-
-fn has_same_contents(first: io.File, second: io.File) -> Bool {
-  claim never uses files except [files.read]
-  claim every original: List<u8>, other: List<u8> {
-    if succeeds and io.holds(first.name, original) and io.holds(second.name, other) {
-      result == (original == other)
-    }
-  }
-
-  size = first.size()
-  if second.size() != size { return false }
-
-  var at = 0
-  while at < size {
-    invariant 0 <= at <= size
-    invariant every original: List<u8>, other: List<u8> {
-      if io.holds(first.name, original) and io.holds(second.name, other) {
-        original.size == size and other.size == size and original[..at] == other[..at]
-      }
-    }
-
-    chunk_size = min(size - at, max_chunk_size)
-    chunk = first.read_exact(at, chunk_size) else return false
-    if second.read_exact(at, chunk_size) != chunk { return false }
-    at += chunk_size
-  }
-
+  if not is_safe_copy(original, other) { fail Problem.id_is_taken(id) }
   true
 }
