@@ -589,6 +589,29 @@ test "a reader may rename every message at any point in a move" {
   })
 }
 
+test "a flag that's set while a message is copied to another disk goes with it" {
+  with_folders(() => {
+    main_host().edit_disk(disk => disk.mount("Out"))
+    write_file("In/new/one", "hello")
+    result = interrupt("move In Out one", () => if not names_in("In/new").is_empty() {
+      flag_every_message("In")
+    } else {
+      flag_every_message("Out")
+    })
+
+    expect result.exit_code == 0 and names_in("Out/cur") == ["one:2,F"]
+  })
+}
+
+test "a message that's moved onto a trashed copy isn't left as trash" {
+  with_folders(() => {
+    write_file("In/cur/one:2,RS", "hello")
+    write_file("Out/cur/one:2,T", "hello")
+    _ = mailtag("move In Out one")
+    expect names_in("Out/cur") == ["one:2,RS"]
+  })
+}
+
 test "a move that's killed has happened or hasn't" {
   with_full_folders(() => {
     check_all_or_nothing("move In Out i-all", reads: reads, except: [:power_loss, :error])
