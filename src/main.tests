@@ -612,6 +612,33 @@ test "a message that's moved onto a trashed copy isn't left as trash" {
   })
 }
 
+// The flags on one file of a message. T marks it as trash.
+data Flags { is_replied: Bool, is_seen: Bool, is_trashed: Bool }
+type Leaving = List<Flags> where 1 <= it.size <= 3
+type Waiting = List<Flags> where it.size <= 2
+
+fn Flags.path(self) -> Text {
+  flags = [(@is_replied, "R"), (@is_seen, "S"), (@is_trashed, "T")].filter(((is_set, _)) => is_set)
+  if flags.is_empty() { "new/one" } else { "cur/one:2,{flags.map(((_, flag)) => flag).join("")}" }
+}
+
+test "a move loses no flag, and makes no message trash" (leaving: Leaving, waiting: Waiting) {
+  with_folders(() => {
+    maybe_put_out_on_another_disk()
+    for file in leaving { write_file("In/{file.path()}", "hello") }
+    for file in waiting { write_file("Out/{file.path()}", "hello") }
+    _ = mailtag("move In Out one")
+    power_loss()
+
+    files = leaving + waiting
+    names = names_in("Out/cur") + names_in("Out/new")
+    expect contents_of("In").is_empty() and contents_of("Out").has("hello")
+    expect names.any(name => name.has('R')) == files.any(file => file.is_replied)
+    expect names.any(name => name.has('S')) == files.any(file => file.is_seen)
+    expect names.all(name => name.has('T')) == files.all(file => file.is_trashed)
+  })
+}
+
 test "a move that's killed has happened or hasn't" {
   with_full_folders(() => {
     check_all_or_nothing("move In Out i-all", reads: reads, except: [:power_loss, :error])
