@@ -77,6 +77,22 @@ pub fn Index.relabel(edit self, maildir: Maildir, id: Str, change: fn(Letters) -
   }
 }
 
+// Gives a message the flags of another of its files, which is about to be removed. It doesn't sync.
+pub fn Index.merge_flags(edit self, maildir: Maildir, other: FileName) {
+  // If the name that we want is taken, both stay. A reader may have linked ours from that one, and
+  // be about to unlink it.
+  claim never uses Maildir.remove
+
+  while @take_file(other.id(), file => file.with_flags_of(other) != file) is some(file) {
+    flagged = file.with_flags_of(other)
+    is_named = maildir.rename_new(file, maildir, flagged) catch io.Error { reason: :exists, .. } {
+      true
+    }
+
+    if is_named { @add(flagged) } else { @catch_up(maildir) }
+  }
+}
+
 // Opens one of a message's files. Returns none if the message is gone.
 pub fn Index.open(edit self, maildir: Maildir, id: Str) -> io.File? {
   loop {

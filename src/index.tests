@@ -32,6 +32,16 @@ test "it learns of a message that the listing missed" {
   expect index.summary() == ["a=x", "b=", "c=y"]
 }
 
+test "merging flags drops no name, since a reader may be about to unlink the other" {
+  maildir = folder_with(["cur/a:2,S"])
+  file_details.make_hard_link("In/cur/a:2,S", "In/cur/a:2,")
+  var index = Index.of(maildir)
+  index.merge_flags(maildir, FileName { place: :cur, name: "a:2,S" })
+
+  io.remove("In/cur/a:2,S")
+  expect io.list_names("In/cur") == ["a:2,"]
+}
+
 test "it lists the folder again when events were lost" {
   maildir = folder_with([])
   var index = Index.of(maildir)

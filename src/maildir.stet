@@ -56,8 +56,21 @@ pub fn Maildir.open_file(self, file: FileName) -> io.File? {
   @folder(file.place).open(file.name) catch io.Error { reason: :missing, .. } { return none }
 }
 
-// Renames a message's file, and never replaces another. If the new name has the same message
-// already, it just drops the old one. Returns false if no file has the old name.
+// Renames a message's file, and fails if the new name is taken. Returns false if the old is gone.
+pub fn Maildir.rename_new(self, from: FileName, target: Maildir, to: FileName) -> Bool {
+  claim never uses files except [files.read, io.Folder.rename_new]
+
+  destination = target.folder(to.place)
+  @folder(from.place).rename_new(from.name, to.name, durable: false, into: destination) catch e {
+    // The same error comes from a destination that was deleted, where the message is still here.
+    if e.reason is :missing and target.top.exists(to.place.name) { return false }
+    fail e
+  }
+
+  true
+}
+
+// Like `rename_new`, but if the new name has the same message already, it just drops the old one.
 pub fn Maildir.rename(self, from: FileName, target: Maildir, to: FileName) -> Bool {
   // The old name is removed only if the same message has the new one, durably.
   claim before Maildir.remove(folder, removed) {
@@ -70,27 +83,23 @@ pub fn Maildir.rename(self, from: FileName, target: Maildir, to: FileName) -> Bo
 
   claim never uses files except [
     files.read,
-    io.Folder.rename_new,
     io.Folder.sync,
     io.File.sync,
+    Maildir.rename_new,
     Maildir.remove,
   ]
 
-  (source, destination) = (@folder(from.place), target.folder(to.place))
   loop {
-    source.rename_new(from.name, to.name, durable: false, into: destination) catch e {
-      // The same error comes from a destination that was deleted, where the message is still here.
-      if e.reason is :missing and target.top.exists(to.place.name) { return false }
+    return @rename_new(from, target, to) catch e {
       if e.reason is not :exists { fail e }
 
       // If a reader has just taken either name away, start again.
       is_kept = @is_kept_as(from, target, to) else continue
       if not is_kept { fail e }
-      destination.sync()
+      target.folder(to.place).sync()
       @remove(from)
+      true
     }
-
-    return true
   }
 }
 

@@ -45,6 +45,7 @@ claim never uses files except [
   Maildir.open,
   Maildir.deliver,
   Maildir.store_copy,
+  Maildir.rename_new,
   Maildir.rename,
   Maildir.remove,
   Maildir.begin_move,

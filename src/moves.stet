@@ -146,18 +146,21 @@ fn try_rename(source: Maildir, name: FileName, edit target: Store, translated: F
 
 // Does nothing if the name is gone.
 fn copy_and_remove(source: Maildir, name: FileName, edit target: Store, translated: FileName) {
-  // The original goes only once the target has a copy, and then has been synced.
+  // The original goes only once the target has a copy with its flags, and then has been synced.
   claim before Maildir.remove(folder, removed) {
     identical(folder, source) and removed == name and Maildir.sync returned _
   }
 
   claim before Maildir.sync(synced) {
     identical(synced, old target.maildir)
-      and (has_copy returned true or Maildir.store_copy returned _)
+      and ((has_copy returned true and Index.merge_flags(other: name) returned _)
+        or Maildir.store_copy returned _)
   }
 
   original = source.open_file(name) else return
-  if not has_copy(edit target, name.id(), original) {
+  if has_copy(edit target, name.id(), original) {
+    target.index.merge_flags(target.maildir, name)
+  } else {
     target.maildir.store_copy(original, translated)
     target.index.add(translated)
   }

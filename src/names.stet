@@ -8,6 +8,7 @@ pub type Place = new | cur
 pub data FileName { place: Place, name: Text }
 
 const flags_mark = ":2,"
+const trashed: Char = 'T'
 
 // Returns the part of a message's name that never changes.
 pub fn id_in(name: Str) -> Str { name.cut_text(flags_mark).0 }
@@ -31,16 +32,33 @@ fn FileName.flags_and_fields(self) -> (Str, Str?) {
 
 pub fn FileName.letters(self) -> Letters { letters_in(@flags_and_fields().0) }
 
+fn FileName.flags(self) -> List<Char> {
+  @flags_and_fields().0.char_list().filter(flag => flag is not 'a'..='z')
+}
+
 // Returns the name that has just these letters, and is otherwise the same.
 pub fn FileName.with_letters(self, letters: Letters) -> FileName {
   if letters == @letters() { return self }
-  (flags, fields) = @flags_and_fields()
-  var name = "{@id()}{flags_mark}"
-  for flag in flags.chars {
-    if flag is not 'a'..='z' { name.push_char(flag) }
+  FileName {
+    place: if letters == no_letters { @place } else { :cur },
+    name: @spelled(@flags(), letters),
   }
+}
 
+// Returns the name for a file that stands in for `other` too. It has the flags of both, but it's
+// trash only if both were, since a reader would delete it.
+pub fn FileName.with_flags_of(self, other: FileName) -> FileName {
+  (ours, theirs) = (Set.of(@flags()), Set.of(other.flags()))
+  var flags = ours.union(theirs)
+  if not (ours.has(trashed) and theirs.has(trashed)) { flags.swap_remove(trashed) }
+  if flags == ours { return self }
+  FileName { place: :cur, name: @spelled(flags.keys().sorted(), @letters()) }
+}
+
+fn FileName.spelled(self, flags: [Char], letters: Letters) -> Text {
+  var name = "{@id()}{flags_mark}"
+  for flag in flags { name.push_char(flag) }
   name.add(spell(letters))
-  if fields is some(rest) { name.add(",{rest}") }
-  FileName { place: if letters == no_letters { @place } else { :cur }, name }
+  if @flags_and_fields().1 is some(fields) { name.add(",{fields}") }
+  name
 }

@@ -11,6 +11,19 @@ test renamed {
   :cur, "m:1,abc", "d"           => "cur/m:1,abc:2,d"
 }
 
+fn merged(place: Place, name: Str, other: Str) -> Text {
+  FileName { place, name }.with_flags_of(FileName { place: :cur, name: other }).path()
+}
+
+test merged {
+  :new, "m", "m:2,b"                => "new/m"
+  :new, "m", "m:2,S"                => "cur/m:2,S"
+  :cur, "m:2,Sa,extra", "m:2,FSb,X" => "cur/m:2,FSa,extra"
+  :cur, "m:2,SR", "m:2,RT"          => "cur/m:2,SR"
+  :cur, "m:2,T", "m"                => "cur/m:2,"
+  :cur, "m:2,T", "m:2,ST"           => "cur/m:2,ST"
+}
+
 test id_from_argument {
   "m"             => "m"
   "m:2,Sa"        => "m"
@@ -22,12 +35,26 @@ table Piece | text: Str {
   half_mark | ":2"
   comma     | ","
   flag      | "S"
+  trash     | "T"
   letter    | "q"
   accent    | "é"
 }
 
+fn name_from(pieces: [Piece]) -> FileName {
+  FileName { place: :cur, name: pieces.map(piece => piece.text).join("") }
+}
+
 test "any name takes any letters, and keeps its id" (pieces: List<Piece>, letters: Letters) {
-  file = FileName { place: :cur, name: pieces.map(piece => piece.text).join("") }
+  file = name_from(pieces)
   expect file.with_letters(letters).letters() == letters
   expect file.with_letters(letters).id() == file.id()
+}
+
+test "any name takes another's flags once, and keeps its id and letters" (
+  ours: List<Piece>,
+  theirs: List<Piece>,
+) {
+  file = name_from(ours).with_flags_of(name_from(theirs))
+  expect file.id() == name_from(ours).id() and file.letters() == name_from(ours).letters()
+  expect file.with_flags_of(name_from(theirs)) == file
 }
