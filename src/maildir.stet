@@ -106,11 +106,20 @@ pub fn Maildir.rename(self, from: FileName, target: Maildir, to: FileName) -> Bo
 // Whether the other name is a link to this file or a safe copy of it, or none if either is gone.
 fn Maildir.is_kept_as(self, file: FileName, other: Maildir, other_file: FileName) -> Bool? {
   claim if succeeds and result == true {
-    Maildir.are_twins(_, file, _, other_file) returned some(true) or is_safe_copy returned true
+    Maildir.are_twins(_, file, _, other_file) returned some(true)
+      or any is_safe_copy(original, kept) returned true {
+        was_opened(self, file, original) and was_opened(other, other_file, kept)
+      }
   }
 
   if try @are_twins(file, other, other_file) { return true }
   is_safe_copy(try @open_file(file), try other.open_file(other_file))
+}
+
+spec fn was_opened(maildir: Maildir, name: FileName, file: io.File) -> Bool {
+  any Maildir.open_file(folder, opened) returned some(found) {
+    identical(folder, maildir) and opened == name and identical(found, file)
+  }
 }
 
 // Removes one name of a message. main.stet lists the functions that may do that.
@@ -145,6 +154,10 @@ spec fn was_synced(folder: io.Folder) -> Bool {
   any io.Folder.sync(synced, _) returned _ { identical(synced, folder) }
 }
 
+spec fn was_synced_whole(maildir: Maildir) -> Bool {
+  any Maildir.sync(synced) returned _ { identical(synced, maildir) }
+}
+
 // Until a move out of this folder is durable, a power cut could bring the messages back with their
 // old letters. So a marker warns the next tool, in case this one is killed.
 pub fn Maildir.begin_move(self) {
@@ -152,6 +165,9 @@ pub fn Maildir.begin_move(self) {
 }
 
 pub fn Maildir.finish_move(self, target: Maildir) {
+  claim before io.Folder.remove(_, _, _) { was_synced_whole(target) and was_synced_whole(self) }
+  claim if succeeds { was_synced_whole(target) and was_synced_whole(self) }
+
   target.sync()
   @sync()
   @top.remove(pending_move_marker, durable: false)
@@ -159,6 +175,8 @@ pub fn Maildir.finish_move(self, target: Maildir) {
 
 // Makes durable whatever a tool had done before it was killed, so that it's safe to build on.
 pub fn Maildir.settle(self) {
+  claim if succeeds { was_synced_whole(self) }
+
   if @top.exists(pending_move_marker) {
     // We don't know where the messages went, but a rename stays on its disk.
     match FileControl.sync_filesystem(@top.handle) {

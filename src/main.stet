@@ -31,6 +31,9 @@ Filter is cli.Cli { tags as "--tag TAG" }
 // A message is removed only where a claim shows that it has another copy or name.
 claim never uses Maildir.remove except [Maildir.rename, moves.copy_and_remove]
 
+// Only the legend and the side file are ever replaced.
+claim never uses io.Folder.rename except [Store.save_legend, Store.save_side]
+
 // Tags reach the legend and the side file only in the stages of a commit.
 claim never uses Store.save_legend except [Store.commit]
 claim never uses Store.save_side except [Store.commit]

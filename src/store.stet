@@ -165,12 +165,16 @@ fn side_file(tagging: Tagging, entry: fn(Str, Marks) -> List<Tag>) -> SideFile {
 
 fn Store.save_legend(self, legend: Legend) {
   claim before io.Folder.save(_, _, _, _, is_durable) { is_durable and Maildir.sync returned _ }
+  claim if succeeds { io.Folder.save(_, legend_name) returned _ }
 
   @maildir.sync()  // Otherwise a power cut could bring back a name that has an old letter.
   @maildir.top.save(legend_name, legends.format(legend), mode: private_mode)
 }
 
 fn Store.save_side(edit self, take side: SideFile) {
+  claim before io.Folder.save(_, name, _, _, is_durable) { name == side_name and is_durable }
+  claim if succeeds and old side != old @side { io.Folder.save returned _ }
+
   if side == @side { return }
   @maildir.top.save(side_name, json.encode(side), mode: private_mode)
   @side = side
@@ -178,6 +182,12 @@ fn Store.save_side(edit self, take side: SideFile) {
 
 // The kernel releases the lock however this process ends, so it's never left stale.
 fn lock_folder(maildir: Maildir, shared: Bool) -> io.Lock {
+  claim if succeeds {
+    last io.Folder.lock(folder, _, is_shared) returned _
+      and identical(folder, maildir.top)
+      and is_shared == shared
+  }
+
   // A writer holds this while it waits, so that overlapping readers can't keep it out forever.
   _turnstile = maildir.tmp.lock()
   maildir.top.lock(shared: shared)
