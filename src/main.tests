@@ -267,6 +267,38 @@ test "a reader may rename every message at any point in an eviction" {
   })
 }
 
+fn rename(from: Path, to: Path) { main_host().run_function(() => io.rename(from, to)) }
+
+test "a tag in the side file stays with a message that a syncer gives a field" {
+  with_full_folders(() => {
+    write_file("In/cur/m1:2,h", "one")
+    _ = mailtag("remove In i7 i-all")
+    _ = mailtag("add In fresh i-plain")
+    rename("In/cur/m1:2,", "In/cur/m1,U=5:2,")
+
+    expect mailtag("list In --tag i7") == "m1\ti7\n"
+    _ = mailtag("tidy In")
+    expect mailtag("list In --tag i7") == "m1\ti7\n"
+  })
+}
+
+test "longer ids still name their messages, in the side file and in a command" {
+  with_folders(() => {
+    write_file("In/cur/m1,U=5:2,Sa", "one\n")
+    write_file("In/cur/m2,S=4,U=6:2,", "two\n")
+    write_file("In/dovecot-keywords", "0 urgent\n")
+    write_file(
+      "In/mailtag-side.json",
+      `{"tags_by_message": {"m1": ["acme"], "m2,S=4": ["quote"], "m2,S=4,U=6": ["call back"]}}`,
+    )
+
+    expect mailtag("list In") == "m1\tacme\turgent\nm2\tcall back\tquote\n"
+    expect mailtag("move In Out m1 In/cur/m2,S=4,U=6:2,") == ""
+    expect mailtag("list Out m2,S=4 m1,U=99") == "m2\tcall back\tquote\nm1\tacme\turgent\n"
+    expect names_in("Out/cur") == ["m1,U=5:2,Sad", "m2,S=4,U=6:2,bc"]
+  })
+}
+
 test "a message may be deleted at any point in an eviction" {
   with_full_folders(() => {
     result = interrupt(
