@@ -245,6 +245,26 @@ fn flag_every_message(folder: Path) {
   )
 }
 
+// What a syncer may put between a message's id and its flags.
+table Fields | text: Str {
+  dropped    | ""
+  uid        | ",U=5"
+  size_first | ",S=4,U=6"
+}
+
+// Does what a mail syncer would, with no lock: it gives every message these fields.
+fn set_fields(folder: Path, fields: Fields) {
+  main_host().run_function(
+    () => for place in ["cur", "new"] {
+      for name in io.list_names("{folder}/{place}") {
+        (stem, flags) = name.cut_text(":2,")
+        renamed = "{stem.cut(',').0}{fields.text}{flags.map(them => ":2,{them}") else ""}"
+        io.rename("{folder}/{place}/{name}", "{folder}/{place}/{renamed}", durable: false)
+      }
+    }
+  )
+}
+
 // Runs a command, and runs `interruption` before one of its file operations. The test is repeated
 // for each of them.
 fn interrupt(arguments: Str, interruption: concurrent fn()) -> CommandResult {
@@ -570,6 +590,39 @@ test "whenever and however a reader flags messages, a command does what it would
   })
 }
 
+// Fills both folders, and gives the messages fields, and i-all and o-all a tag in the side file.
+fn with_synced_folders(scene: fn()) {
+  with_full_folders(() => {
+    write_file("In/mailtag-side.json", `{"tags_by_message":{"i-all":["rare"]}}`)
+    write_file("Out/mailtag-side.json", `{"tags_by_message":{"o-all,U=5":["odd"]}}`)
+    set_fields("In", :uid)
+    set_fields("Out", :uid)
+    scene()
+  })
+}
+
+test "whenever a syncer changes fields, a command does what it would have alone" {
+  set_time_limit(300s)
+  arguments = each(Writer.all.map(writer => "{writer.arguments}") + ["tidy In", "list In"])
+  var alone = List<Text>()
+  with_synced_folders(() => {
+    printed = mailtag(arguments)
+    alone = [printed] + tags_and_letters()
+  })
+
+  with_synced_folders(() => {
+    result = interrupt(arguments, () => {
+      set_fields("In", :size_first)
+      set_fields("Out", :dropped)
+    })
+
+    expect result.exit_code == 0 and [result.stdout] + tags_and_letters() == alone
+    expect (names_in("In/cur") + names_in("In/new")).all(
+      name => name.contains(",S=4,U=6") or name.starts_with("o-all")
+    )
+  })
+}
+
 test "a removed tag doesn't come back through a link that a reader made meanwhile" {
   with_folders(() => {
     write_file("In/new/one", "")
@@ -618,6 +671,20 @@ test "a reader may rename every message at any point in a move" {
 
     expect result.exit_code == 0 and mailtag("list Out") == expected
     expect not mailtag("list In").contains("i-all")
+  })
+}
+
+test "a syncer may change every message's fields at any point in a move to another disk" {
+  with_synced_folders(() => {
+    main_host().edit_disk(disk => disk.mount("Out"))
+    expected = mailtag("list In i-all") + mailtag("list Out")
+    result = interrupt("move In Out i-all", () => {
+      set_fields("In", :dropped)
+      set_fields("Out", :size_first)
+    })
+
+    expect result.exit_code == 0 and mailtag("list Out") == expected
+    expect contents_of("In") == ["most of i", "plain i"] and contents_of("Out").size == 4
   })
 }
 
@@ -748,6 +815,7 @@ type Step =
   | move(Named)
   | tidy(Message)
   | flag(Message)
+  | sync(Message, Fields)
 
 type Steps = List<Step> where it.size <= 14
 
@@ -848,6 +916,7 @@ test "the folders agree with a plain set of tags for each message" (steps: Steps
           expect is_tidy(legend_of(beliefs[message].folder))
         }
         :flag(message) => flag_every_message("./{beliefs[message].folder}")
+        :sync(message, fields) => set_fields("./{beliefs[message].folder}", fields)
       }
 
       for folder in ["In", "Out"] {

@@ -1,5 +1,5 @@
 #!/usr/bin/env python3
-"""Runs filters, movers, readers and deliveries at once on a real disk, and kills some of them.
+"""Runs filters, movers, readers, a syncer and deliveries at once on a real disk, and kills some.
 
 An observer reads the files by itself meanwhile, and checks that no message gains or loses a tag.
 """
@@ -61,7 +61,8 @@ def observe(_round):
 
         legend = {chr(ord("a") + int(line.split()[0])): line.split()[1] for line in lines}
         for name in names:
-            message, _, flags = name.partition(":2,")
+            stem, _, flags = name.partition(":2,")
+            message = stem.partition(",")[0]
             tags = {legend[flag] for flag in flags if flag.islower()}
             tags.update(side.get("tags_by_message", {}).get(message, []))
             assert message == SHARED or tags == TAGGED.get(message, set()), (name, tags)
@@ -85,6 +86,17 @@ def toggle_seen_flags(_round):
                 with contextlib.suppress(FileNotFoundError):
                     os.rename(f"{folder}/cur/{name}", f"{folder}/cur/{toggled}")
                 name = toggled
+
+
+def change_fields(round_number):
+    """A mail syncer, which takes no lock either."""
+    fields = ["", f",U={round_number}", f",S=0,U={round_number}"][round_number % 3]
+    for folder in FOLDERS:
+        for name in [name for name in os.listdir(f"{folder}/cur") if not name.startswith("plain")]:
+            stem, _, flags = name.partition(":2,")
+            renamed = f"{stem.partition(',')[0]}{fields}:2,{flags}"
+            with contextlib.suppress(FileNotFoundError):
+                os.rename(f"{folder}/cur/{name}", f"{folder}/cur/{renamed}")
 
 
 def filter_named(name):
@@ -138,6 +150,7 @@ def main():
         "tidy": tidy,
         "deliver": deliver,
         "reader": toggle_seen_flags,
+        "syncer": change_fields,
         "list": list_everything,
         "observer": observe,
     }
