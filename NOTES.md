@@ -4,7 +4,6 @@
 - **Do her other tools go through this one?** SPEC.md doesn't say. Any program may deliver mail, delete it, or rename it to change flags such as "seen", with no lock. But tags have to be changed, and messages moved between folders, by `mailtag`. A plain `mv` carries letters to a legend where they mean something else, and a program that only reads letters doesn't see a tag in the side file.
 - **Which legend?** SPEC.md names no format, so folders are Maildirs, and the legend is `dovecot-keywords`, which existing mail is likeliest to have. Dovecot itself doesn't take our lock or expect letters to be reused, so it mustn't serve the same folders.
 - **Does a brand-new tag count as "the rarest"?** We say no: it gets a letter, and the rarest tag that had one goes to the side file.
-- **Does any of her tools change a message's id?** The id is all of the name before `:2,`, and the side file goes by it. A program that renames `ID:2,` to `ID,U=5:2,`, as some syncers do, silently drops the message's side-file tags. We could ignore what follows a comma, but that would change existing ids.
 - **What should happen to two different files that share an id?** We refuse any change that would give them one name, which can block every new tag in that folder until someone steps in. We could give one of them a new id.
 - **Which copy is right after an interrupted move?** We keep the tags and flags of both, so one that she took off just one copy comes back. We could let the source win.
 - **Does anyone but the folder's owner run it, such as root?** We assume not. A new legend, side file, delivery or copy belongs to whoever ran the command, and is private, so one that root made shuts her out. We could give each the folder's owner.
@@ -18,9 +17,11 @@
 5. I never run out of tags, and when letters run out, it's the rarest tag that gives one up.
 6. Mail keeps arriving, whatever the tool is doing.
 7. No message is ever lost or altered, and a change that was reported as done survives a power cut.
+8. A rename that changes only a message's fields or flags never changes its tags, whatever a command is doing then.
 
 ## Other rules
 - A tag is any text that isn't empty and has no control character below the space. Case matters.
+- A side file that was written with fields in its ids keeps all of its tags. Entries that now have one id are joined, and the folder's next change saves them that way.
 - A new tag takes a blank letter, or else an unused one, or else the rarest tag's. Ties go to the earliest letter. Of several new tags in one move, the commonest go first, and once one of those is the rarest, the rest go to the side file.
 - An evicted tag gets a letter again when it's added while one is unused, or when `tidy` finds it commoner than a tag that has one.
 - A letter that's on a message but not in the legend is never given out, and that message can't be moved until the legend explains it.
@@ -29,7 +30,7 @@
 - A command that names a missing message changes nothing. One that's interrupted may have dealt with only some of its messages.
 - Moving a message that's only in the target succeeds, so that a move can be repeated. A different message with the same id there is refused.
 - A power cut during a move, or any interruption of one between disks, can leave a message in both folders, with its tags in each. Repeating the move removes the source's copy, and the other gets the tags of both.
-- When a move finds the message in the target, or a reader flags it while it's being copied, it ends up with the flags of both names. But it's trash (T) only if both were.
+- When a move finds the message in the target, or a reader flags it while it's being copied, it ends up with the flags of both names. But it's trash (T) only if both were. It keeps the fields that it has in the target.
 - A message moves from new/ to cur/ when it gets a letter. Files in one folder that share an id count as one message. A reader that changes flags by a link and an unlink, in place of a rename, can leave such a pair. Identical files become one when a change gives them the same name.
 - If two different files in a folder share an id, neither is ever overwritten. A change that would give them the same name fails, even an eviction for another message's tag, and a move takes one and refuses the other. Rename or delete one to go on.
 - A file's name has to hold its letters, so a change fails if it would make one longer than the disk allows, usually 255 bytes.

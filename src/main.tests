@@ -319,6 +319,15 @@ test "longer ids still name their messages, in the side file and in a command" {
   })
 }
 
+test "a tag that an older side file has under several ids is removed from them all" {
+  with_folders(() => {
+    write_file("In/cur/m,U=3:2,", "")
+    write_file("In/mailtag-side.json", `{"tags_by_message":{"m,U=1":["x","y"],"m":["y","x","z"]}}`)
+    _ = mailtag("remove In x m")
+    expect read_file("In/mailtag-side.json") == `{"tags_by_message":{"m":["y","z"]}}`
+  })
+}
+
 test "a message may be deleted at any point in an eviction" {
   with_full_folders(() => {
     result = interrupt(

@@ -1,5 +1,6 @@
-// The names of message files. In `cur/1700.x:2,RSad`, the message's id is `1700.x`, R and S are
-// flags that belong to mail readers, and a and d are the letters of its tags.
+// The names of message files. In `cur/1700.x,U=5:2,RSad`, the message's id is `1700.x`, `U=5` is a
+// field that belongs to a syncer, R and S are flags that belong to mail readers, and a and d are
+// the letters of its tags.
 import ./letters { Letters, letters_in, no_letters, spell }
 
 // Mail arrives in new/, and moves to cur/ when it's given flags or letters.
@@ -11,7 +12,10 @@ const flags_mark = ":2,"
 const trashed: Char = 'T'
 
 // Returns the part of a message's name that never changes.
-pub fn id_in(name: Str) -> Str { name.cut_text(flags_mark).0 }
+pub fn id_in(name: Str) -> Str { stem_of(name).cut(',').0 }
+
+// Returns the id and its fields.
+fn stem_of(name: Str) -> Str { name.cut_text(flags_mark).0 }
 
 // Returns the id of the message that a user means by its id, its file's name or its path.
 pub fn id_from_argument(argument: Str) -> Str {
@@ -56,7 +60,7 @@ pub fn FileName.with_flags_of(self, other: FileName) -> FileName {
 }
 
 fn FileName.spelled(self, flags: [Char], letters: Letters) -> Text {
-  var name = "{@id()}{flags_mark}"
+  var name = "{stem_of(@name)}{flags_mark}"
   for flag in flags { name.push_char(flag) }
   name.add(spell(letters))
   if @flags_and_fields().1 is some(fields) { name.add(",{fields}") }

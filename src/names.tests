@@ -20,14 +20,18 @@ test merged {
   :new, "m", "m:2,S"                => "cur/m:2,S"
   :cur, "m:2,Sa,extra", "m:2,FSb,X" => "cur/m:2,FSa,extra"
   :cur, "m:2,SR", "m:2,RT"          => "cur/m:2,SR"
+  :new, "m,U=5", "m,U=6:2,S"        => "cur/m,U=5:2,S"
   :cur, "m:2,T", "m"                => "cur/m:2,"
   :cur, "m:2,T", "m:2,ST"           => "cur/m:2,ST"
 }
 
 test id_from_argument {
-  "m"             => "m"
-  "m:2,Sa"        => "m"
-  "In/cur/m:2,Sa" => "m"
+  "m"                   => "m"
+  "m:2,Sa"              => "m"
+  "In/cur/m:2,Sa"       => "m"
+  "m,S=4,U=6"           => "m"
+  "a,b/cur/m,U=5:2,S,x" => "m"
+  "m:1,U=5:2,"          => "m:1"
 }
 
 table Piece | text: Str {
@@ -44,10 +48,14 @@ fn name_from(pieces: [Piece]) -> FileName {
   FileName { place: :cur, name: pieces.map(piece => piece.text).join("") }
 }
 
-test "any name takes any letters, and keeps its id" (pieces: List<Piece>, letters: Letters) {
+test "any name takes any letters, and keeps its id and fields" (
+  pieces: List<Piece>,
+  letters: Letters,
+) {
   file = name_from(pieces)
   expect file.with_letters(letters).letters() == letters
   expect file.with_letters(letters).id() == file.id()
+  expect file.with_letters(letters).name.starts_with(file.name.cut_text(":2,").0)
 }
 
 test "any name takes another's flags once, and keeps its id and letters" (

@@ -6,6 +6,7 @@ import ./legend as legends { Legend, Tag }
 import ./letters { union }
 import ./maildir { Maildir }
 import ./marks { Marks }
+import ./names
 import ./problems { Problem }
 import ./rewrite { Rewrite }
 import ./tagging { Tagging }
@@ -19,6 +20,28 @@ data SideFile { tags_by_message: Map<Text, List<Tag>> = Map() }
 SideFile is Json { is_saved = true }
 
 fn SideFile.tags_of(self, id: Str) -> List<Tag> { @tags_by_message.get(id) else [] }
+
+// An older side file has fields in its ids, and so may have several entries for one message.
+fn SideFile.joined(self) -> SideFile {
+  claim every id: Text, tag: Tag {
+    result.tags_of(id).has(tag)
+      == any key, tags in @tags_by_message { names.id_in(key) == id and tags.has(tag) }
+  }
+
+  var joined = SideFile {}
+  for key, tags in @tags_by_message {
+    invariant every id: Text, tag: Tag {
+      joined.tags_of(id).has(tag) == any done, its_tags in @tags_by_message {
+        not _rest.has(done) and names.id_in(done) == id and its_tags.has(tag)
+      }
+    }
+
+    edit entry = joined.tags_by_message.get_or_insert(names.id_in(key), [])
+    entry.append(tags.filter(tag => not entry.has(tag)))
+  }
+
+  joined
+}
 
 // Returns the folder's tags as they were at one moment.
 pub fn snapshot(path: Path) -> Tagging {
@@ -194,8 +217,9 @@ fn lock_folder(maildir: Maildir, shared: Bool) -> io.Lock {
 }
 
 fn tagging_of(index: Index, legend: Legend, side: SideFile) -> Tagging {
+  by_id = side.joined()
   var messages = Map<Text, Marks>()
-  for (id, letters) in index.letters() { messages[id] = Marks { letters, side: side.tags_of(id) } }
+  for (id, letters) in index.letters() { messages[id] = Marks { letters, side: by_id.tags_of(id) } }
 
   Tagging { legend, messages }
 }
