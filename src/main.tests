@@ -472,6 +472,33 @@ test "a file isn't replaced by another that shares its id" {
   })
 }
 
+test "two different files that share an id don't keep another message from getting a new tag" {
+  with_folders(() => {
+    write_file("In/dovecot-keywords", List.filled_by(26, at => "{at} t{at + 1}\n").join(""))
+    write_file("In/cur/m1:2,a", "one\n")
+    write_file("In/cur/m1:2,", "other\n")
+    write_file("In/cur/m2:2,bcdefghijklmnopqrstuvwxyz", "two\n")
+
+    expect mailtag("add In fresh m2") == ""
+    others = List.filled_by(25, at => "{Char(u8(at) + 'b')}\t1\tt{at + 2}\n").join("")
+    expect mailtag("legend In") == "a\t1\tfresh\n{others}-\t1\tt1\n"
+    expect mailtag("list In --tag t1") == "m1\tt1\n"
+    expect contents_of("In") == ["one\n", "other\n", "two\n"]
+  })
+}
+
+test "a tag can be removed though it's all that tells two different files' names apart" {
+  with_folders(() => {
+    write_file("In/dovecot-keywords", "0 urgent\n1 acme\n")
+    write_file("In/cur/d:2,Sab", "one\n")
+    write_file("In/cur/d:2,Sb", "other\n")
+
+    expect mailtag("remove In urgent d") == "" and mailtag("list In") == "d\tacme\n"
+    expect contents_of("In") == ["one\n", "other\n"]
+    expect names_in("In/cur").all(name => name.ends_with(":2,Sb"))
+  })
+}
+
 test "a move doesn't take a file for a copy of another that shares its id" {
   with_folders(() => {
     maybe_put_out_on_another_disk()
