@@ -42,6 +42,18 @@ test "merging flags drops no name, since a reader may be about to unlink the oth
   expect io.list_names("In/cur") == ["a:2,"]
 }
 
+test "a file gets merged flags though a different one has that name" {
+  maildir = folder_with([])
+  io.save("In/cur/a:2,T", "first")
+  io.save("In/cur/a:2,", "second")
+  var index = Index.of(maildir)
+  index.merge_flags(maildir, FileName { place: :cur, name: "a:2," })
+
+  names = io.list_names("In/cur")
+  expect names.map(name => io.read_text("In/cur/{name}")).sorted() == ["first", "second"]
+  expect names.all(name => name.ends_with(":2,"))
+}
+
 test "it lists the folder again when events were lost" {
   maildir = folder_with([])
   var index = Index.of(maildir)

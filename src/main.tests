@@ -561,6 +561,94 @@ test "a message that a folder holds several times acts as one" (files: Duplicate
   expect outcome_with(files, arguments) == outcome_with([single], arguments)
 }
 
+// What may be under one of a message's names. Only the first two can be compared with another.
+type Contents = first | second | unreadable | link | broken_link | folder
+
+data Namesake { name: Duplicate, has_field: Bool, contents: Contents }
+type Namesakes = List<Namesake> where 2 <= it.size <= 5
+
+fn Namesake.write(self) {
+  name = @name.path().cut_last('/').1 else panic("a path has a slash")
+  main_host().run_function(() => {
+    folder = if @name.path().starts_with("In/new") { "new" } else { "cur" }
+    path: Path = "In/{folder}/{name.replace("twice", if @has_field { "twice,1" } else { "twice" })}"
+    if file_details.metadata(path, follow: false) is not none { return }
+    match @contents {
+      :first | :second | :unreadable => io.save(path, @contents.name)
+      :link => file_details.make_symlink("../dovecot-keywords", path)
+      :broken_link => file_details.make_symlink("../gone", path)
+      :folder => io.make_folders(path)
+    }
+
+    if @contents is :unreadable { file_details.chmod(path, 0) }
+  })
+}
+
+// Describes the files of `twice`, each by its contents and whether it's been seen.
+fn namesakes() -> Set<(Text, Bool)> {
+  main_host().run_function(() => Set.of(["new", "cur"].flat_map(place => {
+    folder = io.Folder.open_to_read("In/{place}")
+    folder.list().filter(entry => entry.name.starts_with("twice")).map(entry => {
+      contents = match entry.stat.kind {
+        :link => file_details.link_target_in(folder, entry.name).utf8_lossy()
+        :file => read_file("In/{place}/{entry.name}") else panic("it was just listed")
+        else => "a folder"
+      }
+
+      (contents, entry.name.has('S'))
+    })
+  })))
+}
+
+test "whatever files share an id, they act as one message and all are kept" (files: Namesakes) {
+  set_time_limit(120s)
+  arguments = each(
+    "add In fresh i-plain",
+    "add In fresh twice",
+    "remove In i0 twice",
+    "move Out In o-all",
+    "tidy In",
+  )
+
+  [several, single] = [false, true].map(is_single => {
+    var outcome = List<Text>()
+    with_full_folders(() => {
+      _ = mailtag("remove In i7 i-all")  // So that it's the rarest, even if `twice` has it.
+      write_file("In/mailtag-side.json", `{"tags_by_message":{"twice":["x"],"i-all":["x"]}}`)
+      if is_single {
+        (has_a, has_h) = (files.any(file => file.name.has_a), files.any(file => file.name.has_h))
+        write_file(Duplicate { is_new: false, is_seen: false, has_a, has_h }.path(), "")
+      } else {
+        for file in files { file.write() }
+      }
+
+      before = namesakes()
+      _ = mailtag(arguments)
+      expect namesakes() == before
+      outcome = tags_and_letters()
+    })
+
+    outcome
+  }) else panic("there are two")
+
+  expect several == single
+}
+
+test "whatever fails in an eviction, files that share an id keep their contents and tags" {
+  with_full_folders(() => {
+    write_file("In/cur/twice:2,h", "first")
+    write_file("In/cur/twice:2,", "second")
+    _ = mailtag("remove In i7 i-all")
+    before = namesakes()
+
+    _ = simulate(() => run_command("add In fresh i-plain"))
+    power_loss()
+    expect namesakes() == before and mailtag("list In twice") == "twice\ti7\n"
+    _ = mailtag("add In fresh i-plain")
+    expect namesakes() == before and mailtag("list In twice") == "twice\ti7\n"
+  })
+}
+
 test "two links to one file both keep its tags, and move as one" {
   with_folders(() => {
     write_file("In/dovecot-keywords", "0 lead\n")
