@@ -4,7 +4,7 @@
 - **Do her other tools go through this one?** SPEC.md doesn't say. Any program may deliver mail, delete it, or rename it to change flags such as "seen", with no lock. But tags have to be changed, and messages moved between folders, by `mailtag`. A plain `mv` carries letters to a legend where they mean something else, and a program that only reads letters doesn't see a tag in the side file.
 - **Which legend?** SPEC.md names no format, so folders are Maildirs, and the legend is `dovecot-keywords`, which existing mail is likeliest to have. Dovecot itself doesn't take our lock or expect letters to be reused, so it mustn't serve the same folders.
 - **Does a brand-new tag count as "the rarest"?** We say no: it gets a letter, and the rarest tag that had one goes to the side file.
-- **What should happen to two different files that share an id?** We refuse any change that would give them one name, which can block every new tag in that folder until someone steps in. We could give one of them a new id.
+- **Should a move take both of two different files that share an id?** The ticket only changes what happens within a folder, so a move still takes one and refuses the other. That now goes for files that differ only in their fields too. We could move both.
 - **Which copy is right after an interrupted move?** We keep the tags and flags of both, so one that she took off just one copy comes back. We could let the source win.
 - **Does anyone but the folder's owner run it, such as root?** We assume not. A new legend, side file, delivery or copy belongs to whoever ran the command, and is private, so one that root made shuts her out. We could give each the folder's owner.
 - **Are any messages symbolic links?** We assume not. A move on one disk renames the link, so a relative one may then lead nowhere, and a move between disks refuses it. We could refuse both.
@@ -18,6 +18,7 @@
 6. Mail keeps arriving, whatever the tool is doing.
 7. No message is ever lost or altered, and a change that was reported as done survives a power cut.
 8. A rename that changes only a message's fields or flags never changes its tags, whatever a command is doing then.
+9. Files that share an id never keep another message from getting a tag, and neither is overwritten.
 
 ## Other rules
 - A tag is any text that isn't empty and has no control character below the space. Case matters.
@@ -32,7 +33,8 @@
 - A power cut during a move, or any interruption of one between disks, can leave a message in both folders, with its tags in each. Repeating the move removes the source's copy, and the other gets the tags of both.
 - When a move finds the message in the target, or a reader flags it while it's being copied, it ends up with the flags of both names. But it's trash (T) only if both were. It keeps the fields that it has in the target.
 - A message moves from new/ to cur/ when it gets a letter. Files in one folder that share an id count as one message. A reader that changes flags by a link and an unlink, in place of a rename, can leave such a pair. Identical files become one when a change gives them the same name.
-- If two different files in a folder share an id, neither is ever overwritten. A change that would give them the same name fails, even an eviction for another message's tag, and a move takes one and refuses the other. Rename or delete one to go on.
+- When a change within a folder would give two different files one name, the one that's being renamed gets an extra field, as in `ID,1:2,S`. That's the lowest number that's free, or just a comma if the name has no room for one. Both keep their contents, flags and id. A symbolic link, or a file that can't be read, counts as different.
+- A move of two different files that share an id takes one and refuses the other. Give one another id, or delete it, to go on.
 - A file's name has to hold its letters, so a change fails if it would make one longer than the disk allows, usually 255 bytes.
 - Changing a folder takes owning it. `list` and `legend` also work on one that's read-only or someone else's, but there they may miss a message that's being renamed.
 - Every command but `init` and `deliver` needs inotify, and fails if the user has run out of watches.

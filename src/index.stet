@@ -73,23 +73,44 @@ pub fn Index.merge_twins(edit self, maildir: Maildir) {
 pub fn Index.relabel(edit self, maildir: Maildir, id: Str, change: fn(Letters) -> Letters) {
   while @take_file(id, file => change(file.letters()) != file.letters()) is some(file) {
     renamed = file.with_letters(change(file.letters()))
-    if maildir.rename(file, maildir, renamed) { @add(renamed) } else { @catch_up(maildir) }
+    @rename_apart(maildir, renamed, name => maildir.rename(file, maildir, name))
   }
 }
 
 // Gives a message the flags of another of its files, which is about to be removed. It doesn't sync.
 pub fn Index.merge_flags(edit self, maildir: Maildir, other: FileName) {
-  // If the name that we want is taken, both stay. A reader may have linked ours from that one, and
-  // be about to unlink it.
+  // If the same message has the name that we want, both stay. A reader may have linked ours from
+  // that one, and be about to unlink it.
   claim never uses Maildir.remove
 
   while @take_file(other.id(), file => file.with_flags_of(other) != file) is some(file) {
-    flagged = file.with_flags_of(other)
-    is_named = maildir.rename_new(file, maildir, flagged) catch io.Error { reason: :exists, .. } {
-      true
+    @rename_apart(maildir, file.with_flags_of(other), name => {
+      maildir.rename_new(file, maildir, name) catch e {
+        if e.reason is not :exists or maildir.is_kept_as(file, maildir, name) == false { fail e }
+        true
+      }
+    })
+  }
+}
+
+// Gives a file the wanted name, with an extra field if a different file has that. `rename` fails
+// with :exists in that case, and returns false if the file's old name is gone.
+fn Index.rename_apart(
+  edit self,
+  maildir: Maildir,
+  wanted: FileName,
+  rename: fn(FileName) -> Bool fails io.Error,
+) {
+  var clashes = 0
+  loop {
+    name = if clashes == 0 { wanted } else { wanted.with_extra_field(clashes) }
+    is_renamed = rename(name) catch io.Error { reason: :exists, .. } {
+      clashes += 1
+      continue
     }
 
-    if is_named { @add(flagged) } else { @catch_up(maildir) }
+    if is_renamed { @add(name) } else { @catch_up(maildir) }
+    return
   }
 }
 

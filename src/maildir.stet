@@ -104,7 +104,7 @@ pub fn Maildir.rename(self, from: FileName, target: Maildir, to: FileName) -> Bo
 }
 
 // Whether the other name is a link to this file or a safe copy of it, or none if either is gone.
-fn Maildir.is_kept_as(self, file: FileName, other: Maildir, other_file: FileName) -> Bool? {
+pub fn Maildir.is_kept_as(self, file: FileName, other: Maildir, other_file: FileName) -> Bool? {
   claim if succeeds and result == true {
     Maildir.are_twins(_, file, _, other_file) returned some(true)
       or any is_safe_copy(original, kept) returned true {
@@ -113,7 +113,11 @@ fn Maildir.is_kept_as(self, file: FileName, other: Maildir, other_file: FileName
   }
 
   if try @are_twins(file, other, other_file) { return true }
-  is_safe_copy(try @open_file(file), try other.open_file(other_file))
+  is_safe_copy(try @open_file(file), try other.open_file(other_file)) catch e {
+    // What can't be compared isn't a copy.
+    if e.reason is not :link | :is_folder | :not_file | :denied { fail e }
+    false
+  }
 }
 
 spec fn was_opened(maildir: Maildir, name: FileName, file: io.File) -> Bool {

@@ -466,8 +466,8 @@ test "a file isn't replaced by another that shares its id" {
     _ = mailtag("tidy In")
     expect names_in("In/cur") == ["one:2,a", "one:2,b"]
 
-    result = run_command("add In fresh one")  // Both files would have to be called one:2,abc.
-    expect result.exit_code == 1 and result.stderr.contains("already exists")
+    _ = mailtag("add In fresh one")
+    expect names_in("In/cur") == ["one,1:2,abc", "one:2,abc"]
     expect contents_of("In") == ["first", "second"]
   })
 }

@@ -1,6 +1,7 @@
 // The names of message files. In `cur/1700.x,U=5:2,RSad`, the message's id is `1700.x`, `U=5` is a
 // field that belongs to a syncer, R and S are flags that belong to mail readers, and a and d are
 // the letters of its tags.
+import system
 import ./letters { Letters, letters_in, no_letters, spell }
 
 // Mail arrives in new/, and moves to cur/ when it's given flags or letters.
@@ -9,6 +10,7 @@ pub type Place = new | cur
 pub data FileName { place: Place, name: Text }
 
 const flags_mark = ":2,"
+const max_name_bytes = 255
 const trashed: Char = 'T'
 
 // Returns the part of a message's name that never changes.
@@ -57,6 +59,20 @@ pub fn FileName.with_flags_of(self, other: FileName) -> FileName {
   if not (ours.has(trashed) and theirs.has(trashed)) { flags.swap_remove(trashed) }
   if flags == ours { return self }
   FileName { place: :cur, name: @spelled(flags.keys().sorted(), @letters()) }
+}
+
+// Returns a name that differs only by one more field. Each number from 1 up gives another.
+pub fn FileName.with_extra_field(self, number: Size) -> FileName {
+  name = @spelled(@flags(), @letters())
+
+  // A name that has just lost a letter always has room for a comma.
+  has_room = system.raw_name_bytes("{name},{number}").size <= max_name_bytes
+  field = if has_room { ",{number}" } else { ",".repeat(number) }
+
+  // A comma after ":2" would start the flags, so there the field goes last.
+  stem = stem_of(name)
+  at = if stem.ends_with(":2") { name.size } else { stem.size }
+  FileName { place: @place, name: "{name[..at]}{field}{name[at..]}" }
 }
 
 fn FileName.spelled(self, flags: [Char], letters: Letters) -> Text {

@@ -25,6 +25,19 @@ test merged {
   :cur, "m:2,T", "m:2,ST"           => "cur/m:2,ST"
 }
 
+fn set_apart(name: Str, number: Size) -> Text {
+  FileName { place: :cur, name }.with_extra_field(number).name
+}
+
+test set_apart {
+  "m:2,Sa", 1           => "m,1:2,Sa"
+  "m,U=5:2,S,extra", 12 => "m,U=5,12:2,S,extra"
+  "m:2:2,S", 1          => "m:2:2,S,1"
+}
+
+expect set_apart("{"m".repeat(250)}:2,", 1) == "{"m".repeat(250)},1:2,"
+expect set_apart("{"m".repeat(251)}:2,", 1) == "{"m".repeat(251)},:2,"
+
 test id_from_argument {
   "m"                   => "m"
   "m:2,Sa"              => "m"
@@ -56,6 +69,14 @@ test "any name takes any letters, and keeps its id and fields" (
   expect file.with_letters(letters).letters() == letters
   expect file.with_letters(letters).id() == file.id()
   expect file.with_letters(letters).name.starts_with(file.name.cut_text(":2,").0)
+}
+
+test "any name takes an extra field, and keeps its id, flags and letters" (pieces: List<Piece>) {
+  file = name_from(pieces)
+  apart = file.with_extra_field(1)
+  expect apart != file and apart != file.with_extra_field(2)
+  expect apart.id() == file.id() and apart.flags() == file.flags()
+  expect apart.letters() == file.letters()
 }
 
 test "any name takes another's flags once, and keeps its id and letters" (
