@@ -401,6 +401,34 @@ test "a move that would lose something is refused" {
   })
 }
 
+fn make_symlink(target: Path, at: Path) {
+  main_host().run_function(() => file_details.make_symlink(target, at))
+}
+
+test "a move doesn't leave a symbolic link that leads nowhere" {
+  with_folders(() => {
+    _ = mailtag("init deep/W")
+    write_file("store/f", "precious")
+    make_symlink("../../store/f", "In/cur/s:2,Sa")
+    write_file("In/dovecot-keywords", "0 urgent\n")
+
+    expect run_command("move In deep/W s") == refusal("s is a symbolic link, so it can't be moved")
+    expect main_host().run_function(() => io.read_text("In/cur/s:2,Sa")) == "precious"
+    expect names_in("deep/W") == ["cur", "new", "tmp"]
+  })
+}
+
+test "a move to another disk doesn't stop halfway at a symbolic link" {
+  with_folders(() => {
+    main_host().edit_disk(disk => disk.mount("Out"))
+    write_file("In/new/one", "")
+    make_symlink("../../store/f", "In/new/s")
+
+    expect run_command("move In Out one s") == refusal("s is a symbolic link, so it can't be moved")
+    expect mailtag("list In") == "one\ns\n" and mailtag("list Out") == ""
+  })
+}
+
 // Long enough to be compared in several pieces.
 fn long_message() -> List<u8> { List.filled_by(150_000, at => u8(at % 251)) }
 
