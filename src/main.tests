@@ -2,6 +2,7 @@
 import file_details
 import io
 import sim
+import system
 import tasks
 import server/scenarios {
   CommandResult, HostProcess, check_all_or_nothing, check_concurrent, main_host, power_loss,
@@ -426,6 +427,83 @@ test "a move to another disk doesn't stop halfway at a symbolic link" {
 
     expect run_command("move In Out one s") == refusal("s is a symbolic link, so it can't be moved")
     expect mailtag("list In") == "one\ns\n" and mailtag("list Out") == ""
+  })
+}
+
+// Every name below a folder, with its owner, its mode and any contents.
+fn tree_of(top: Path) -> List<Text> {
+  main_host().run_function(() => {
+    folder = io.Folder.open_to_read(top)
+    folder.walk(enter: _ => true).map(entry => {
+      details = file_details.metadata_in(folder, entry.name) else panic("it was just listed")
+      contents = if details.kind is :file { folder.read_text(entry.name) } else { "" }
+      "{entry.name} {details.user} {details.mode} {contents}"
+    })
+  })
+}
+
+// Makes the message `linked` a link to a file that says "precious". The test is repeated for each
+// place that the link can be in, and each way that it can lead there.
+fn write_link() {
+  for path in ["store/f", "In/new/.f", "In/cur/.g"] { write_file(path, "precious") }
+  (at, beside): (Path, Path) = each(("In/new/linked", ".f"), ("In/cur/linked:2,Sh", ".g"))
+  make_symlink(each(beside, "../../store/f", "../new/.f", "/here/store/f"), at)
+}
+
+test "a symbolic link can be listed and tagged, and still leads to its message" {
+  with_full_folders(() => {
+    write_link()
+    _ = mailtag("remove In i7 i-all")  // So that it's the rarest, even if the link has it.
+    _ = mailtag(each("add In fresh i-plain", "remove In i7 linked", "move Out In o-all", "tidy In"))
+    _ = mailtag("add In i0 linked")
+    expect mailtag("list In linked --tag i0").starts_with("linked\ti0")
+
+    links = main_host().run_function(() => ["new", "cur"].flat_map(place => {
+      names = io.list_names("In/{place}").filter(name => name.starts_with("linked"))
+      names.map(name => io.read_text(system.any_path("In/{place}/{name}")))
+    }))
+
+    expect links == ["precious"]
+  })
+}
+
+test "a move that would take any symbolic link changes nothing" {
+  with_full_folders(() => {
+    maybe_put_out_on_another_disk()
+    write_link()
+    match each(0..3) {
+      0 => {}
+      1 => write_file("In/cur/linked,U=5:2,", "precious")
+      else => write_file("Out/new/linked", "precious")
+    }
+
+    before = tree_of("In") + tree_of("Out")
+    expect run_command("move In Out {each("i-all linked", "linked i-all")}")
+      == refusal("linked is a symbolic link, so it can't be moved")
+    expect tree_of("In") + tree_of("Out") == before
+  })
+}
+
+test "a symbolic link isn't moved, whenever it's renamed" {
+  with_folders(() => {
+    make_symlink("../../store/f", "In/new/s")
+    expect interrupt("move In Out s", () => set_fields("In", :uid))
+      == refusal("s is a symbolic link, so it can't be moved")
+    expect names_in("In/new") == ["s,U=5"]
+  })
+}
+
+test "a copy on another disk can be read, though the original was only hers to read as a guest" {
+  with_folders(() => {
+    main_host().edit_disk(disk => disk.mount("Out"))
+    write_file("In/new/one", "precious")
+    main_host().run_function(() => {
+      file_details.chmod("In/new/one", 0o044)
+      file_details.chown("In/new/one", 1001, none)
+    })
+
+    _ = mailtag("move In Out one")
+    expect main_host().run_function(() => io.read_text("Out/new/one")) == "precious"
   })
 }
 
