@@ -7,7 +7,7 @@
 - **Should a move take both of two different files that share an id?** The ticket only changes what happens within a folder, so a move still takes one and refuses the other. That now goes for files that differ only in their fields too. We could move both.
 - **Which copy is right after an interrupted move?** We keep the tags and flags of both, so one that she took off just one copy comes back. We could let the source win.
 - **Does anyone but the folder's owner run it, such as root?** We assume not. A new legend, side file, delivery or copy belongs to whoever ran the command, and is private, so one that root made shuts her out. We could give each the folder's owner.
-- **Are any messages symbolic links?** We assume not. A move on one disk renames the link, so a relative one may then lead nowhere, and a move between disks refuses it. We could refuse both.
+- **Does any symbolic link lead to another message's file?** We assume not. Tagging or moving that message renames its file, as a reader's flag does, and the link then leads nowhere. Rule 10 can't cover that, since such a link could be in any folder.
 
 ## Rules that must always hold
 1. A message never gains or loses a tag because a letter was reassigned, even for a moment, or after a crash.
@@ -19,6 +19,7 @@
 7. No message is ever lost or altered, and a change that was reported as done survives a power cut.
 8. A rename that changes only a message's fields or flags never changes its tags, whatever a command is doing then.
 9. Files that share an id never keep another message from getting a tag, and neither is overwritten.
+10. A message that I could read before a command, I can read after it.
 
 ## Other rules
 - A tag is any text that isn't empty and has no control character below the space. Case matters.
@@ -28,11 +29,12 @@
 - A letter that's on a message but not in the legend is never given out, and that message can't be moved until the legend explains it.
 - A damaged legend or side file stops every command in that folder but `init` and `deliver`.
 - Commands wait for a lock as long as it takes, and `list` and `legend` wait behind a change that's already waiting. So don't run `mailtag` on a folder while you hold its lock yourself.
-- A command that names a missing message changes nothing. One that's interrupted may have dealt with only some of its messages.
+- A command that names a missing message changes nothing, and nor does a move that names a symbolic link. But even those first finish any rename that a kill or a power cut left half done. A command that's interrupted may have dealt with only some of its messages.
 - Moving a message that's only in the target succeeds, so that a move can be repeated. A different message with the same id there is refused.
+- A copy on another disk keeps the original's time and mode, and its owner can always read it.
 - A power cut during a move, or any interruption of one between disks, can leave a message in both folders, with its tags in each. Repeating the move removes the source's copy, and the other gets the tags of both.
 - When a move finds the message in the target, or a reader flags it while it's being copied, it ends up with the flags of both names. But it's trash (T) only if both were. It keeps the fields that it has in the target.
-- A message moves from new/ to cur/ when it gets a letter. Files in one folder that share an id count as one message. A reader that changes flags by a link and an unlink, in place of a rename, can leave such a pair. Identical files become one when a change gives them the same name.
+- A message moves from new/ to cur/ when it gets a letter, unless it's a symbolic link whose target doesn't start with `/` or `../`, which would lead elsewhere from there. Files in one folder that share an id count as one message. A reader that changes flags by a link and an unlink, in place of a rename, can leave such a pair. Identical files become one when a change gives them the same name.
 - When a change within a folder would give two different files one name, the one that's being renamed gets an extra field, as in `ID,1:2,S`. That's the lowest number that's free, or just a comma if the name has no room for one. Both keep their contents, flags and id. A symbolic link, or a file that can't be read, counts as different.
 - A move of two different files that share an id takes one and refuses the other. Give one another id, or delete it, to go on.
 - A file's name has to hold its letters, so a change fails if it would make one longer than the disk allows, usually 255 bytes.

@@ -73,7 +73,7 @@ pub fn Index.merge_twins(edit self, maildir: Maildir) {
 pub fn Index.relabel(edit self, maildir: Maildir, id: Str, change: fn(Letters) -> Letters) {
   while @take_file(id, file => change(file.letters()) != file.letters()) is some(file) {
     renamed = file.with_letters(change(file.letters()))
-    @rename_apart(maildir, renamed, name => maildir.rename(file, maildir, name))
+    @rename_apart(maildir, file, renamed, name => maildir.rename(file, maildir, name))
   }
 }
 
@@ -84,7 +84,7 @@ pub fn Index.merge_flags(edit self, maildir: Maildir, other: FileName) {
   claim never uses Maildir.remove
 
   while @take_file(other.id(), file => file.with_flags_of(other) != file) is some(file) {
-    @rename_apart(maildir, file.with_flags_of(other), name => {
+    @rename_apart(maildir, file, file.with_flags_of(other), name => {
       maildir.rename_new(file, maildir, name) catch e {
         if e.reason is not :exists or maildir.is_kept_as(file, maildir, name) == false { fail e }
         true
@@ -98,9 +98,12 @@ pub fn Index.merge_flags(edit self, maildir: Maildir, other: FileName) {
 fn Index.rename_apart(
   edit self,
   maildir: Maildir,
-  wanted: FileName,
+  file: FileName,
+  take wanted: FileName,
   rename: fn(FileName) -> Bool fails io.Error,
 ) {
+  if wanted.place != file.place and maildir.is_tied_to_place(file) { wanted.place = file.place }
+
   var clashes = 0
   loop {
     name = if clashes == 0 { wanted } else { wanted.with_extra_field(clashes) }
@@ -126,6 +129,23 @@ pub fn Index.open(edit self, maildir: Maildir, id: Str) -> io.File? {
     @add(name)
     return file
   }
+}
+
+// Whether any of a message's files is a symbolic link.
+pub fn Index.has_link(edit self, maildir: Maildir, id: Str) -> Bool {
+  var found = List<FileName>(), has_link = false
+  while @take_file(id, _ => true) is some(name) {
+    stat = maildir.stat(name) else {
+      @catch_up(maildir)
+      continue
+    }
+
+    if stat.kind is :link { has_link = true }
+    found.push(name)
+  }
+
+  for name in take found { @add(name) }
+  has_link
 }
 
 // Removes a name from the index. If the file turns out not to have it any more, the caller has to

@@ -2,6 +2,7 @@
 import codec
 import file_details
 import io
+import system
 import unix
 import ./copies { is_safe_copy }
 import ./names { FileName, Place }
@@ -18,6 +19,7 @@ pub type Maildir {
 const subfolders: List<Text> = ["tmp", "new", "cur"]
 const pending_move_marker = "mailtag-moving"
 const copy_draft = "mailtag-copy"
+const owner_may_read = 0o400
 
 // Mail is private, so nobody else may look in a new folder.
 pub fn create(path: Path) {
@@ -54,6 +56,19 @@ pub fn Maildir.is_at_its_path(self) -> Bool {
 // Returns none if no file has that name.
 pub fn Maildir.open_file(self, file: FileName) -> io.File? {
   @folder(file.place).open(file.name) catch io.Error { reason: :missing, .. } { return none }
+}
+
+// Returns none if no file has that name. It doesn't follow a link.
+pub fn Maildir.stat(self, file: FileName) -> system.Stat? { @folder(file.place).stat(file.name) }
+
+// Whether the file is a symbolic link that would lead elsewhere from the other of new/ and cur/.
+pub fn Maildir.is_tied_to_place(self, file: FileName) -> Bool {
+  target = file_details.link_target_in(@folder(file.place), file.name) catch e {
+    if e.reason is :invalid | :missing { return false }  // It isn't a link, or it's gone.
+    fail e
+  }
+
+  not target.starts_with("/") and not target.starts_with("../")
 }
 
 // Renames a message's file, and fails if the new name is taken. Returns false if the old is gone.
@@ -134,8 +149,8 @@ pub fn Maildir.remove(self, file: FileName) {
 // Whether two names belong to one file, or none if either is gone. A power cut can leave both names
 // of a rename.
 pub fn Maildir.are_twins(self, file: FileName, other: Maildir, other_file: FileName) -> Bool? {
-  first = try @folder(file.place).stat(file.name)
-  second = try other.folder(other_file.place).stat(other_file.name)
+  first = try @stat(file)
+  second = try other.stat(other_file)
   first.is_same_file(second)
 }
 
@@ -216,7 +231,8 @@ pub fn Maildir.store_copy(self, original: io.File, name: FileName) {
   @publish(copy_draft, name, draft => {
     original.read_with(chunk => draft.add(chunk))
     details = file_details.metadata_of(original)
-    file_details.set_metadata(draft, mode: details.mode & 0o777, modified: details.modified)
+    mode = (details.mode & 0o777) | owner_may_read  // The original may be someone else's.
+    file_details.set_metadata(draft, mode: mode, modified: details.modified)
   })
 }
 

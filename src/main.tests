@@ -413,7 +413,8 @@ test "a move doesn't leave a symbolic link that leads nowhere" {
     make_symlink("../../store/f", "In/cur/s:2,Sa")
     write_file("In/dovecot-keywords", "0 urgent\n")
 
-    expect run_command("move In deep/W s") == refusal("s is a symbolic link, so it can't be moved")
+    expect run_command("move In deep/W s")
+      == refusal(`"s" is a symbolic link, so it can't be moved`)
     expect main_host().run_function(() => io.read_text("In/cur/s:2,Sa")) == "precious"
     expect names_in("deep/W") == ["cur", "new", "tmp"]
   })
@@ -425,7 +426,8 @@ test "a move to another disk doesn't stop halfway at a symbolic link" {
     write_file("In/new/one", "")
     make_symlink("../../store/f", "In/new/s")
 
-    expect run_command("move In Out one s") == refusal("s is a symbolic link, so it can't be moved")
+    expect run_command("move In Out one s")
+      == refusal(`"s" is a symbolic link, so it can't be moved`)
     expect mailtag("list In") == "one\ns\n" and mailtag("list Out") == ""
   })
 }
@@ -479,7 +481,7 @@ test "a move that would take any symbolic link changes nothing" {
 
     before = tree_of("In") + tree_of("Out")
     expect run_command("move In Out {each("i-all linked", "linked i-all")}")
-      == refusal("linked is a symbolic link, so it can't be moved")
+      == refusal(`"linked" is a symbolic link, so it can't be moved`)
     expect tree_of("In") + tree_of("Out") == before
   })
 }
@@ -488,7 +490,7 @@ test "a symbolic link isn't moved, whenever it's renamed" {
   with_folders(() => {
     make_symlink("../../store/f", "In/new/s")
     expect interrupt("move In Out s", () => set_fields("In", :uid))
-      == refusal("s is a symbolic link, so it can't be moved")
+      == refusal(`"s" is a symbolic link, so it can't be moved`)
     expect names_in("In/new") == ["s,U=5"]
   })
 }

@@ -33,6 +33,11 @@ pub fn move(take from: Maildir, take to: Maildir, ids: [Text]) {
     }
   }
 
+  // Neither folder's tags are written until every message has been checked.
+  claim before Store.commit(_, _) {
+    every id in ids { check(id: id) returned _ }
+  }
+
   // The source is marked before a message leaves, and forgets its tags only once that's durable.
   claim before transfer(_, _, _) {
     Maildir.begin_move returned _ and not Maildir.finish_move called
@@ -76,6 +81,11 @@ fn lock_both(take from: Maildir, take to: Maildir) -> (Store, Store) {
 
 // An interrupted move can be run again, so a message may be in the target already, or in both.
 fn check(edit source: Store, edit target: Store, id: Text) {
+  claim if succeeds { Index.has_link(id: id) returned false }
+
+  // From another folder, a link may lead nowhere.
+  if source.index.has_link(source.maildir, id) { fail Problem.symbolic_link(id) }
+
   is_in_target = target.tagging.messages.has(id)
   marks = source.tagging.messages.get(id) else {
     if is_in_target { return }

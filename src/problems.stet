@@ -10,6 +10,7 @@ pub type Problem =
   | no_such_message(id: Text)
   | same_folder
   | id_is_taken(id: Text)
+  | symbolic_link(id: Text)
   | unknown_letter(id: Text, letter: Char)
   | unexpected_letters(id: Text)
 
@@ -23,6 +24,7 @@ pub Problem is Shown {
       :no_such_message(id) => "no such message: {id}"
       :same_folder => "a move needs two different folders"
       :id_is_taken(id) => "a different message is already called {id}"
+      :symbolic_link(id) => "{id} is a symbolic link, so it can't be moved"
       :unknown_letter(id, letter) => "{id} has the letter {letter}, which isn't in its legend"
       :unexpected_letters(id) => "another program changed the letters of {id}, so try again"
     }

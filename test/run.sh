@@ -43,6 +43,16 @@ same "$(mailtag list Full --tag tag1 --tag tag27 | cut -f 1)" "$odd"
 same "$(mailtag legend Full | tail -n 1)" "-${tab}1${tab}tag1"
 same "$(stat -c %a Full/mailtag-side.json)" 600
 
+# A message that's a symbolic link can be tagged, and still be read, but it can't be moved.
+mailtag init Links
+echo precious | tee store > Links/new/.beside
+ln -s ../../store Links/new/far
+ln -s .beside Links/new/near
+mailtag add Links urgent far near
+if mailtag move Links Won far 2> err; then exit 1; fi
+same "$(cat err)" "mailtag: \"far\" is a symbolic link, so it can't be moved"
+same "$(cat Links/cur/far:2,a Links/new/near:2,a | xargs)" 'precious precious'
+
 # A move to another disk keeps the contents, the mode and the time.
 if far=$(mktemp -d -p /dev/shm); then
   trap 'rm -rf "$far"' EXIT
