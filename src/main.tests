@@ -1170,3 +1170,39 @@ test "three tools that add different tags to one message all succeed" {
     expect mailtag("list In i-plain") == "i-plain\tnew0\tnew1\tnew2\n"
   })
 }
+
+const her = 1001
+
+// Gives a folder, and all that's in it, to her. The commands run as root.
+fn give_to_her(path: Path) {
+  main_host().run_function(() => {
+    folder = io.Folder.open_to_edit(path)
+    for name in [""] + folder.walk(enter: _ => true).map(entry => entry.name) {
+      file_details.set_metadata(folder, name, user: her, group: her)
+    }
+  })
+}
+
+fn owners_in(path: Path) -> List<Int> {
+  main_host().run_function(() => {
+    folder = io.Folder.open_to_read(path)
+    folder.list_names().filter_map(name => file_details.metadata_in(folder, name)?.user)
+  })
+}
+
+test "a message that root delivers belongs to the folder's owner" {
+  with_folders(() => {
+    give_to_her("In")
+    _ = mailtag("deliver In", input: "hello")
+    expect owners_in("In/new") == [her]
+  })
+}
+
+test "root can't add a tag in her folder" {
+  with_folders(() => {
+    write_file("In/new/one", "")
+    give_to_her("In")
+    expect run_command("add In urgent one") == refusal(`"In" belongs to another user`)
+    expect read_file("In/dovecot-keywords") is none
+  })
+}
