@@ -1206,3 +1206,70 @@ test "root can't add a tag in her folder" {
     expect read_file("In/dovecot-keywords") is none
   })
 }
+
+test "no command changes another user's folder, or the other folder of a move" {
+  with_full_folders(() => {
+    arguments = each(Writer.all.map(writer => "{writer.arguments}") + ["tidy In", "init In"])
+    for folder in ["In", "Out"] { write_file("{folder}/mailtag-moving", "") }
+    if arguments == "init In" and each(false, true) {
+      main_host().run_function(() => io.remove("In/tmp"))
+    }
+
+    give_to_her("In")
+    before = tree_of("In") + tree_of("Out")
+
+    // A caller who isn't root usually can't even open her folder.
+    if each(false, true) {
+      main_host().edit_disk(disk => { disk.denied = ["In/cur"] })
+    }
+
+    expect run_command(arguments) == refusal(`"In" belongs to another user`)
+    main_host().edit_disk(disk => disk.denied.clear())
+    expect tree_of("In") + tree_of("Out") == before
+  })
+}
+
+test "another user's folder can be listed" {
+  with_full_folders(() => {
+    before = tags_and_letters()
+    give_to_her("In")
+    expect tags_and_letters() == before
+  })
+}
+
+test "she can change her own folders" {
+  with_full_folders(() => {
+    give_to_her("In")
+    give_to_her("Out")
+    main_host().edit_disk(disk => { disk.user = her })
+    _ = mailtag(each(Writer.all.map(writer => "{writer.arguments}") + ["init In", "deliver In"]))
+  })
+}
+
+test "a delivered message is hers from the moment that it appears" {
+  with_folders(() => {
+    give_to_her("In")
+    result = interrupt("deliver In", () => { expect owners_in("In/new").all(user => user == her) })
+    expect result.exit_code == 0 and owners_in("In/new") == [her]
+  })
+}
+
+test "whatever fails, a message that arrives is hers" {
+  with_folders(() => {
+    give_to_her("In")
+    _ = simulate(() => run_command("deliver In", input: "hello"))
+    power_loss()
+    expect owners_in("In/new").all(user => user == her)
+  })
+}
+
+test "a delivery that can't be made hers stores nothing" {
+  with_folders(() => {
+    give_to_her("In")
+    before = tree_of("In")
+    main_host().edit_disk(disk => { disk.user = her + 1 })
+    result = run_command("deliver In", input: "hello")
+    expect result.exit_code == 1 and result.stderr.contains("can't give") and result.stdout == ""
+    expect tree_of("In") == before
+  })
+}
