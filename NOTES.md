@@ -6,7 +6,6 @@
 - **Does a brand-new tag count as "the rarest"?** We say no: it gets a letter, and the rarest tag that had one goes to the side file.
 - **Should a move take both of two different files that share an id?** The ticket only changes what happens within a folder, so a move still takes one and refuses the other. That now goes for files that differ only in their fields too. We could move both.
 - **Which copy is right after an interrupted move?** We keep the tags and flags of both, so one that she took off just one copy comes back. We could let the source win.
-- **Does anyone but the folder's owner run it, such as root?** We assume not. A new legend, side file, delivery or copy belongs to whoever ran the command, and is private, so one that root made shuts her out. We could give each the folder's owner.
 - **Does any symbolic link lead to another message's file?** We assume not. Tagging or moving that message renames its file, as a reader's flag does, and the link then leads nowhere. Rule 10 can't cover that, since such a link could be in any folder.
 
 ## Rules that must always hold
@@ -38,6 +37,7 @@
 - When a change within a folder would give two different files one name, the one that's being renamed gets an extra field, as in `ID,1:2,S`. That's the lowest number that's free, or just a comma if the name has no room for one. Both keep their contents, flags and id. A symbolic link, or a file that can't be read, counts as different.
 - A move of two different files that share an id takes one and refuses the other. Give one another id, or delete it, to go on.
 - A file's name has to hold its letters, so a change fails if it would make one longer than the disk allows, usually 255 bytes.
-- Changing a folder takes owning it. `list` and `legend` also work on one that's read-only or someone else's, but there they may miss a message that's being renamed.
+- A folder's owner is the owner of its top directory. A message that another user delivers gets that directory's group too. `init` refuses another user's folder even if nothing is missing from it.
+- `list` and `legend` also work on one that's read-only or someone else's, but there they may miss a message that's being renamed.
 - Every command but `init` and `deliver` needs inotify, and fails if the user has run out of watches.
 - A killed delivery leaves its draft in tmp/, as is usual in a Maildir.

@@ -73,7 +73,7 @@ pub fn remove(folder: Path, tag: Tag, messages: [Text]) {
 }
 
 pub fn move(from: Path, to: Path, messages: [Text]) {
-  moves.move(Maildir.open(from), Maildir.open(to), ids_of(messages))
+  moves.move(Maildir.open_own(from), Maildir.open_own(to), ids_of(messages))
 }
 
 pub fn tidy(folder: Path) {
@@ -87,7 +87,7 @@ pub fn tidy(folder: Path) {
 
 // The lock is held from the read to the last write, so no other tool's change can be lost.
 fn change<E>(folder: Path, plan: fn(edit Tagging) fails E) {
-  var locked = Store.open(Maildir.open(folder))
+  var locked = Store.open(Maildir.open_own(folder))
   var goal = copy locked.tagging
   plan(edit goal)
   locked.commit(goal)

@@ -6,6 +6,7 @@ import system
 import unix
 import ./copies { is_safe_copy }
 import ./names { FileName, Place }
+import ./owners
 import ./problems { Problem }
 
 pub type Maildir {
@@ -23,6 +24,9 @@ const owner_may_read = 0o400
 
 // Mail is private, so nobody else may look in a new folder.
 pub fn create(path: Path) {
+  claim before io.make_private_folders(_) { owners.check_path(path) returned _ }
+
+  owners.check_path(path)
   for name in subfolders { io.make_private_folders("{path}/{name}") }
 }
 
@@ -34,6 +38,18 @@ pub fn Maildir.open(path: Path) -> Maildir {
 
   (tmp, new, cur) = (top.subfolder("tmp"), top.subfolder("new"), top.subfolder("cur"))
   Maildir { path, top, tmp, new, cur }
+}
+
+// Opens a folder that's to be changed, which only its owner may do.
+pub fn Maildir.open_own(path: Path) -> Maildir {
+  claim if succeeds {
+    any owners.check_folder(checked) returned _ { identical(checked, result.top) }
+  }
+
+  owners.check_path(path)  // Opening another user's folder may fail with a vaguer error.
+  maildir = Maildir.open(path)
+  owners.check_folder(maildir.top)
+  maildir
 }
 
 pub fn Maildir.folder(self, place: Place) -> read io.Folder {
@@ -236,16 +252,17 @@ pub fn Maildir.store_copy(self, original: io.File, name: FileName) {
   })
 }
 
-// Writes a message in tmp/, so that nobody sees it until it's whole and durable.
+// Writes a message in tmp/, so that nobody sees it until it's whole, durable and the owner's.
 fn Maildir.publish(self, draft_name: Str, name: FileName, write: fn(io.File) fails io.Error) {
   claim before io.Folder.rename_new(_, _, _, is_durable, _) {
-    is_durable and io.File.close returned _
+    is_durable and owners.give_to_owner returned _ and io.File.close returned _
   }
 
   claim if succeeds { io.Folder.rename_new returned _ }
 
   draft = @tmp.create_new(draft_name, replacing: none, mode: 0o600)
   {
+    owners.give_to_owner(draft, @top)
     write(draft)
     draft.close()
     @tmp.rename_new(draft_name, name.name, into: @folder(name.place))

@@ -38,6 +38,11 @@ claim never uses io.Folder.rename except [Store.save_legend, Store.save_side]
 claim never uses Store.save_legend except [Store.commit]
 claim never uses Store.save_side except [Store.commit]
 
+// Only its owner locks a folder to change it.
+claim before Store.open(folder) {
+  any Maildir.open_own(_) returned own { identical(own, folder) }
+}
+
 // Nothing else changes the disk. A new way to do so needs its own claims, and a place in this list.
 claim never uses files except [
   files.read,

@@ -4,6 +4,7 @@ import io
 import sim
 import system
 import tasks
+import unix
 import server/scenarios {
   CommandResult, HostProcess, check_all_or_nothing, check_concurrent, main_host, power_loss,
   read_file, read_file_bytes, remove_file, run_command, start_command, write_file,
@@ -1242,6 +1243,7 @@ test "she can change her own folders" {
     give_to_her("In")
     give_to_her("Out")
     main_host().edit_disk(disk => { disk.user = her })
+    for _ in 0..10 { Process.user.answer_next(her) }  // That doesn't follow the disk's user.
     _ = mailtag(each(Writer.all.map(writer => "{writer.arguments}") + ["init In", "deliver In"]))
   })
 }

@@ -4,6 +4,8 @@ import system
 
 pub type Problem =
   | not_maildir(folder: Text)
+  | another_users(folder: Text)
+  | cannot_give(folder: Text, reason: system.FsError)
   | cannot_watch(folder: Text, reason: system.FsError)
   | damaged_legend(file: Text, line_number: Int)
   | damaged_side_file(file: Text, reason: json.Error)
@@ -18,6 +20,8 @@ pub Problem is Shown {
   fn text(self) -> LogLine {
     match self {
       :not_maildir(folder) => "{folder} isn't a mail folder: it needs cur, new and tmp"
+      :another_users(folder) => "{folder} belongs to another user"
+      :cannot_give(folder, reason) => "can't give the message to the owner of {folder}: {reason}"
       :cannot_watch(folder, reason) => "can't watch {folder} with inotify: {reason}"
       :damaged_legend(file, line_number) => "{file} is damaged at line {line_number}"
       :damaged_side_file(file, reason) => "{file} is damaged: {reason}"

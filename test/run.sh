@@ -53,6 +53,16 @@ if mailtag move Links Won far 2> err; then exit 1; fi
 same "$(cat err)" "mailtag: \"far\" is a symbolic link, so it can't be moved"
 same "$(cat Links/cur/far:2,a Links/new/near:2,a | xargs)" 'precious precious'
 
+# Root can deliver to another user's folder, and list it, but can't change it otherwise.
+mailtag init Hers
+if [ "$(id -u)" = 0 ] && chown -R 1001:1002 Hers; then
+  id=$(echo hello | mailtag deliver Hers)
+  same "$(stat -c '%u %g %a' "Hers/new/$id")" '1001 1002 600'
+  if mailtag add Hers urgent "$id" 2> err; then exit 1; fi
+  same "$(cat err)" 'mailtag: "Hers" belongs to another user'
+  same "$(mailtag list Hers)" "$id"
+fi
+
 # A move to another disk keeps the contents, the mode and the time.
 if far=$(mktemp -d -p /dev/shm); then
   trap 'rm -rf "$far"' EXIT
