@@ -758,6 +758,42 @@ test "whatever fails in an eviction, files that share an id keep their contents 
   })
 }
 
+// Does what a syncer might: it gives a different file the name that `twice,U=1` has just had.
+fn renumber_namesakes() {
+  if not ["twice,U=1:2,a", "twice,U=2:2,a"].all(name => names_in("In/cur").has(name)) { return }
+  rename("In/cur/twice,U=1:2,a", "In/cur/twice,U=3:2,a")
+  rename("In/cur/twice,U=2:2,a", "In/cur/twice,U=1:2,a")
+}
+
+// Returns whether both files are left, if they're renumbered before that file operation.
+fn survives_renumbering(arguments: Str, operation: Int) -> Bool {
+  var kept = Set<Text>()
+  with_folders(() => {
+    main_host().edit_disk(disk => disk.mount("Out"))
+    write_file("In/dovecot-keywords", "0 lead\n")
+    write_file("In/cur/twice,U=2:2,a", "second")
+    for name in ["twice,U=1:2,", "twice,U=1:2,a"] { write_file("In/cur/{name}", "first") }
+    _ = sim.pause_at_file_operation(
+      operation,
+      1m,
+      () => run_command(arguments),
+      _ => renumber_namesakes(),
+    )
+
+    kept = Set.of(contents_of("In") + contents_of("Out"))
+  })
+
+  kept == Set.of(["first", "second"])
+}
+
+// Linux removes a file only by its name, so the moment just before that can't be made safe.
+test "a file isn't removed for having taken the name of one that was compared or copied" {
+  arguments = each("remove In lead twice", "move In Out twice")
+  unsafe_points =
+    List.filled_by(200, at => at + 1).filter(at => not survives_renumbering(arguments, at))
+  expect unsafe_points.size <= 1
+}
+
 test "two links to one file both keep its tags, and move as one" {
   with_folders(() => {
     write_file("In/dovecot-keywords", "0 lead\n")
