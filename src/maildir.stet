@@ -104,7 +104,7 @@ pub fn Maildir.rename_new(self, from: FileName, target: Maildir, to: FileName) -
 // Like `rename_new`, but if the new name has the same message already, it just drops the old one.
 pub fn Maildir.rename(self, from: FileName, target: Maildir, to: FileName) -> Bool {
   // The old name is removed only if the same message has the new one, durably.
-  claim before Maildir.remove(folder, removed) {
+  claim before Maildir.remove(folder, removed, _) {
     identical(folder, self)
       and removed == from
       and last Maildir.is_kept_as(_, from, keeper, to) returned some(true)
@@ -125,10 +125,11 @@ pub fn Maildir.rename(self, from: FileName, target: Maildir, to: FileName) -> Bo
       if e.reason is not :exists { fail e }
 
       // If a reader has just taken either name away, start again.
+      compared = @stat(from) else continue
       is_kept = @is_kept_as(from, target, to) else continue
       if not is_kept { fail e }
       target.folder(to.place).sync()
-      @remove(from)
+      @remove(from, compared)
       true
     }
   }
@@ -157,9 +158,12 @@ spec fn was_opened(maildir: Maildir, name: FileName, file: io.File) -> Bool {
   }
 }
 
-// Removes one name of a message. main.stet lists the functions that may do that.
-pub fn Maildir.remove(self, file: FileName) {
-  @folder(file.place).remove(file.name, durable: false)
+// Removes one name of a message, unless a syncer has passed it from the expected file to another.
+// main.stet lists the functions that may do that.
+pub fn Maildir.remove(self, file: FileName, expected: system.Stat) {
+  if @stat(file) is some(found) and found.is_same_file(expected) {
+    @folder(file.place).remove(file.name, durable: false)
+  }
 }
 
 // Whether two names belong to one file, or none if either is gone. A power cut can leave both names

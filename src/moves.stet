@@ -157,7 +157,7 @@ fn try_rename(source: Maildir, name: FileName, edit target: Store, translated: F
 // Does nothing if the name is gone.
 fn copy_and_remove(source: Maildir, name: FileName, edit target: Store, translated: FileName) {
   // The original goes only once the target has a copy with its flags, and then has been synced.
-  claim before Maildir.remove(folder, removed) {
+  claim before Maildir.remove(folder, removed, _) {
     identical(folder, source) and removed == name and Maildir.sync returned _
   }
 
@@ -176,7 +176,7 @@ fn copy_and_remove(source: Maildir, name: FileName, edit target: Store, translat
   }
 
   target.maildir.sync()
-  source.remove(name)
+  source.remove(name, original.stat())
 }
 
 // Whether the folder has this message already. Fails if it has a different one with the same id.
