@@ -1281,6 +1281,7 @@ test "she can change her own folders" {
     main_host().edit_disk(disk => { disk.user = her })
     for _ in 0..10 { Process.user.answer_next(her) }  // That doesn't follow the disk's user.
     _ = mailtag(each(Writer.all.map(writer => "{writer.arguments}") + ["init In", "deliver In"]))
+    while Process.user() == her {}  // Use up the answers that it didn't need.
   })
 }
 
