@@ -81,7 +81,11 @@ fn lock_both(take from: Maildir, take to: Maildir) -> (Store, Store) {
 
 // An interrupted move can be run again, so a message may be in the target already, or in both.
 fn check(edit source: Store, edit target: Store, id: Text) {
-  claim if succeeds { Index.has_link(id: id) returned false }
+  claim if succeeds {
+    last Index.has_link(_, folder, checked) returned false
+      and identical(folder, old source.maildir)
+      and checked == id
+  }
 
   // From another folder, a link may lead nowhere.
   if source.index.has_link(source.maildir, id) { fail Problem.symbolic_link(id) }
