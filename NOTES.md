@@ -1,11 +1,7 @@
 # Notes
 
 ## Open questions
-- **Do her other tools go through this one?** SPEC.md doesn't say. Any program may deliver mail, delete it, or rename it to change flags such as "seen", with no lock. But tags have to be changed, and messages moved between folders, by `mailtag`. A plain `mv` carries letters to a legend where they mean something else, and a program that only reads letters doesn't see a tag in the side file.
-- **Which legend?** SPEC.md names no format, so folders are Maildirs, and the legend is `dovecot-keywords`, which existing mail is likeliest to have. Dovecot itself doesn't take our lock or expect letters to be reused, so it mustn't serve the same folders.
-- **Does a brand-new tag count as "the rarest"?** We say no: it gets a letter, and the rarest tag that had one goes to the side file.
-- **Should a move take both of two different files that share an id?** The ticket only changes what happens within a folder, so a move still takes one and refuses the other. That now goes for files that differ only in their fields too. We could move both.
-- **Which copy is right after an interrupted move?** We keep the tags and flags of both, so one that she took off just one copy comes back. We could let the source win.
+- **Should a move take both of two different files that share an id?** It takes one and refuses the other, even if their names differ only in their fields. Since they count as one message, we could move both.
 - **Does any symbolic link lead to another message's file?** We assume not. Tagging or moving that message renames its file, as a reader's flag does, and the link then leads nowhere. Rule 10 can't cover that, since such a link could be in any folder.
 
 ## Rules that must always hold
@@ -21,9 +17,11 @@
 10. A message that I could read before a command, I can read after it.
 
 ## Other rules
+- Tags are changed, and messages moved, only by `mailtag`. A plain `mv` carries letters to a legend where they mean something else, and a program that only reads letters doesn't see a tag in the side file.
+- The legend is `dovecot-keywords`, and Dovecot doesn't serve the folders. It wouldn't take our lock, or expect letters to be reused.
 - A tag is any text that isn't empty and has no control character below the space. Case matters.
 - A side file that was written with fields in its ids keeps all of its tags. Entries that now have one id are joined, and the folder's next change saves them that way.
-- A new tag takes a blank letter, or else an unused one, or else the rarest tag's. Ties go to the earliest letter. Of several new tags in one move, the commonest go first, and once one of those is the rarest, the rest go to the side file.
+- A new tag gets a letter: a blank one, or else an unused one, or else the rarest tag's. Ties go to the earliest letter. Of several new tags in one move, the commonest go first, and once one of those is the rarest, the rest go to the side file.
 - An evicted tag gets a letter again when it's added while one is unused, or when `tidy` finds it commoner than a tag that has one.
 - A letter that's on a message but not in the legend is never given out, and that message can't be moved until the legend explains it.
 - A damaged legend or side file stops every command in that folder but `init` and `deliver`.
@@ -31,13 +29,13 @@
 - A command that names a missing message changes nothing, and nor does a move that names a symbolic link. But even those first finish any rename that a kill or a power cut left half done. A command that's interrupted may have dealt with only some of its messages.
 - Moving a message that's only in the target succeeds, so that a move can be repeated. A different message with the same id there is refused.
 - A copy on another disk keeps the original's time and mode, and its owner can always read it.
-- A power cut during a move, or any interruption of one between disks, can leave a message in both folders, with its tags in each. Repeating the move removes the source's copy, and the other gets the tags of both.
+- A power cut during a move, or any interruption of one between disks, can leave a message in both folders, with its tags in each. Repeating the move removes the source's copy, and the other keeps the tags and flags of both. So one that was taken off just one copy comes back.
 - When a move finds the message in the target, or a reader flags it while it's being copied, it ends up with the flags of both names. But it's trash (T) only if both were. It keeps the fields that it has in the target.
 - A message moves from new/ to cur/ when it gets a letter, unless it's a symbolic link whose target doesn't start with `/` or `../`, which would lead elsewhere from there. Files in one folder that share an id count as one message. A reader that changes flags by a link and an unlink, in place of a rename, can leave such a pair. Identical files become one when a change gives them the same name.
 - When a change within a folder would give two different files one name, the one that's being renamed gets an extra field, as in `ID,1:2,S`. That's the lowest number that's free, or just a comma if the name has no room for one. Both keep their contents, flags and id. A symbolic link, or a file that can't be read, counts as different.
 - A move of two different files that share an id takes one and refuses the other. Give one another id, or delete it, to go on.
 - A file's name has to hold its letters, so a change fails if it would make one longer than the disk allows, usually 255 bytes.
 - A folder's owner is the owner of its top directory. A message that another user delivers gets that directory's group too. `init` refuses another user's folder even if nothing is missing from it.
-- `list` and `legend` also work on one that's read-only or someone else's, but there they may miss a message that's being renamed.
+- Folders aren't shared between users. `list` and `legend` do work on one that's read-only or someone else's, but there they may miss a message that's being renamed.
 - Every command but `init` and `deliver` needs inotify, and fails if the user has run out of watches.
 - A killed delivery leaves its draft in tmp/, as is usual in a Maildir.
