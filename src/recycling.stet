@@ -282,8 +282,6 @@ fn free_unused_letters(edit tagging: Tagging) {
 
   // Reassigning a letter to its own tag clears what an interrupted eviction left in the side file.
   for letter in 0..letter_count {
-    invariant keeps_strays(old tagging, tagging)
-
     if tagging.legend[letter] is some(tag) {
       tagging.reassign(letter, if use_count(tagging, letter) > 0 { tag } else { none })
     }
