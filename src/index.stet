@@ -133,19 +133,33 @@ pub fn Index.open(edit self, maildir: Maildir, id: Str) -> io.File? {
 
 // Whether any of a message's files is a symbolic link.
 pub fn Index.has_link(edit self, maildir: Maildir, id: Str) -> Bool {
-  var found = List<FileName>(), has_link = false
-  while @take_file(id, _ => true) is some(name) {
-    stat = maildir.stat(name) else {
-      @catch_up(maildir)
-      continue
-    }
-
+  var has_link = false
+  @visit_files(maildir, id, name => {
+    stat = maildir.stat(name) else return false
     if stat.kind is :link { has_link = true }
-    found.push(name)
+    true
+  })
+
+  has_link
+}
+
+// Passes each of a message's files to `visit`, which returns false if that name is gone.
+pub fn Index.visit_files(
+  edit self,
+  maildir: Maildir,
+  id: Str,
+  visit: fn(FileName) -> Bool fails io.Error | Problem,
+) {
+  var found = List<FileName>()
+  while @take_file(id, _ => true) is some(name) {
+    if visit(name) { found.push(name) } else { @catch_up(maildir) }
   }
 
   for name in take found { @add(name) }
-  has_link
+}
+
+pub fn Index.has_several_files(self, id: Str) -> Bool {
+  @files.get(id) is some(files) and files.size > 1
 }
 
 // Removes a name from the index. If the file turns out not to have it any more, the caller has to

@@ -612,9 +612,32 @@ test "a move doesn't take a file for a copy of another that shares its id" {
   with_folders(() => {
     maybe_put_out_on_another_disk()
     write_namesakes()
-    expect run_command("move In Out one") == refusal("a different message is already called one")
-    expect (contents_of("In") + contents_of("Out")).sorted() == ["first", "second"]
-    expect mailtag("list Out") == "one\tlead\turgent\n"
+    write_file("In/new/another", "")
+    if each(false, true) { write_file("Out/new/one", "first") }
+
+    before = tree_of("In") + tree_of("Out")
+    expect run_command("move In Out another one")
+      == refusal("a different message is already called one")
+    expect tree_of("In") + tree_of("Out") == before
+  })
+}
+
+test "a move is refused if any of the target's files with that id is different" {
+  with_folders(() => {
+    write_namesakes()
+    write_file("Out/new/one", each("first", "second"))
+    before = tree_of("In") + tree_of("Out")
+    expect run_command("move Out In one") == refusal("a different message is already called one")
+    expect tree_of("In") + tree_of("Out") == before
+  })
+}
+
+test "two different files that share an id aren't moved, whenever they're renamed" {
+  with_folders(() => {
+    write_namesakes()
+    expect interrupt("move In Out one", () => set_fields("In", :uid))
+      == refusal("a different message is already called one")
+    expect names_in("Out") == ["cur", "new", "tmp"] and contents_of("Out").is_empty()
   })
 }
 
@@ -791,6 +814,33 @@ test "a file isn't removed for having taken the name of one that was compared or
   arguments = each("remove In lead twice", "move In Out twice")
   unsafe_points =
     List.filled_by(200, at => at + 1).filter(at => not survives_renumbering(arguments, at))
+  expect unsafe_points.size <= 1
+}
+
+// A move refuses different files that it finds at the start, so here the second comes later.
+test "a file that arrives during a move isn't removed for having taken a copied one's name" {
+  unsafe_points = List.filled_by(200, at => at + 1).filter(operation => {
+    var is_lost = false
+    with_folders(() => {
+      main_host().edit_disk(disk => disk.mount("Out"))
+      write_file("In/new/twice", "first")
+      (_, has_arrived) = sim.pause_at_file_operation(
+        operation,
+        1m,
+        () => run_command("move In Out twice"),
+        _ => {
+          if names_in("In/new").has("twice") { rename("In/new/twice", "In/new/twice,U=1") }
+          write_file("In/new/twice", "second")
+        },
+      )
+
+      kept = contents_of("In") + contents_of("Out")
+      is_lost = not kept.has("first") or (has_arrived is not none and not kept.has("second"))
+    })
+
+    is_lost
+  })
+
   expect unsafe_points.size <= 1
 }
 

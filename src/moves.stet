@@ -10,6 +10,7 @@ import ./legend { Tag }
 import ./letters { letter_char }
 import ./maildir { Maildir, identity }
 import ./names { FileName, Place }
+import ./namesakes { Namesakes }
 import ./problems { Problem }
 import ./recycling
 import ./store { Store }
@@ -100,8 +101,10 @@ fn check(edit source: Store, edit target: Store, id: Text) {
     fail Problem.unknown_letter(id, letter_char(letter))
   }
 
-  if is_in_target and source.index.open(source.maildir, id) is some(original) {
-    _ = has_copy(edit target, id, original)
+  if is_in_target or source.index.has_several_files(id) {
+    var namesakes = Namesakes.new()
+    namesakes.compare(edit source.index, source.maildir, id)
+    namesakes.compare(edit target.index, target.maildir, id)
   }
 }
 

@@ -1,0 +1,24 @@
+// Checks that the files that share an id are identical, before any of them is moved.
+//
+// It keeps digests, since the files may be in more folders than can be open at once. No file is
+// removed on a digest's word: copies.stet compares the bytes.
+import sha256 { Sha256 }
+import ./index { Index }
+import ./maildir { Maildir }
+import ./problems { Problem }
+
+pub type Namesakes { digests: Map<Text, [u8; 32]> }  // by message id
+
+pub fn Namesakes.new() -> Namesakes { Namesakes { digests: Map() } }
+
+// Fails unless the message's files in this folder match each other, and all that came before.
+pub fn Namesakes.compare(edit self, edit index: Index, maildir: Maildir, id: Str) {
+  index.visit_files(maildir, id, name => {
+    file = maildir.open_file(name) else return false
+    var hash = Sha256.new()
+    file.read_with(chunk => hash.add(chunk))
+    digest = hash.digest()
+    if @digests.get_or_insert(id, digest) != digest { fail Problem.id_is_taken(id) }
+    true
+  })
+}
