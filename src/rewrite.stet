@@ -39,8 +39,14 @@ spec fn Rewrite.is_safe(self, was: Marks, will_be: Marks, legend: Legend, now: M
   }
 }
 
-// Returns what the side file holds for a message while its letters change: its final entry, and the
-// tags that it keeps but that are getting another letter.
+spec fn has_all(legend: Legend, marks: Marks, other_legend: Legend, other: Marks) -> Bool {
+  every tag: Tag {
+    if has_tag(other_legend, other, tag) { has_tag(legend, marks, tag) }
+  }
+}
+
+// Returns what the side file holds for a message while its letters change: its old and final
+// entries, and the tags whose letters are being reassigned.
 pub fn Rewrite.bridge(self, was: Marks, will_be: Marks) -> List<Tag> {
   // The message is safe after each of stages 1 to 4.
   claim @is_safe(was, will_be, @from, Marks { letters: was.letters, side: result })
@@ -48,19 +54,45 @@ pub fn Rewrite.bridge(self, was: Marks, will_be: Marks) -> List<Tag> {
   claim @is_safe(was, will_be, @to, Marks { letters: @kept(was.letters), side: result })
   claim @is_safe(was, will_be, @to, Marks { letters: will_be.letters, side: result })
 
-  var side = copy will_be.side
-  for letter in 0..letter_count {
-    invariant every done in 0..letter {
-      if will_be.letters[done] and @to[done] is some(tag) and has_tag(@from, was, tag) {
-        side.has(tag) or @kept(was.letters)[done]
-      }
-    }
+  // It has all of its old tags after stages 1 to 3, and all of its final ones after stage 4. So an
+  // interrupted rename of a tag leaves no message with neither name.
+  claim has_all(@from, Marks { letters: was.letters, side: result }, @from, was)
+  claim has_all(@from, Marks { letters: @kept(was.letters), side: result }, @from, was)
+  claim has_all(@to, Marks { letters: @kept(was.letters), side: result }, @from, was)
+  claim has_all(@to, Marks { letters: will_be.letters, side: result }, @to, will_be)
 
-    stays = was.letters[letter] and not @reassigned[letter]
-    if will_be.letters[letter] and not stays and @to[letter] is some(tag) and was.has(@from, tag) {
-      side.push_unique(tag)
-    }
+  var side = copy was.side
+  if will_be.side != was.side {
+    side.append(will_be.side.filter(tag => not was.side.has(tag)))
+  }
+
+  @cover(edit side, was.letters, @kept(was.letters))
+
+  // If one tag has to wait for stage 5 to go, they all do. Otherwise a second run that chooses by
+  // one of them could miss a message that still has another.
+  if side != will_be.side and side.any(tag => not will_be.has(@to, tag)) {
+    @cover(edit side, was.letters, will_be.letters)
   }
 
   side
+}
+
+// Adds the tags of the letters that are in `had` and not in `has`.
+fn Rewrite.cover(self, edit side: List<Tag>, had: Letters, has: Letters) {
+  claim every tag: Tag {
+    side.has(tag)
+      == ((old side).has(tag) or any letter in 0..letter_count {
+        had[letter] and not has[letter] and @from[letter] == tag
+      })
+  }
+
+  for letter in 0..letter_count {
+    invariant every tag: Tag {
+      side.has(tag)
+        == ((old side).has(tag)
+          or any done in 0..letter { had[done] and not has[done] and @from[done] == tag })
+    }
+
+    if had[letter] and not has[letter] and @from[letter] is some(tag) { side.push_unique(tag) }
+  }
 }
