@@ -93,7 +93,7 @@ fn change<E>(folder: Path, plan: fn(edit Tagging) fails E) {
   locked.commit(goal)
 }
 
-fn ids_of(messages: [Text]) -> List<Text> {
+pub fn ids_of(messages: [Text]) -> List<Text> {
   messages.map(message => names.id_from_argument(message))
 }
 
@@ -105,7 +105,7 @@ fn require_messages(tagging: Tagging, ids: [Text]) {
 
 // Names that aren't UTF-8 are printed as they were given, so that they can be passed back. A
 // control character in one would break the line up, so it's printed as a question mark.
-fn row(cells: [Text]) -> List<u8> {
+pub fn row(cells: [Text]) -> List<u8> {
   var line = List<u8>()
   for column, cell in cells {
     if column > 0 { line.push('\t') }

@@ -22,8 +22,9 @@ pub type Index {
   places: Map<Int, Place> = Map(),  // by watch id
 }
 
-pub fn Index.of(maildir: Maildir) -> Index {
-  watcher = match Watch.open() {
+// `spare` is a watcher that an earlier Index has finished with.
+pub fn Index.of(maildir: Maildir, take spare: unix.Watcher? = none) -> Index {
+  watcher = spare else match Watch.open() {
     :ok(opened) => opened
     :failed(reason) => fail Problem.cannot_watch(maildir.top.name, reason)
   }
@@ -38,6 +39,15 @@ pub fn Index.of(maildir: Maildir) -> Index {
   if not maildir.is_at_its_path() { fail maildir.top.error("", :changed) }
   index.list(maildir)
   index
+}
+
+// Stops watching. Returns none if that fails, since a watch that's left could report old names.
+pub fn Index.into_watcher(take self) -> unix.Watcher? {
+  for watch_id, _ in @places {
+    if Watch.remove(@watcher, watch_id) is :failed(_) { return none }
+  }
+
+  take @watcher
 }
 
 // Returns each message's letters. If several files have one id, they count as one message.

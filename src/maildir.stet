@@ -17,7 +17,7 @@ pub type Maildir {
   cur: io.Folder,
 }
 
-const subfolders: List<Text> = ["tmp", "new", "cur"]
+pub const subfolders: List<Text> = ["tmp", "new", "cur"]
 const pending_move_marker = "mailtag-moving"
 const copy_draft = "mailtag-copy"
 const owner_may_read = 0o400
@@ -59,8 +59,10 @@ pub fn Maildir.folder(self, place: Place) -> read io.Folder {
   }
 }
 
-// Returns the device and inode, which are the same however a path to the folder is spelled.
-pub fn identity(folder: io.Folder) -> (Int, Int) {
+// A folder's device and inode, which are the same however a path to it is spelled.
+pub type Identity = (Int, Int)
+
+pub fn identity(folder: io.Folder) -> Identity {
   stat = folder.stat() else fail folder.error("", :missing)
   (stat.device, stat.inode)
 }

@@ -1,9 +1,11 @@
 // The command line.
 import cli
 import io
+import ./choice { Choice }
 import ./commands
 import ./index { Index }
 import ./legend { Tag }
+import ./mailbox_commands
 import ./maildir { Maildir }
 import ./moves
 import ./store { Store }
@@ -18,6 +20,7 @@ type Command =
   | move(from: cli.File, to: cli.File, messages: Messages)  // move messages, with their tags
   | legend(folder: cli.File)  // print each tag's letter and count
   | tidy(folder: cli.File)  // free unused letters, and favor common tags
+  | find(mailbox: cli.File, Find)  // print the chosen messages of every folder
 
 type Messages = List<Text> where it.size > 0
 
@@ -25,8 +28,22 @@ data Filter {
   tags: List<Tag>,  // print only the messages that have this tag
 }
 
+data Find {
+  messages: List<Text>,
+  tags: List<Tag>,     // choose only the messages that have this tag
+  without: List<Tag>,  // choose only the messages that don't have this tag
+}
+
 Command is cli.Cli
 Filter is cli.Cli { tags as "--tag TAG" }
+
+Find is cli.Cli {
+  messages as "MSG", tags as "--tag TAG", without as "--without TAG"
+}
+
+fn choice_of(messages: [Text], tags: [Tag], without: [Tag]) -> Choice {
+  Choice { ids: Set.of(commands.ids_of(messages)), tags, without }
+}
 
 // A message is removed only where a claim shows that it has another copy or name.
 claim never uses Maildir.remove except [Maildir.rename, moves.copy_and_remove]
@@ -79,6 +96,8 @@ fn run(command: Command) {
     :move(from, to, messages) => commands.move(from.path(), to.path(), messages)
     :legend(folder) => commands.legend(folder.path())
     :tidy(folder) => commands.tidy(folder.path())
+    :find(mailbox, find) =>
+      mailbox_commands.find(mailbox.path(), choice_of(find.messages, find.tags, find.without))
   }
 }
 

@@ -270,7 +270,14 @@ fn set_fields(folder: Path, fields: Fields) {
 // Runs a command, and runs `interruption` before one of its file operations. The test is repeated
 // for each of them.
 fn interrupt(arguments: Str, interruption: concurrent fn()) -> CommandResult {
-  last_tried = 200
+  interrupt_within(200, arguments, interruption)
+}
+
+fn interrupt_within(
+  last_tried: Int,
+  arguments: Str,
+  interruption: concurrent fn(),
+) -> CommandResult {
   operation = each(1..=last_tried)
   (result, interrupted) =
     sim.pause_at_file_operation(operation, 1m, () => run_command(arguments), _ => interruption())
@@ -1361,4 +1368,176 @@ test "a delivery that can't be made hers stores nothing" {
     expect result.exit_code == 1 and result.stderr.contains("can't give") and result.stdout == ""
     expect tree_of("In") == before
   })
+}
+
+// Makes a mail folder with these tags in its legend, and these files, which all say `contents`.
+fn write_folder(folder: Str, tags: [Text], files: [Text], contents: Str = "") {
+  _ = mailtag("init {folder}")
+  path = system.any_path(folder)
+  legend = List.filled_by(tags.size, at => "{at} {tags[at]}\n").join("")
+  main_host().run_function(() => {
+    top = io.Folder.open_to_edit(path)
+    if not tags.is_empty() { top.save("dovecot-keywords", legend) }
+    for file in files { top.save(file, contents) }
+  })
+}
+
+fn numbered(name: Str, count: Int) -> List<Text> { List.filled_by(count, at => "{name}{at + 1}") }
+
+const alphabet = "abcdefghijklmnopqrstuvwxyz"
+
+// Runs a scene on the mailbox of the ticket that asked for find, retag and gather.
+fn with_sales_mailbox(scene: fn()) {
+  scenarios.run(main, autostart: false, () => {
+    write_folder("Mail", ["call back", "lead"], ["cur/m2,U=5:2,Sab", "cur/m1:2,b", "new/m9"])
+    write_folder("Mail/.Sent", ["done", "call back"], ["cur/m3:2,Sb", "cur/m4:2,Sab"])
+    write_folder("Mail/Deals/Won", ["lead"] + numbered("t", 25), [
+      "cur/m5:2,Sa",
+      "cur/m6:2,{alphabet}",
+    ])
+
+    write_file("Mail/Deals/Won/mailtag-side.json", `{"tags_by_message": {"m5": ["call back"]}}`)
+    write_folder("Mail/Calls", [], [])
+    write_file("Mail/Deals/notes.txt", "not mail\n")
+    write_folder("Mail/tmp/Old", ["call back"], ["cur/m7:2,a"])
+    scene()
+  })
+}
+
+test "find prints the chosen messages of every folder" {
+  with_sales_mailbox(() => {
+    expect mailtag("find Mail/ --tag 'call back' --without done")
+      == "Mail\tm2\tcall back\tlead\nMail/.Sent\tm3\tcall back\nMail/Deals/Won\tm5\tcall back\tlead\n"
+    expect mailtag("find Mail// m9 Mail/cur/m4,U=1:2, m9")
+      == "Mail\tm9\nMail/.Sent\tm4\tcall back\tdone\n"
+    expect mailtag("find ./Mail/Deals --without t1") == "./Mail/Deals/Won\tm5\tcall back\tlead\n"
+    expect mailtag("find Mail m9 --tag lead") == ""
+    expect run_command("find Mail m1 m7") == refusal("no such message: m7")
+  })
+}
+
+test "each folder's copy of a message is judged by its own tags" {
+  with_sales_mailbox(() => {
+    write_file("Mail/Calls/new/m1", "")
+    expect mailtag("find Mail m1") == "Mail\tm1\tlead\nMail/Calls\tm1\n"
+    expect mailtag("find Mail m1 --without lead") == "Mail/Calls\tm1\n"
+  })
+}
+
+test "find sorts by the bytes of a folder's whole name" {
+  with_folders(() => {
+    for name in ["a/b", "a-b", "a", "B", "é"] { write_folder("Box/{name}", [], ["new/m"]) }
+    expect mailtag("find Box") == "Box/B\tm\nBox/a\tm\nBox/a-b\tm\nBox/a/b\tm\nBox/é\tm\n"
+  })
+}
+
+test "a mailbox has no linked or half-made folders, but has those below a plain cur" {
+  with_folders(() => {
+    write_file("In/new/outside", "")
+    write_folder("Box/cur/A", [], ["new/inside"])
+    write_file("Box/Half/new/early", "")
+    make_symlink("../In", "Box/Out")
+    make_symlink("cur/A", "Box/Again")
+    expect mailtag("find Box") == "Box/cur/A\tinside\n"
+    expect run_command("find Box/Half") == refusal(`"Box/Half" has no mail folder`)
+    expect run_command("find Gone") == refusal(`"Gone": no such file or folder`)
+  })
+}
+
+// Returns a command on the sales mailbox. The test is repeated for each.
+fn each_mailbox_command() -> Text { each(["find Mail m1"]) }
+
+test "a damaged folder stops a command on the whole mailbox" {
+  with_sales_mailbox(() => {
+    write_file("Mail/mailtag-moving", "")
+    write_file("Mail/Deals/Won/{each("dovecot-keywords", "mailtag-side.json")}", "damaged")
+    before = tree_of("Mail")
+    result = run_command(each_mailbox_command())
+    expect result.exit_code == 1 and result.stdout == "" and result.stderr.contains("is damaged")
+    expect tree_of("Mail") == before
+  })
+}
+
+test "a directory that can't be read stops a command on the whole mailbox" {
+  with_sales_mailbox(() => {
+    before = tree_of("Mail")
+    unreadable: Path = each("Mail/Deals", "Mail/Deals/Won/new")
+    main_host().run_function(() => file_details.chmod(unreadable, 0))
+    result = run_command(each_mailbox_command())
+    main_host().run_function(() => file_details.chmod(unreadable, 0o700))
+    expect result == refusal("\"{unreadable}\": access is denied") and tree_of("Mail") == before
+  })
+}
+
+// Runs a scene on a mailbox in which the message m has the tag todo, and starts in either folder.
+fn with_traveler(scene: fn(Text, Text)) {
+  scenarios.run(main, autostart: false, () => {
+    for folder in ["Box/A", "Box/B"] { write_folder(folder, ["todo"], []) }
+    (home, other): (Text, Text) = each(("Box/A", "Box/B"), ("Box/B", "Box/A"))
+    write_folder(home, ["todo"], ["cur/m:2,a"])
+    scene(home, other)
+  })
+}
+
+// Runs a command while the message m is moved, to an old folder or a new one. The test is repeated
+// with the move starting at each of the command's file operations. Returns what the command
+// printed.
+fn run_beside_mover(arguments: Str, from: Str, other: Str) -> Text {
+  to = each("{other}", "Box/0", "Box/A/New")
+  result = interrupt_within(300, arguments, () => {
+    _ = mailtag("init {to}")
+    _ = start_command("move {from} {to} m").wait_for_exit(1s)
+  })
+
+  expect result.exit_code == 0
+  result.stdout
+}
+
+test "find meets a message just once, whenever and wherever it's moved" {
+  set_time_limit(120s)
+  with_traveler((home, other) => {
+    lines = run_beside_mover("find Box --tag todo", home, other).lines()
+    expect lines.size == 1 and lines[0].ends_with("\tm\ttodo")
+  })
+}
+
+test "find waits for a folder that was made while it waited for another" {
+  with_traveler((home, other) => main_host().run_function(() => {
+    first = io.lock(system.any_path("{other}/"))
+    finder = start_waiting("find Box")
+    write_folder("Box/New", [], [])
+    new = io.lock("Box/New/")
+    _ = take first
+    expect finder.wait_for_exit(10s) is none
+
+    // The new folder's holder now takes the message, as a move would.
+    rename(system.any_path("{home}/cur/m:2,a"), "Box/New/cur/m:2,")
+    _ = take new
+    expect finder.wait_for_exit(10s) == 0 and finder.stdout() == "Box/New\tm\n"
+  }))
+}
+
+test "a new folder that comes first in the order of locks doesn't deadlock find with a move" {
+  scenarios.run(main, autostart: false, () => main_host().run_function(() => {
+    for folder in ["Early", "Box/A", "Box/B"] { write_folder(folder, [], ["new/m"]) }
+    expect io.stat("Early") is some(early) and io.stat("Box/A") is some(a) and early.inode < a.inode
+
+    lock = io.lock("Box/B/")
+    finder = start_waiting("find Box")
+    rename("Early", "Box/Early")
+    mover = start_waiting("move Box/Early Box/A m")
+    _ = take lock
+    expect mover.wait_for_exit(1m) == 0 and finder.wait_for_exit(1m) == 0
+    expect finder.stdout() == "Box/A\tm\nBox/B\tm\n"
+  }))
+}
+
+test "a folder may be deleted while find waits" {
+  with_traveler((home, other) => main_host().run_function(() => {
+    lock = io.lock(system.any_path("{home}/"))
+    finder = start_waiting("find Box")
+    io.remove_tree(system.any_path(other))
+    _ = take lock
+    expect finder.wait_for_exit(10s) == 0 and finder.stdout() == "{home}\tm\ttodo\n"
+  }))
 }

@@ -1,10 +1,11 @@
 // A locked mail folder, and the files that hold its tags.
 import io
 import json { Json }
+import unix
 import ./index { Index }
 import ./legend as legends { Legend, Tag }
 import ./letters { union }
-import ./maildir { Maildir }
+import ./maildir { Identity, Maildir, identity }
 import ./marks { Marks }
 import ./names
 import ./problems { Problem }
@@ -45,18 +46,46 @@ fn SideFile.joined(self) -> SideFile {
 
 // Returns the folder's tags as they were at one moment.
 pub fn snapshot(path: Path) -> Tagging {
-  claim before Index.of(_) { lock_folder returned _ }
-  claim before tagging_of(_, _, _) { Index.catch_up called }
+  claim before View.of(_, _) { lock_folder returned _ }
 
   maildir = Maildir.open(path)
   lock = lock_folder(maildir, shared: true)
-  var index = Index.of(maildir)
+  View { tagging, index: _watching, .. } = View.of(maildir, none)
+  _ = take lock  // Closing the watch is slow, and nobody should wait for that.
+  tagging
+}
+
+// A locked folder that has been read, and not changed.
+pub type View { pub readonly maildir: Maildir, pub index: Index, pub readonly tagging: Tagging }
+
+fn View.of(take maildir: Maildir, take spare: unix.Watcher?) -> View {
+  claim before tagging_of(_, _, _) { Index.catch_up called }
+
+  var index = Index.of(maildir, spare)
 
   // Catching up touches tmp/. A backup doesn't allow that, and there the listing has to do.
   index.catch_up(maildir) catch io.Error { reason: :read_only | :denied, .. } {}
   tagging = tagging_of(index, load_legend(maildir), load_side(maildir))
-  _ = take lock  // Closing the watch is slow, and nobody should wait for that.
-  tagging
+  View { maildir, index, tagging }
+}
+
+pub fn View.into_watcher(take self) -> unix.Watcher? { (take @index).into_watcher() }
+
+// The lock on a folder that isn't being kept open.
+pub type FolderLock { lock: io.Lock, folder: Identity }
+
+pub fn FolderLock.of(maildir: Maildir, shared: Bool, wait: Duration) -> FolderLock {
+  FolderLock { lock: lock_folder(maildir, shared, wait), folder: identity(maildir.top) }
+}
+
+pub fn FolderLock.view(self, path: Path, take spare: unix.Watcher?) -> View {
+  View.of(@reopen(path), spare)
+}
+
+fn FolderLock.reopen(self, path: Path) -> Maildir {
+  maildir = Maildir.open(path)
+  if identity(maildir.top) != @folder { fail maildir.top.error("", :changed) }
+  maildir
 }
 
 // A folder that no other mailtag can read or change until this is dropped.
@@ -71,7 +100,7 @@ pub type Store {
 pub fn Store.open(take maildir: Maildir) -> Store {
   // Nothing is read before it's locked and durable, or trusted before the listing has caught up.
   claim before Maildir.settle(_) { lock_folder(shared: false) returned _ }
-  claim before Index.of(_) { Maildir.settle returned _ }
+  claim before Index.of(_, _) { Maildir.settle returned _ }
   claim before load_legend(_) { Maildir.settle returned _ }
   claim before load_side(_) { Maildir.settle returned _ }
   claim before Index.merge_twins(_, _) { Index.catch_up returned _ }
@@ -204,7 +233,7 @@ fn Store.save_side(edit self, take side: SideFile) {
 }
 
 // The kernel releases the lock however this process ends, so it's never left stale.
-fn lock_folder(maildir: Maildir, shared: Bool) -> io.Lock {
+fn lock_folder(maildir: Maildir, shared: Bool, wait: Duration = forever) -> io.Lock {
   claim if succeeds {
     last io.Folder.lock(folder, _, is_shared) returned _
       and identical(folder, maildir.top)
@@ -212,8 +241,8 @@ fn lock_folder(maildir: Maildir, shared: Bool) -> io.Lock {
   }
 
   // A writer holds this while it waits, so that overlapping readers can't keep it out forever.
-  _turnstile = maildir.tmp.lock()
-  maildir.top.lock(shared: shared)
+  _turnstile = maildir.tmp.lock(wait)
+  maildir.top.lock(wait, shared)
 }
 
 fn tagging_of(index: Index, legend: Legend, side: SideFile) -> Tagging {

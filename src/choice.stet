@@ -1,0 +1,38 @@
+// Which messages a command on a mailbox is about.
+import ./legend { Tag }
+import ./tagging { Tagging }
+
+pub data Choice {
+  ids: Set<Text> = Set(),  // If there are none, any message will do.
+  tags: List<Tag> = [],
+  without: List<Tag> = [],
+}
+
+// Messages of one folder, by id, with their tags.
+pub type Listing = Map<Text, List<Tag>>
+
+pub spec fn Choice.takes(self, tagging: Tagging, id: Text) -> Bool {
+  tagging.messages.has(id)
+    and (@ids.is_empty() or @ids.has(id))
+    and (every tag in @tags { tagging.has(id, tag) })
+    and every tag in @without { not tagging.has(id, tag) }
+}
+
+// Returns the chosen messages of one folder.
+pub fn Choice.apply(self, tagging: Tagging) -> Listing {
+  claim every id: Text { result.has(id) == @takes(tagging, id) }
+  claim every id, tags in result {
+    every tag: Tag { tags.has(tag) == tagging.has(id, tag) }
+  }
+
+  var chosen = Map<Text, List<Tag>>()
+  for id, marks in tagging.messages {
+    if not @ids.is_empty() and not @ids.has(id) { continue }
+    tags = marks.tags(tagging.legend)
+    if @tags.all(tag => tags.has(tag)) and not @without.any(tag => tags.has(tag)) {
+      chosen[id] = tags
+    }
+  }
+
+  chosen
+}

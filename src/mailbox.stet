@@ -1,0 +1,110 @@
+// All of the mail folders in a tree, locked together, so that no message can pass between them.
+//
+// There may be hundreds. So only their locks stay open, and they're read one at a time.
+import io
+import system
+import unix
+import ./maildir { Identity, Maildir, identity, subfolders }
+import ./problems { Problem }
+import ./store { FolderLock, View }
+
+pub data Folder {
+  path: Path,
+  name: Text,  // as it's printed
+  identity: Identity,
+}
+
+pub type Mailbox {
+  pub readonly folders: List<Folder>,  // in the order in which they're printed
+  locks: Map<Identity, FolderLock>,
+  spare_watcher: unix.Watcher? = none,  // Closing one is slow, so the folders take turns with it.
+}
+
+// A message may move to a new folder while we wait for the others. So this ends only when a look
+// that began with all of its locks held finds no other folder. One that's made later can only get
+// messages from outside.
+pub fn Mailbox.lock(top: Path, shared: Bool) -> Mailbox {
+  var locks = Map<Identity, FolderLock>()
+  loop {
+    folders = find_folders(top)
+    if folders.is_empty() { fail Problem.no_folders("{top}") }
+    unlocked = folders.filter(folder => not locks.has(folder.identity))
+    if unlocked.is_empty() { return Mailbox { folders, locks } }
+
+    // Every tool waits for folders in one order, so that none can deadlock. A folder that's found
+    // later is out of order, so if it's busy, we let go of everything and start again.
+    wait = if locks.is_empty() { forever } else { 0s }
+    for folder in unlocked.sorted_by(each => each.identity) {
+      lock = try_lock(folder, shared, wait) else {
+        locks.clear()
+        break
+      }
+
+      locks[folder.identity] = lock
+    }
+  }
+}
+
+// Returns none if the folder stays busy, or has been deleted or replaced since it was found.
+fn try_lock(folder: Folder, shared: Bool, wait: Duration) -> FolderLock? {
+  {
+    maildir = if shared { Maildir.open(folder.path) } else { Maildir.open_own(folder.path) }
+    if identity(maildir.top) != folder.identity { return none }
+    FolderLock.of(maildir, shared, wait)
+  } catch e {
+    if e is Problem(:not_maildir(_)) | io.Error(io.Error { reason: :busy | :missing, .. }) {
+      return none
+    }
+
+    fail e
+  }
+}
+
+// Lets `look` read a folder. Nothing in the folder is changed.
+pub fn Mailbox.read<E>(edit self, folder: Folder, look: fn(edit View) fails E) {
+  var view = @locks[folder.identity].view(folder.path, @spare_watcher.take())
+  look(edit view)
+  @spare_watcher = view.into_watcher()
+}
+
+fn find_folders(top: Path) -> List<Folder> {
+  root = io.Folder.open_to_read(top)
+  var top_name = "{top}"
+  while top_name.ends_with("/") { _ = top_name.pop() }
+
+  var found = List<Folder>()
+  var waiting: List<(Text, Identity)> = [("", identity(root))]
+  while waiting.pop() is some((below, its_identity)) {
+    entries = root.list(below) catch e {
+      if below.is_empty() or e.reason is not :missing | :not_folder | :link { fail e }
+      continue  // It has just been deleted.
+    }
+
+    children = entries.filter(entry => entry.stat.kind is :folder)
+    is_mail_folder = subfolders.all(name => children.any(child => child.name == name))
+    if is_mail_folder {
+      found.push(
+        if top.inside(below) is some(path) {
+          Folder { path, name: "{top_name}/{below}", identity: its_identity }
+        } else {
+          Folder { path: top, name: top_name, identity: its_identity }
+        }
+      )
+    }
+
+    for child in children {
+      if is_mail_folder and subfolders.has(child.name) { continue }
+      path = if below.is_empty() { child.name } else { "{below}/{child.name}" }
+      waiting.push((path, (child.stat.device, child.stat.inode)))
+    }
+  }
+
+  // A mount can show one folder in two places.
+  var seen = Set<Identity>(), folders = List<Folder>()
+  for folder in found.sorted_by(each => system.raw_name_bytes(each.name)) {
+    if not seen.has(folder.identity) { folders.push(folder) }
+    seen.add(folder.identity)
+  }
+
+  folders
+}

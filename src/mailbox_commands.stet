@@ -1,0 +1,40 @@
+// The commands on a whole mailbox. They print only once they've let go of its locks, so that a
+// program that reads their output slowly, or runs mailtag for each line, holds nobody up.
+import io
+import system
+import ./choice { Choice, Listing }
+import ./commands { row }
+import ./mailbox { Folder, Mailbox }
+import ./problems { Problem }
+import ./store { View }
+
+pub fn find(top: Path, choice: Choice) {
+  var mailbox = Mailbox.lock(top, shared: true), output = List<u8>()
+  survey(edit mailbox, choice, (folder, edit _, chosen) => output.append(lines(folder, chosen)))
+  _ = take mailbox
+  io.write_stdout(output)
+}
+
+// Passes each folder's chosen messages to `visit`. Then fails if one that was named is in no
+// folder.
+fn survey<E>(edit mailbox: Mailbox, choice: Choice, visit: fn(Folder, edit View, Listing) fails E) {
+  var found = Set<Text>()
+  for folder in copy mailbox.folders {
+    mailbox.read(folder, (edit view) => {
+      found.extend(view.tagging.messages.keys().filter(id => choice.ids.has(id)))
+      visit(folder, edit view, choice.apply(view.tagging))
+    })
+  }
+
+  for id in choice.ids {
+    if not found.has(id) { fail Problem.no_such_message(id) }
+  }
+}
+
+fn lines(folder: Folder, messages: Listing) -> List<u8> {
+  in_byte_order(messages.keys()).flat_map(id => row([folder.name, id] + messages[id]))
+}
+
+fn in_byte_order(names: [Text]) -> List<Text> {
+  names.map(name => (system.raw_name_bytes(name), name)).sorted().map(((_, name)) => name)
+}
