@@ -168,6 +168,26 @@ pub fn Index.visit_files(
   for name in take found { @add(name) }
 }
 
+// Returns a message's names, without those that a rename has replaced.
+pub fn Index.current_files(edit self, maildir: Maildir, id: Str) -> List<FileName> {
+  if not @has_several_files(id) { return @files.get(id) else [] }
+
+  var found = Map<FileName, unix.Metadata>()
+  while @take_file(id, _ => true) is some(name) {
+    details = file_details.metadata_in(maildir.folder(name.place), name.name) else {
+      @try_to_catch_up(maildir)
+      continue
+    }
+
+    // If a file with one link was seen under another name, it has just been renamed.
+    found.retain((_, earlier) => details.links > 1 or not earlier.is_same_file(details))
+    found[name] = details
+  }
+
+  for name, _ in found { @add(name) }
+  found.keys()
+}
+
 pub fn Index.has_several_files(self, id: Str) -> Bool {
   @files.get(id) is some(files) and files.size > 1
 }
@@ -182,6 +202,13 @@ pub fn Index.take_file(edit self, id: Str, is_wanted: fn(FileName) -> Bool) -> F
 // Adds every name that has appeared so far.
 pub fn Index.catch_up(edit self, maildir: Maildir) {
   while not @read_to_fence(maildir) { @list(maildir) }
+}
+
+// Catching up touches tmp/. A backup doesn't allow that, and there the listing has to do.
+pub fn Index.try_to_catch_up(edit self, maildir: Maildir) {
+  claim Index.catch_up called
+
+  @catch_up(maildir) catch io.Error { reason: :read_only | :denied, .. } {}
 }
 
 // Events come in order. So once a new watch has reported a change, every earlier event has been

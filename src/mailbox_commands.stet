@@ -8,9 +8,14 @@ import ./mailbox { Folder, Mailbox }
 import ./problems { Problem }
 import ./store { View }
 
-pub fn find(top: Path, choice: Choice) {
+pub fn find(top: Path, choice: Choice, prints_paths: Bool) {
   var mailbox = Mailbox.lock(top, shared: true), output = List<u8>()
-  survey(edit mailbox, choice, (folder, edit _, chosen) => output.append(lines(folder, chosen)))
+  survey(edit mailbox, choice, (folder, edit view, chosen) => {
+    output.append(
+      if prints_paths { paths(folder, edit view, chosen) } else { lines(folder, chosen) }
+    )
+  })
+
   _ = take mailbox
   io.write_stdout(output)
 }
@@ -33,6 +38,16 @@ fn survey<E>(edit mailbox: Mailbox, choice: Choice, visit: fn(Folder, edit View,
 
 fn lines(folder: Folder, messages: Listing) -> List<u8> {
   in_byte_order(messages.keys()).flat_map(id => row([folder.name, id] + messages[id]))
+}
+
+fn paths(folder: Folder, edit view: View, messages: Listing) -> List<u8> {
+  var output = List<u8>()
+  for id in in_byte_order(messages.keys()) {
+    files = view.index.current_files(view.maildir, id).map(file => "{folder.name}/{file.path()}")
+    for path in in_byte_order(files) { output.append(row([path])) }
+  }
+
+  output
 }
 
 fn in_byte_order(names: [Text]) -> List<Text> {

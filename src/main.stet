@@ -32,6 +32,7 @@ data Find {
   messages: List<Text>,
   tags: List<Tag>,     // choose only the messages that have this tag
   without: List<Tag>,  // choose only the messages that don't have this tag
+  paths: Bool,         // print the path of each of their files instead
 }
 
 Command is cli.Cli
@@ -96,8 +97,11 @@ fn run(command: Command) {
     :move(from, to, messages) => commands.move(from.path(), to.path(), messages)
     :legend(folder) => commands.legend(folder.path())
     :tidy(folder) => commands.tidy(folder.path())
-    :find(mailbox, find) =>
-      mailbox_commands.find(mailbox.path(), choice_of(find.messages, find.tags, find.without))
+    :find(mailbox, find) => mailbox_commands.find(
+      mailbox.path(),
+      choice_of(find.messages, find.tags, find.without),
+      find.paths,
+    )
   }
 }
 

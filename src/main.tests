@@ -1424,6 +1424,31 @@ test "each folder's copy of a message is judged by its own tags" {
   })
 }
 
+test "find --paths prints every file of a message, by folder, id and path" {
+  with_folders(() => {
+    write_folder("Box", ["x"], ["new/a", "cur/a:2,a", "cur/a,U=1:2,", "cur/a+:2,a", "cur/b:2,"])
+    write_folder("Box/A", ["x"], ["cur/a:2,a"])
+    main_host().run_function(() => file_details.make_hard_link("Box/new/a", "Box/cur/a:2,S"))
+    expect mailtag("find Box/ --tag x --paths").lines() == [
+      "Box/cur/a,U=1:2,",
+      "Box/cur/a:2,S",
+      "Box/cur/a:2,a",
+      "Box/new/a",
+      "Box/cur/a+:2,a",
+      "Box/A/cur/a:2,a",
+    ]
+  })
+}
+
+test "find --paths prints one path for a file, whenever a reader renames it" {
+  with_folders(() => {
+    write_folder("Box", [], ["new/one", "cur/two:2,S", "cur/two,U=1:2,S"])
+    paths = interrupt("find Box --paths", () => flag_every_message("Box")).stdout.lines()
+    expect paths.size == 3 and paths.count(path => path.contains("one")) == 1
+    expect paths.count(path => path.contains("U=1")) == 1
+  })
+}
+
 test "find sorts by the bytes of a folder's whole name" {
   with_folders(() => {
     for name in ["a/b", "a-b", "a", "B", "é"] { write_folder("Box/{name}", [], ["new/m"]) }

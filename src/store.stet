@@ -62,9 +62,7 @@ fn View.of(take maildir: Maildir, take spare: unix.Watcher?) -> View {
   claim before tagging_of(_, _, _) { Index.catch_up called }
 
   var index = Index.of(maildir, spare)
-
-  // Catching up touches tmp/. A backup doesn't allow that, and there the listing has to do.
-  index.catch_up(maildir) catch io.Error { reason: :read_only | :denied, .. } {}
+  index.try_to_catch_up(maildir)
   tagging = tagging_of(index, load_legend(maildir), load_side(maildir))
   View { maildir, index, tagging }
 }
