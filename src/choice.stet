@@ -11,6 +11,10 @@ pub data Choice {
 // Messages of one folder, by id, with their tags.
 pub type Listing = Map<Text, List<Tag>>
 
+pub fn listing_of(tagging: Tagging, ids: [Text]) -> Listing {
+  Map.of(ids, id => (id, tagging.tags_of(id) else panic("these messages are in the folder")))
+}
+
 pub spec fn Choice.takes(self, tagging: Tagging, id: Text) -> Bool {
   tagging.messages.has(id)
     and (@ids.is_empty() or @ids.has(id))

@@ -6,7 +6,7 @@ import system
 import unix
 import ./maildir { Identity, Maildir, identity, subfolders }
 import ./problems { Problem }
-import ./store { FolderLock, View }
+import ./store { FolderLock, Store, View }
 
 pub data Folder {
   path: Path,
@@ -66,6 +66,20 @@ pub fn Mailbox.read<E>(edit self, folder: Folder, look: fn(edit View) fails E) {
   look(edit view)
   @spare_watcher = view.into_watcher()
 }
+
+// Opens a folder to change it. It's unlocked when it's closed, and can't be opened again. That's
+// safe because no lock is taken after one is released, so other commands see all of a change or
+// none.
+pub fn Mailbox.open(edit self, folder: Folder) -> Store {
+  lock = @locks.swap_remove(folder.identity) else panic("a folder is opened just once")
+  lock.into_store(folder.path, @spare_watcher.take())
+}
+
+pub fn Mailbox.close(edit self, take folder: Store) { @spare_watcher = folder.into_watcher() }
+
+// For a folder that needs no change. An earlier run may have made it, and been killed before it
+// synced.
+pub fn Mailbox.settle(self, folder: Folder) { @locks[folder.identity].settle(folder.path) }
 
 fn find_folders(top: Path) -> List<Folder> {
   root = io.Folder.open_to_read(top)

@@ -5,7 +5,9 @@ import system
 import ./choice { Choice, Listing }
 import ./commands { row }
 import ./mailbox { Folder, Mailbox }
+import ./maildir { Identity }
 import ./problems { Problem }
+import ./retagging { Retagging }
 import ./store { View }
 
 pub fn find(top: Path, choice: Choice, prints_paths: Bool) {
@@ -17,6 +19,31 @@ pub fn find(top: Path, choice: Choice, prints_paths: Bool) {
   })
 
   _ = take mailbox
+  io.write_stdout(output)
+}
+
+pub fn retag(top: Path, choice: Choice, retagging: Retagging) {
+  var output = List<u8>()
+  {
+    var mailbox = Mailbox.lock(top, shared: false), altered = Set<Identity>()
+    survey(edit mailbox, choice, (folder, edit _, chosen) => {
+      if chosen.any((_, tags) => retagging.alters(tags)) { altered.add(folder.identity) }
+    })
+
+    for folder in copy mailbox.folders {
+      if altered.has(folder.identity) {
+        var store = mailbox.open(folder)
+        output.append(lines(folder, retagging.apply(edit store, choice)))
+        mailbox.close(store)
+      } else {
+        mailbox.settle(folder)
+      }
+    }
+  } catch e {
+    io.write_stdout(output)  // A second run won't print these.
+    fail e
+  }
+
   io.write_stdout(output)
 }
 

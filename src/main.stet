@@ -8,6 +8,7 @@ import ./legend { Tag }
 import ./mailbox_commands
 import ./maildir { Maildir }
 import ./moves
+import ./retagging { Retagging }
 import ./store { Store }
 
 // Tags the messages in Maildir folders, safely beside other mail tools.
@@ -21,6 +22,7 @@ type Command =
   | legend(folder: cli.File)  // print each tag's letter and count
   | tidy(folder: cli.File)  // free unused letters, and favor common tags
   | find(mailbox: cli.File, Find)  // print the chosen messages of every folder
+  | retag(mailbox: cli.File, Retag)  // change the chosen messages' tags
 
 type Messages = List<Text> where it.size > 0
 
@@ -35,11 +37,35 @@ data Find {
   paths: Bool,         // print the path of each of their files instead
 }
 
+data Retag {
+  messages: List<Text>,
+  tags: List<Tag>,     // choose only the messages that have this tag
+  without: List<Tag>,  // choose only the messages that don't have this tag
+  add: List<Tag>,      // give them this tag
+  remove: List<Tag>,   // take this tag from them
+}
+  where chooses(messages, tags, without), "a MSG, --tag or --without is needed",
+    not (add.is_empty() and remove.is_empty()), "--add or --remove is needed",
+    not add.any(tag => remove.has(tag)), "a tag can't be both added and removed"
+
+// So that a slip can't change every message.
+fn chooses(messages: [Text], tags: [Tag], without: [Tag]) -> Bool {
+  not (messages.is_empty() and tags.is_empty() and without.is_empty())
+}
+
 Command is cli.Cli
 Filter is cli.Cli { tags as "--tag TAG" }
 
 Find is cli.Cli {
   messages as "MSG", tags as "--tag TAG", without as "--without TAG"
+}
+
+Retag is cli.Cli {
+  messages as "MSG",
+  tags as "--tag TAG",
+  without as "--without TAG",
+  add as "--add TAG",
+  remove as "--remove TAG"
 }
 
 fn choice_of(messages: [Text], tags: [Tag], without: [Tag]) -> Choice {
@@ -101,6 +127,11 @@ fn run(command: Command) {
       mailbox.path(),
       choice_of(find.messages, find.tags, find.without),
       find.paths,
+    )
+    :retag(mailbox, retag) => mailbox_commands.retag(
+      mailbox.path(),
+      choice_of(retag.messages, retag.tags, retag.without),
+      Retagging { added: retag.add, removed: retag.remove },
     )
   }
 }

@@ -70,14 +70,29 @@ fn View.of(take maildir: Maildir, take spare: unix.Watcher?) -> View {
 pub fn View.into_watcher(take self) -> unix.Watcher? { (take @index).into_watcher() }
 
 // The lock on a folder that isn't being kept open.
-pub type FolderLock { lock: io.Lock, folder: Identity }
+pub type FolderLock { lock: io.Lock, is_shared: Bool, folder: Identity }
 
 pub fn FolderLock.of(maildir: Maildir, shared: Bool, wait: Duration) -> FolderLock {
-  FolderLock { lock: lock_folder(maildir, shared, wait), folder: identity(maildir.top) }
+  lock = lock_folder(maildir, shared, wait)
+  FolderLock { lock, is_shared: shared, folder: identity(maildir.top) }
 }
 
 pub fn FolderLock.view(self, path: Path, take spare: unix.Watcher?) -> View {
   View.of(@reopen(path), spare)
+}
+
+// The Store takes the lock over.
+pub fn FolderLock.into_store(take self, path: Path, take spare: unix.Watcher?) -> Store {
+  require not @is_shared
+
+  maildir = @reopen(path)
+  Store.load(maildir, take @lock, spare)
+}
+
+pub fn FolderLock.settle(self, path: Path) {
+  require not @is_shared
+
+  @reopen(path).settle()
 }
 
 fn FolderLock.reopen(self, path: Path) -> Maildir {
@@ -96,23 +111,31 @@ pub type Store {
 }
 
 pub fn Store.open(take maildir: Maildir) -> Store {
-  // Nothing is read before it's locked and durable, or trusted before the listing has caught up.
-  claim before Maildir.settle(_) { lock_folder(shared: false) returned _ }
+  claim before Store.load(_, _, _) { lock_folder(shared: false) returned _ }
+
+  lock = lock_folder(maildir, shared: false)
+  Store.load(maildir, lock, none)
+}
+
+fn Store.load(take maildir: Maildir, take lock: io.Lock, take spare: unix.Watcher?) -> Store {
+  // Nothing is read before it's durable, or trusted before the listing has caught up.
   claim before Index.of(_, _) { Maildir.settle returned _ }
   claim before load_legend(_) { Maildir.settle returned _ }
   claim before load_side(_) { Maildir.settle returned _ }
   claim before Index.merge_twins(_, _) { Index.catch_up returned _ }
   claim before tagging_of(_, _, _) { Index.merge_twins returned _ }
 
-  lock = lock_folder(maildir, shared: false)
   maildir.settle()
-  var index = Index.of(maildir)
+  var index = Index.of(maildir, spare)
   index.catch_up(maildir)
   index.merge_twins(maildir)
   side = load_side(maildir)
   tagging = tagging_of(index, load_legend(maildir), side)
   Store { lock, maildir, index, tagging, side }
 }
+
+// Unlocks the folder.
+pub fn Store.into_watcher(take self) -> unix.Watcher? { (take @index).into_watcher() }
 
 // Changes the disk to match `goal`, in the stages that rewrite.stet describes. Each is durable
 // before the next begins.
