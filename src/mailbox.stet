@@ -60,6 +60,12 @@ fn try_lock(folder: Folder, shared: Bool, wait: Duration) -> FolderLock? {
   }
 }
 
+// Returns the folder that a path leads to, however it's spelled.
+pub fn Mailbox.folder_at(self, path: Path) -> Folder? {
+  stat = try io.stat(path)
+  @folders.first_where(folder => folder.identity == (stat.device, stat.inode))
+}
+
 // Lets `look` read a folder. Nothing in the folder is changed.
 pub fn Mailbox.read<E>(edit self, folder: Folder, look: fn(edit View) fails E) {
   var view = @locks[folder.identity].view(folder.path, @spare_watcher.take())

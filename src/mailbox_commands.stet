@@ -4,6 +4,8 @@ import io
 import system
 import ./choice { Choice, Listing }
 import ./commands { row }
+import ./gathering { Source }
+import ./legend { Tag }
 import ./mailbox { Folder, Mailbox }
 import ./maildir { Identity }
 import ./problems { Problem }
@@ -45,6 +47,22 @@ pub fn retag(top: Path, choice: Choice, retagging: Retagging) {
   }
 
   io.write_stdout(output)
+}
+
+pub fn gather(top: Path, to: Path, choice: Choice) {
+  var mailbox = Mailbox.lock(top, shared: false), sources = List<Source>()
+  target = mailbox.folder_at(to) else fail Problem.not_in_mailbox("{to}", "{top}")
+  survey(edit mailbox, choice, (folder, edit _, leaving) => {
+    if folder.identity != target.identity { sources.push(Source { folder, leaving }) }
+  })
+
+  var moved = Map<Text, List<Tag>>()
+  gathering.gather(mailbox, target, sources, edit moved) catch e {
+    io.write_stdout(lines(target, moved))  // A second run won't print these.
+    fail e
+  }
+
+  io.write_stdout(lines(target, moved))
 }
 
 // Passes each folder's chosen messages to `visit`. Then fails if one that was named is in no

@@ -23,6 +23,7 @@ type Command =
   | tidy(folder: cli.File)  // free unused letters, and favor common tags
   | find(mailbox: cli.File, Find)  // print the chosen messages of every folder
   | retag(mailbox: cli.File, Retag)  // change the chosen messages' tags
+  | gather(mailbox: cli.File, to: cli.File, Gather)  // move the chosen messages to one folder
 
 type Messages = List<Text> where it.size > 0
 
@@ -48,6 +49,12 @@ data Retag {
     not (add.is_empty() and remove.is_empty()), "--add or --remove is needed",
     not add.any(tag => remove.has(tag)), "a tag can't be both added and removed"
 
+data Gather {
+  messages: List<Text>,
+  tags: List<Tag>,     // choose only the messages that have this tag
+  without: List<Tag>,  // choose only the messages that don't have this tag
+} where chooses(messages, tags, without), "a MSG, --tag or --without is needed"
+
 // So that a slip can't change every message.
 fn chooses(messages: [Text], tags: [Tag], without: [Tag]) -> Bool {
   not (messages.is_empty() and tags.is_empty() and without.is_empty())
@@ -57,6 +64,10 @@ Command is cli.Cli
 Filter is cli.Cli { tags as "--tag TAG" }
 
 Find is cli.Cli {
+  messages as "MSG", tags as "--tag TAG", without as "--without TAG"
+}
+
+Gather is cli.Cli {
   messages as "MSG", tags as "--tag TAG", without as "--without TAG"
 }
 
@@ -132,6 +143,11 @@ fn run(command: Command) {
       mailbox.path(),
       choice_of(retag.messages, retag.tags, retag.without),
       Retagging { added: retag.add, removed: retag.remove },
+    )
+    :gather(mailbox, to, gather) => mailbox_commands.gather(
+      mailbox.path(),
+      to.path(),
+      choice_of(gather.messages, gather.tags, gather.without),
     )
   }
 }

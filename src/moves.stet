@@ -39,18 +39,32 @@ pub fn move(take from: Maildir, take to: Maildir, ids: [Text]) {
     every id in ids { check(id: id) returned _ }
   }
 
-  // The source is marked before a message leaves, and forgets its tags only once that's durable.
-  claim before transfer(_, _, _) {
-    Maildir.begin_move returned _ and not Maildir.finish_move called
-  }
-
-  claim before Maildir.finish_move(_, _) { last has_any returned false }
   claim before Store.commit(_, _) { not Store.commit called or Maildir.finish_move returned _ }
 
   var (source, target) = lock_both(from, to)
   for id in ids { check(edit source, edit target, id) }
 
   target.commit(with_arrivals(source.tagging, target.tagging, ids))
+  hand_over(edit source, edit target, ids)
+}
+
+// Moves messages whose tags the target has recorded.
+pub fn hand_over(edit source: Store, edit target: Store, ids: [Text]) {
+  // A message that wasn't named keeps exactly its tags.
+  claim before Store.commit(folder, goal) {
+    every id: Text, tag: Tag {
+      ids.has(id) or goal.has(id, tag) == folder.tagging.has(id, tag)
+    }
+  }
+
+  // The source is marked before a message leaves, and forgets its tags only once that's durable.
+  claim before transfer(_, _, _) {
+    Maildir.begin_move returned _ and not Maildir.finish_move called
+  }
+
+  claim before Maildir.finish_move(_, _) { last has_any returned false }
+  claim before Store.commit(_, _) { Maildir.finish_move returned _ }
+
   var remaining = copy source.tagging
   for id in ids { remaining.messages.swap_remove(id) }
 
@@ -67,16 +81,19 @@ pub fn move(take from: Maildir, take to: Maildir, ids: [Text]) {
 
 // Every tool locks two folders in the same order, so that opposite moves can't deadlock.
 fn lock_both(take from: Maildir, take to: Maildir) -> (Store, Store) {
-  if Place.all.any(place => identity(from.folder(place)) == identity(to.folder(place))) {
-    fail Problem.same_folder
-  }
-
+  check_apart(from, to)
   if identity(from.top) < identity(to.top) {
     source = Store.open(from)
     (source, Store.open(to))
   } else {
     target = Store.open(to)
     (Store.open(from), target)
+  }
+}
+
+pub fn check_apart(from: Maildir, to: Maildir) {
+  if Place.all.any(place => identity(from.folder(place)) == identity(to.folder(place))) {
+    fail Problem.same_folder
   }
 }
 
@@ -88,23 +105,26 @@ fn check(edit source: Store, edit target: Store, id: Text) {
       and checked == id
   }
 
-  // From another folder, a link may lead nowhere.
-  if source.index.has_link(source.maildir, id) { fail Problem.symbolic_link(id) }
-
+  check_movable(edit source.index, source.maildir, source.tagging, id)
   is_in_target = target.tagging.messages.has(id)
-  marks = source.tagging.messages.get(id) else {
+  if not source.tagging.messages.has(id) {
     if is_in_target { return }
     fail Problem.no_such_message(id)
-  }
-
-  if marks.stray_letter(source.tagging.legend) is some(letter) {
-    fail Problem.unknown_letter(id, letter_char(letter))
   }
 
   if is_in_target or source.index.has_several_files(id) {
     var namesakes = Namesakes.new()
     namesakes.compare(edit source.index, source.maildir, id)
     namesakes.compare(edit target.index, target.maildir, id)
+  }
+}
+
+pub fn check_movable(edit index: Index, maildir: Maildir, tagging: Tagging, id: Text) {
+  // From another folder, a link may lead nowhere.
+  if index.has_link(maildir, id) { fail Problem.symbolic_link(id) }
+
+  if tagging.messages.get(id)?.stray_letter(tagging.legend) is some(letter) {
+    fail Problem.unknown_letter(id, letter_char(letter))
   }
 }
 
