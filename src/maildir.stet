@@ -32,12 +32,14 @@ pub fn create(path: Path) {
 
 pub fn Maildir.open(path: Path) -> Maildir {
   top = io.Folder.open_to_edit(path)
-  if not subfolders.all(name => top.stat(name)?.kind == :folder) {
-    fail Problem.not_maildir(top.name)
-  }
+  if not is_mail_folder(top) { fail Problem.not_maildir(top.name) }
 
   (tmp, new, cur) = (top.subfolder("tmp"), top.subfolder("new"), top.subfolder("cur"))
   Maildir { path, top, tmp, new, cur }
+}
+
+pub fn is_mail_folder(folder: io.Folder) -> Bool {
+  subfolders.all(name => folder.stat(name)?.kind == :folder)
 }
 
 // Opens a folder that's to be changed, which only its owner may do.

@@ -1847,3 +1847,28 @@ test "a reader may rename every message at any point in a gather" {
     expect mailtag("find Box/To --paths").lines().all(path => path.has('F'))
   })
 }
+
+test "commands on mailboxes inside each other don't deadlock, even if a tmp is a mail folder" {
+  scenarios.run(main, autostart: false, () => main_host().run_function(() => {
+    // Folders are locked in the order in which they're made here.
+    for folder in ["Drafts", "Box/A", "Box"] { write_folder(folder, ["todo"], ["cur/m:2,a"]) }
+    io.remove("Box/tmp")
+    io.rename("Drafts", "Box/tmp")
+
+    var commands: List<Text> = [
+      "retag Box --tag todo --add seen",
+      "retag Box/A --tag todo --add other",
+      "move Box/tmp Box m",
+      "gather Box Box/A --tag todo",
+      "find Box",
+    ]
+
+    if each(false, true) { commands.reverse() }
+    held: Path = each("Box/", "Box/A/")
+    lock = io.lock(held)
+    processes = commands.map(command => start_command(command))
+    _ = tasks.sleep(10s)
+    _ = take lock
+    expect processes.all(process => process.wait_for_exit(1m) == 0)
+  }))
+}

@@ -5,7 +5,7 @@ import unix
 import ./index { Index }
 import ./legend as legends { Legend, Tag }
 import ./letters { union }
-import ./maildir { Identity, Maildir, identity }
+import ./maildir { Identity, Maildir, identity, is_mail_folder }
 import ./marks { Marks }
 import ./names
 import ./problems { Problem }
@@ -262,7 +262,8 @@ fn lock_folder(maildir: Maildir, shared: Bool, wait: Duration = forever) -> io.L
   }
 
   // A writer holds this while it waits, so that overlapping readers can't keep it out forever.
-  _turnstile = maildir.tmp.lock(wait)
+  // If tmp/ is a mail folder too, its lock has another place in the order, and could deadlock here.
+  _turnstile: io.Lock? = if is_mail_folder(maildir.tmp) { none } else { maildir.tmp.lock(wait) }
   maildir.top.lock(wait, shared)
 }
 
