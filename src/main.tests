@@ -183,6 +183,19 @@ test "a reader never sees half of a change" (writer: Writer, reads_first: Bool) 
   })
 }
 
+test "a command on the mailbox and another at once act as if one ran after the other" {
+  set_time_limit(300s)
+  commands: List<Text> = [
+    "find . --tag i7",
+    "retag . --tag i7 --remove i7 --add o7",
+    "gather . Out --tag i7",
+  ]
+
+  first = each(commands)
+  second = each(commands + ["move In Out i-all", "add In i7 i-plain", "retag In i-all --remove i7"])
+  with_full_folders(() => check_concurrent(first, second, reads: reads))
+}
+
 test "tidy and another command at once act as if one ran after the other" {
   set_time_limit(300s)
   other = each(Writer.all.map(writer => "{writer.arguments}") + ["tidy In", "list In", "legend In"])
@@ -1142,6 +1155,25 @@ type Step =
   | tidy(Message)
   | flag(Message)
   | sync(Message, Fields)
+  | retag(Pick, added: FewTags, removed: FewTags)
+  | gather(Pick, Message)
+
+type FewTags = List<TagNumber> where it.size <= 3
+
+// The messages that a command on the whole mailbox chooses.
+data Pick { named: Named?, tag: TagNumber?, without: TagNumber? }
+
+fn Pick.arguments(self) -> Text {
+  named = @named.map(them => operands(them)) else ""
+  tag = @tag.map(number => "--tag t{number}") else ""
+  "{named} {tag} --without {@without.map(number => "t{number}") else "unused"}"
+}
+
+fn Pick.takes(self, message: Int, belief: Belief) -> Bool {
+  (@named is not some(named) or named.any(each => each == message))
+    and (@tag is not some(tag) or belief.tags.has("t{tag}"))
+    and (@without is not some(without) or not belief.tags.has("t{without}"))
+}
 
 type Steps = List<Step> where it.size <= 14
 
@@ -1158,6 +1190,33 @@ fn believed_listing(beliefs: [Belief], folder: Str) -> Text {
   }
 
   listing
+}
+
+// Returns what `find .` would print for these messages.
+fn believed_lines(beliefs: [Belief], is_wanted: fn(Int) -> Bool) -> Text {
+  var text = ""
+  for folder in ["In", "Out"] {
+    for number, belief in beliefs {
+      if belief.folder != folder or not is_wanted(number) { continue }
+      text.add((["./{folder}", "m{number}"] + belief.tags.keys().sorted()).join("\t") + "\n")
+    }
+  }
+
+  text
+}
+
+// Runs a command on the whole mailbox, which should make `change` to each message that it chooses.
+fn change_chosen(edit beliefs: List<Belief>, command: Str, pick: Pick, change: fn(edit Belief)) {
+  before = copy beliefs
+  expect mailtag("find . {pick.arguments()}")
+    == believed_lines(before, number => pick.takes(number, before[number]))
+
+  for number, edit belief in beliefs {
+    if pick.takes(number, belief) { change(edit belief) }
+  }
+
+  expect mailtag("{command} {pick.arguments()}")
+    == believed_lines(beliefs, number => beliefs[number] != before[number])
 }
 
 // Puts two messages in a folder, with 26 tags from `first_tag` on, so that letters are short.
@@ -1243,6 +1302,24 @@ test "the folders agree with a plain set of tags for each message" (steps: Steps
         }
         :flag(message) => flag_every_message("./{beliefs[message].folder}")
         :sync(message, fields) => set_fields("./{beliefs[message].folder}", fields)
+        :retag(pick, added, removed) => {
+          options = added.map(tag => "--add t{tag}") + removed.map(tag => "--remove t{tag}")
+          command = "retag . {options.join(" ")}"
+          if options.is_empty() or added.any(tag => removed.has(tag)) {
+            expect run_command("{command} {pick.arguments()}").exit_code == 2
+          } else {
+            change_chosen(edit beliefs, command, pick, (edit belief) => {
+              for tag in added { belief.tags.add("t{tag}") }
+              for tag in removed { belief.tags.swap_remove("t{tag}") }
+            })
+          }
+        }
+        :gather(pick, message) => {
+          target = beliefs[message].folder
+          change_chosen(edit beliefs, "gather . {target}", pick, (edit belief) => {
+            belief.folder = target
+          })
+        }
       }
 
       for folder in ["In", "Out"] {
