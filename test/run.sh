@@ -43,6 +43,20 @@ same "$(mailtag list Full --tag tag1 --tag tag27 | cut -f 1)" "$odd"
 same "$(mailtag legend Full | tail -n 1)" "-${tab}1${tab}tag1"
 same "$(stat -c %a Full/mailtag-side.json)" 600
 
+# In a mailbox, names that aren't UTF-8 are printed as they are, and sorted by their bytes.
+for folder in Box "Box/$odd" Box/caf가 Box/.To; do mailtag init "$folder"; done
+touch "Box/$odd/new/$odd" "Box/$odd/new/caf가" Box/caf가/new/one
+same "$(mailtag find Box/ --paths | xargs)" "Box/$odd/new/$odd Box/$odd/new/caf가 Box/caf가/new/one"
+same "$(mailtag retag "Box/$odd" "$odd" --add go)" "Box/$odd${tab}$odd${tab}go"
+
+# The target may be spelled in any way.
+ln -s .To Box/Near
+ln -s "$PWD/Box/.To" Box/Far
+for to in Box/Near Box/Far Box/../Box/.To "$PWD/Box/.To/"; do
+  same "$(mailtag gather Box "$to" --tag go)" "Box/.To${tab}$odd${tab}go"
+  mailtag move Box/.To Box "$odd"
+done
+
 # A message that's a symbolic link can be tagged, and still be read, but it can't be moved.
 mailtag init Links
 echo precious | tee store > Links/new/.beside
