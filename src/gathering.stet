@@ -40,6 +40,12 @@ pub fn gather(take mailbox: Mailbox, to: Folder, sources: [Source], edit moved: 
 
 // Makes the refusals of a move, for all of the sources together.
 fn check(edit mailbox: Mailbox, to: Folder, sources: [Source]) {
+  claim if succeeds {
+    every source in sources {
+      every id, _ in source.leaving { moves.check_movable(id: id) returned _ }
+    }
+  }
+
   var copies = Map<Text, Int>(), namesakes = Namesakes.new()
   for source in sources {
     for id, _ in source.leaving { copies.increment(id) }

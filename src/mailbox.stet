@@ -24,6 +24,12 @@ pub type Mailbox {
 // that began with all of its locks held finds no other folder. One that's made later can only get
 // messages from outside.
 pub fn Mailbox.lock(top: Path, shared: Bool) -> Mailbox {
+  claim if succeeds {
+    last find_folders(_) returned found
+      and identical(found, result.folders)
+      and every folder in found { result.locks.has(folder.identity) }
+  }
+
   var locks = Map<Identity, FolderLock>()
   loop {
     folders = find_folders(top)

@@ -25,6 +25,10 @@ pub fn find(top: Path, choice: Choice, prints_paths: Bool) {
 }
 
 pub fn retag(top: Path, choice: Choice, retagging: Retagging) {
+  // Nothing is written until every folder has been read, and every named message found.
+  claim before Mailbox.open(_, _) { survey returned _ }
+  claim before Mailbox.settle(_, _) { survey returned _ }
+
   var output = List<u8>()
   {
     var mailbox = Mailbox.lock(top, shared: false), altered = Set<Identity>()
@@ -50,6 +54,8 @@ pub fn retag(top: Path, choice: Choice, retagging: Retagging) {
 }
 
 pub fn gather(top: Path, to: Path, choice: Choice) {
+  claim before gathering.gather(_, _, _, _) { survey returned _ }
+
   var mailbox = Mailbox.lock(top, shared: false), sources = List<Source>()
   target = mailbox.folder_at(to) else fail Problem.not_in_mailbox("{to}", "{top}")
   survey(edit mailbox, choice, (folder, edit _, leaving) => {

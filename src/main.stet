@@ -9,7 +9,7 @@ import ./mailbox_commands
 import ./maildir { Maildir }
 import ./moves
 import ./retagging { Retagging }
-import ./store { Store }
+import ./store { FolderLock, Store }
 
 // Tags the messages in Maildir folders, safely beside other mail tools.
 type Command =
@@ -97,6 +97,13 @@ claim never uses Store.save_side except [Store.commit]
 claim before Store.open(folder) {
   any Maildir.open_own(_) returned own { identical(own, folder) }
 }
+
+claim before FolderLock.of(folder, shared, _) {
+  shared or any Maildir.open_own(_) returned own { identical(own, folder) }
+}
+
+// A folder is opened for a change only under one of those two locks.
+claim never uses Store.load except [Store.open, FolderLock.into_store]
 
 // Nothing else changes the disk. A new way to do so needs its own claims, and a place in this list.
 claim never uses files except [

@@ -43,8 +43,20 @@ fn Retagging.planned(self, tagging: Tagging, ids: [Text]) -> Tagging {
   }
 
   var goal = copy tagging
-  for id in ids {
-    for tag in @removed { goal.remove(id, tag) }
+  for at, message in ids {
+    invariant every id: Text, tag: Tag {
+      goal.has(id, tag) == (tagging.has(id, tag) and not (ids[..at].has(id) and @removed.has(tag)))
+    }
+
+    spec earlier = goal
+    for done, removed in @removed {
+      invariant every id: Text, tag: Tag {
+        goal.has(id, tag)
+          == (earlier.has(id, tag) and not (id == message and @removed[..done].has(tag)))
+      }
+
+      goal.remove(message, removed)
+    }
   }
 
   recycling.add_tags(edit goal, Map.of(ids, id => (id, @added)))

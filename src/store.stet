@@ -73,6 +73,8 @@ pub fn View.into_watcher(take self) -> unix.Watcher? { (take @index).into_watche
 pub type FolderLock { lock: io.Lock, is_shared: Bool, folder: Identity }
 
 pub fn FolderLock.of(maildir: Maildir, shared: Bool, wait: Duration) -> FolderLock {
+  claim if succeeds { lock_folder(shared: result.is_shared) returned _ }
+
   lock = lock_folder(maildir, shared, wait)
   FolderLock { lock, is_shared: shared, folder: identity(maildir.top) }
 }
