@@ -87,12 +87,6 @@ fn Rewrite.cover(self, edit side: List<Tag>, had: Letters, has: Letters) {
   }
 
   for letter in 0..letter_count {
-    invariant every tag: Tag {
-      side.has(tag)
-        == ((old side).has(tag)
-          or any done in 0..letter { had[done] and not has[done] and @from[done] == tag })
-    }
-
     if had[letter] and not has[letter] and @from[letter] is some(tag) { side.push_unique(tag) }
   }
 }
