@@ -1,6 +1,7 @@
 // All of the mail folders in a tree, locked together, so that no message can pass between them.
 //
 // There may be hundreds. So only their locks stay open, and they're read one at a time.
+import cli
 import io
 import system
 import unix
@@ -23,7 +24,7 @@ pub type Mailbox {
 // A message may move to a new folder while we wait for the others. So this ends only when a look
 // that began with all of its locks held finds no other folder. One that's made later can only get
 // messages from outside.
-pub fn Mailbox.lock(top: Path, shared: Bool) -> Mailbox {
+pub fn Mailbox.lock(top: cli.File, shared: Bool) -> Mailbox {
   claim if succeeds {
     last find_folders(_) returned found
       and identical(found, result.folders)
@@ -33,7 +34,7 @@ pub fn Mailbox.lock(top: Path, shared: Bool) -> Mailbox {
   var locks = Map<Identity, FolderLock>()
   loop {
     folders = find_folders(top)
-    if folders.is_empty() { fail Problem.no_folders("{top}") }
+    if folders.is_empty() { fail Problem.no_folders(top.text()) }
     unlocked = folders.filter(folder => not locks.has(folder.identity))
     if unlocked.is_empty() { return Mailbox { folders, locks } }
 
@@ -93,9 +94,9 @@ pub fn Mailbox.close(edit self, take folder: Store) { @spare_watcher = folder.in
 // synced.
 pub fn Mailbox.settle(self, folder: Folder) { @locks[folder.identity].settle(folder.path) }
 
-fn find_folders(top: Path) -> List<Folder> {
-  root = io.Folder.open_to_read(top)
-  var top_name = "{top}"
+fn find_folders(top: cli.File) -> List<Folder> {
+  root = io.Folder.open_to_read(top.path())
+  var top_name: Text = top.text()  // A Path would leave out each "/./".
   while top_name.ends_with("/") { _ = top_name.pop() }
 
   var found = List<Folder>()
@@ -110,10 +111,10 @@ fn find_folders(top: Path) -> List<Folder> {
     is_mail_folder = subfolders.all(name => children.any(child => child.name == name))
     if is_mail_folder {
       found.push(
-        if top.inside(below) is some(path) {
+        if top.path().inside(below) is some(path) {
           Folder { path, name: "{top_name}/{below}", identity: its_identity }
         } else {
-          Folder { path: top, name: top_name, identity: its_identity }
+          Folder { path: top.path(), name: top_name, identity: its_identity }
         }
       )
     }

@@ -1,5 +1,6 @@
 // The commands on a whole mailbox. They print only once they've let go of its locks, so that a
 // program that reads their output slowly, or runs mailtag for each line, holds nobody up.
+import cli
 import io
 import system
 import ./choice { Choice, Listing }
@@ -12,7 +13,7 @@ import ./problems { Problem }
 import ./retagging { Retagging }
 import ./store { View }
 
-pub fn find(top: Path, choice: Choice, prints_paths: Bool) {
+pub fn find(top: cli.File, choice: Choice, prints_paths: Bool) {
   var mailbox = Mailbox.lock(top, shared: true), output = List<u8>()
   survey(edit mailbox, choice, (folder, edit view, chosen) => {
     output.append(
@@ -24,7 +25,7 @@ pub fn find(top: Path, choice: Choice, prints_paths: Bool) {
   io.write_stdout(output)
 }
 
-pub fn retag(top: Path, choice: Choice, retagging: Retagging) {
+pub fn retag(top: cli.File, choice: Choice, retagging: Retagging) {
   // Nothing is written until every folder has been read, and every named message found.
   claim before Mailbox.open(_, _) { survey returned _ }
   claim before Mailbox.settle(_, _) { survey returned _ }
@@ -53,11 +54,11 @@ pub fn retag(top: Path, choice: Choice, retagging: Retagging) {
   io.write_stdout(output)
 }
 
-pub fn gather(top: Path, to: Path, choice: Choice) {
+pub fn gather(top: cli.File, to: Path, choice: Choice) {
   claim before gathering.gather(_, _, _, _) { survey returned _ }
 
   var mailbox = Mailbox.lock(top, shared: false), sources = List<Source>()
-  target = mailbox.folder_at(to) else fail Problem.not_in_mailbox("{to}", "{top}")
+  target = mailbox.folder_at(to) else fail Problem.not_in_mailbox("{to}", top.text())
   survey(edit mailbox, choice, (folder, edit _, leaving) => {
     if folder.identity != target.identity { sources.push(Source { folder, leaving }) }
   })

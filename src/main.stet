@@ -141,18 +141,15 @@ fn run(command: Command) {
     :move(from, to, messages) => commands.move(from.path(), to.path(), messages)
     :legend(folder) => commands.legend(folder.path())
     :tidy(folder) => commands.tidy(folder.path())
-    :find(mailbox, find) => mailbox_commands.find(
-      mailbox.path(),
-      choice_of(find.messages, find.tags, find.without),
-      find.paths,
-    )
+    :find(mailbox, find) =>
+      mailbox_commands.find(mailbox, choice_of(find.messages, find.tags, find.without), find.paths)
     :retag(mailbox, retag) => mailbox_commands.retag(
-      mailbox.path(),
+      mailbox,
       choice_of(retag.messages, retag.tags, retag.without),
       Retagging { added: retag.add, removed: retag.remove },
     )
     :gather(mailbox, to, gather) => mailbox_commands.gather(
-      mailbox.path(),
+      mailbox,
       to.path(),
       choice_of(gather.messages, gather.tags, gather.without),
     )

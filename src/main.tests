@@ -1488,6 +1488,7 @@ test "find prints the chosen messages of every folder" {
     expect mailtag("find Mail// m9 Mail/cur/m4,U=1:2, m9")
       == "Mail\tm9\nMail/.Sent\tm4\tcall back\tdone\n"
     expect mailtag("find ./Mail/Deals --without t1") == "./Mail/Deals/Won\tm5\tcall back\tlead\n"
+    expect mailtag("find Mail/./Deals/./ m5").starts_with("Mail/./Deals/./Won\tm5\t")
     expect mailtag("find Mail m9 --tag lead") == ""
     expect run_command("find Mail m1 m7") == refusal("no such message: m7")
   })
