@@ -29,7 +29,7 @@
 - An evicted tag gets a letter again when it's added while one is unused, or when `tidy` finds it commoner than a tag that has one.
 - A letter that's on a message but not in the legend is never given out, and that message can't be moved until the legend explains it.
 - A damaged legend or side file stops every command in that folder but `init` and `deliver`, and every command on a mailbox that has the folder.
-- Commands wait for a lock as long as it takes, and `list`, `legend` and `find` wait behind a change that's already waiting. So don't run `mailtag` on a folder while you hold its lock yourself.
+- Commands wait for a lock as long as it takes, and `list`, `legend` and `find` wait behind a change that's already waiting, unless the folder's tmp/ is a mail folder too. So don't run `mailtag` on a folder while you hold its lock yourself.
 - A command that names a missing message changes nothing, and nor does a move that's refused. But `add`, `remove` and `move` first finish any rename that a kill or a power cut left half done. A command that's interrupted may have dealt with only some of its messages.
 - Moving a message that's only in the target succeeds, so that a move can be repeated. A different message with the same id there is refused.
 - A copy on another disk keeps the original's time and mode, and its owner can always read it.
