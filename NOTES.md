@@ -1,7 +1,7 @@
 # Notes
 
 ## Open questions
-- **Should `retag` refuse up front a name that would get too long?** We treat it as a failure of the disk, as `add` does, so earlier folders may have been changed by then. Those are printed.
+- **May a delivery's letters come late?** Giving letters takes the folder's lock, but rule 6 says that mail keeps arriving. We keep rule 6: if the folder stays busy or is damaged, the message arrives with its tags in a note, and gets its letters at the folder's next change. Every command sees those tags at once. A sweeper that reads the files itself has to read the notes too.
 
 ## Rules that must always hold
 1. A message never gains or loses a tag because a letter was reassigned, even for a moment, or after a crash.
@@ -19,17 +19,21 @@
 13. However `retag` is interrupted, no message has lost a `--remove` tag without having every `--add` tag. So running a rename again finishes it.
 14. No mix of commands deadlocks, even on mailboxes inside each other.
 15. `retag` and `gather` make every refusal before any change, in any folder.
+16. No command ever meets a new message without all of the tags that it was delivered with, unless I've since removed them.
+17. Delivering with tags never changes another message's tags.
 
 ## Other rules
-- Tags are changed, and messages moved, only by `mailtag`. A plain `mv` carries letters to a legend where they mean something else, and a program that only reads letters doesn't see a tag in the side file.
+- Tags are changed, and messages moved, only by `mailtag`. A plain `mv` carries letters to a legend where they mean something else, and a program that only reads letters doesn't see a tag in the side file or in a note.
 - The legend is `dovecot-keywords`, and Dovecot doesn't serve the folders. It wouldn't take our lock, or expect letters to be reused.
 - A tag is any text that isn't empty and has no control character below the space. Case matters.
 - A side file that was written with fields in its ids keeps all of its tags. Entries that now have one id are joined, and the folder's next change saves them that way.
-- A new tag gets a letter: a blank one, or else an unused one, or else the rarest tag's. Ties go to the earliest letter. Of several new tags in one `move`, `gather` or `retag`, the commonest go first, and once one of those is the rarest, the rest go to the side file.
+- A new tag gets a letter: a blank one, or else an unused one, or else the rarest tag's. Ties go to the earliest letter. Of several new tags in one `move`, `gather`, `retag` or `deliver`, the commonest go first, and once one of those is the rarest, the rest go to the side file.
 - An evicted tag gets a letter again when it's added while one is unused, or when `tidy` finds it commoner than a tag that has one.
 - A letter that's on a message but not in the legend is never given out, and that message can't be moved until the legend explains it.
-- A damaged legend or side file stops every command in that folder but `init` and `deliver`, and every command on a mailbox that has the folder.
-- Commands wait for a lock as long as it takes, and `list`, `legend` and `find` wait behind a change that's already waiting, unless the folder's tmp/ is a mail folder too. So don't run `mailtag` on a folder while you hold its lock yourself.
+- A delivery with tags reads all of its input, and then waits up to a second for its turn and a second for the lock. If it can't give letters, for any reason, it leaves a note, and still succeeds with no warning.
+- The next change to a folder first gives letters to the tags in its notes, as if one move had brought those messages. If that's interrupted, they may stay in the side file until `tidy`.
+- A damaged legend, side file or note stops every command in that folder but `init` and `deliver`, and every command on a mailbox that has the folder.
+- Commands other than `deliver` wait for a lock as long as it takes, and `list`, `legend` and `find` wait behind a change that's already waiting, unless the folder's tmp/ is a mail folder too. So don't run `mailtag` on a folder while you hold its lock yourself.
 - A command that names a missing message changes nothing, and nor does a move that's refused. But `add`, `remove` and `move` first finish any rename that a kill or a power cut left half done. A command that's interrupted may have dealt with only some of its messages.
 - Moving a message that's only in the target succeeds, so that a move can be repeated. A different message with the same id there is refused.
 - A copy on another disk keeps the original's time and mode, and its owner can always read it.
@@ -39,11 +43,11 @@
 - When a change within a folder would give two different files one name, the one that's being renamed gets an extra field, as in `ID,1:2,S`. That's the lowest number that's free, or just a comma if the name has no room for one. Both keep their contents, flags and id. A symbolic link, or a file that can't be read, counts as different.
 - A `move` or `gather` that would take two different files with one id is refused before it changes anything. So is one whose target has any file with that id that differs. Give one another id, or delete it, to go on.
 - No symbolic link leads to another message's file. Tagging or moving that message would break the link.
-- A file's name has to hold its letters, so a change fails if it would make one longer than the disk allows, usually 255 bytes.
-- A folder's owner is the owner of its top directory. A message that another user delivers gets that directory's group too. `init` refuses another user's folder even if nothing is missing from it.
+- A file's name has to hold its letters, so a change fails if it would make one longer than the disk allows, usually 255 bytes. That's a failure of the disk, even in `retag`, which may have changed earlier folders by then.
+- A folder's owner is the owner of its top directory. A message that another user delivers gets that directory's group too. Its tags get letters as usual, and any legend, side file or note that's written for them is the owner's. `init` refuses another user's folder even if nothing is missing from it.
 - Folders aren't shared between users. `list`, `legend` and `find` do work on one that's read-only or someone else's, but there they may miss a message that's being renamed.
 - Every command but `init` and `deliver` needs inotify, and fails if the user has run out of watches.
-- A killed delivery leaves its draft in tmp/, as is usual in a Maildir.
+- A killed delivery leaves its draft in tmp/, as is usual in a Maildir. Any note stays until the first change after that draft is deleted. One that fails or is killed while it gives letters may have evicted a tag, and left its own in the legend, unused.
 - A directory that lacks cur, new or tmp isn't a folder of a mailbox, and isn't an error, since a tool may still be making it. A command on a mailbox starts its work once a look for folders finds no new one.
 - A message that `gather` joins with a copy in TO counts as moved, and is printed once. That copy needn't have been chosen. Copies in other folders that weren't chosen stay where they are.
 - A `retag` or `gather` that fails partway prints the messages of the folders that it had finished. One that's killed prints nothing.
