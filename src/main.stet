@@ -14,7 +14,7 @@ import ./store { FolderLock, Store }
 // Tags the messages in Maildir folders, safely beside other mail tools.
 type Command =
   | init(folder: cli.File)  // make an empty mail folder
-  | deliver(folder: cli.File)  // store standard input as a new message, and print its id
+  | deliver(folder: cli.File, Deliver)  // store standard input as a new message, and print its id
   | list(folder: cli.File, messages: List<Text>, Filter)  // print messages and their tags
   | add(folder: cli.File, tag: Tag, messages: Messages)  // give messages a tag
   | remove(folder: cli.File, tag: Tag, messages: Messages)  // take a tag from messages
@@ -26,6 +26,10 @@ type Command =
   | gather(mailbox: cli.File, to: cli.File, Gather)  // move the chosen messages to one folder
 
 type Messages = List<Text> where it.size > 0
+
+data Deliver {
+  quiet: Bool,  // don't print the id
+}
 
 data Filter {
   tags: List<Tag>,  // print only the messages that have this tag
@@ -61,6 +65,7 @@ fn chooses(messages: [Text], tags: [Tag], without: [Tag]) -> Bool {
 }
 
 Command is cli.Cli
+Deliver is cli.Cli
 Filter is cli.Cli { tags as "--tag TAG" }
 
 Find is cli.Cli {
@@ -128,13 +133,16 @@ claim never uses files except [
 
 fn run(command: Command) {
   // Delivery waits for no other tool.
-  claim if command is :deliver(_) {
+  claim if command is :deliver(_, _) {
     io.Folder.lock never called and io.lock never called and io.File.lock never called
   }
 
   match command {
     :init(folder) => maildir.create(folder.path())
-    :deliver(folder) => Console.print(Maildir.open(folder.path()).deliver())
+    :deliver(folder, deliver) => {
+      id = Maildir.open(folder.path()).deliver()
+      if not deliver.quiet { Console.print(id) }
+    }
     :list(folder, messages, filter) => commands.list(folder.path(), messages, filter.tags)
     :add(folder, tag, messages) => commands.add(folder.path(), tag, messages)
     :remove(folder, tag, messages) => commands.remove(folder.path(), tag, messages)

@@ -41,6 +41,14 @@ test "a delivered message is in new/, under the id that was printed" {
   })
 }
 
+test "a quiet delivery prints nothing, unless it fails" {
+  with_folders(() => {
+    expect mailtag("deliver In --quiet", input: "Subject: hello\n") == ""
+    expect contents_of("In") == ["Subject: hello\n"]
+    expect run_command("deliver Gone --quiet") == refusal(`"Gone": no such file or folder`)
+  })
+}
+
 test "whatever fails, a message arrives whole or not at all" {
   with_folders(() => {
     result = simulate(() => run_command("deliver In", input: "hello"))
