@@ -235,47 +235,77 @@ pub fn Maildir.settle(self) {
   @sync()
 }
 
-// Stores standard input as a new message, and returns its id. The message has no letters, so it
-// doesn't depend on the legend, and needn't wait for a tool that's changing it.
-pub fn Maildir.deliver(self) -> Text {
-  claim if succeeds { Maildir.publish returned _ }
-
-  id = "{Clock.now().seconds()}.R{codec.hex(Random.bytes(12))}.mailtag"
-  @publish(id, FileName { place: :new, name: id }, draft => {
+// Writes standard input as a draft, and returns its name, which is the new message's id.
+pub fn Maildir.receive(self) -> Text {
+  id = new_id()
+  @write_draft(id, draft => {
     while io.read_stdin_chunk() is some(chunk) { draft.add(chunk) }
   })
 
   id
 }
 
+fn new_id() -> Text {
+  "{Clock.now().seconds()}.R{codec.hex(Random.bytes(12))}.mailtag"
+}
+
 // Copies a message here, with the time by which readers know when it came. The folder has to be
 // locked, since every copy uses the same draft.
 pub fn Maildir.store_copy(self, original: io.File, name: FileName) {
   @tmp.remove(copy_draft, durable: false)
-  @publish(copy_draft, name, draft => {
+  @write_draft(copy_draft, draft => {
     original.read_with(chunk => draft.add(chunk))
     details = file_details.metadata_of(original)
     mode = (details.mode & 0o777) | owner_may_read  // The original may be someone else's.
     file_details.set_metadata(draft, mode: mode, modified: details.modified)
   })
+
+  @publish(copy_draft, name)
 }
 
-// Writes a message in tmp/, so that nobody sees it until it's whole, durable and the owner's.
-fn Maildir.publish(self, draft_name: Str, name: FileName, write: fn(io.File) fails io.Error) {
-  claim before io.Folder.rename_new(_, _, _, is_durable, _) {
-    is_durable and owners.give_to_owner returned _ and io.File.close returned _
+// Saves a file in the folder's top. It's the owner's from the moment that it appears.
+pub fn Maildir.save_for_owner(self, name: Str, contents: [u8]) {
+  claim before io.Folder.rename(_, _, _, is_durable, _) {
+    is_durable and Maildir.write_draft returned _
   }
 
-  claim if succeeds { io.Folder.rename_new returned _ }
+  claim if succeeds { io.Folder.rename returned _ }
+
+  draft_name = new_id()
+  @write_draft(draft_name, draft => draft.add(contents))
+  @tmp.rename(draft_name, name, into: @top) catch e {
+    @discard(draft_name)
+    fail e
+  }
+}
+
+// Writes a file in tmp/, so that nobody sees it until it's whole, durable and the owner's.
+fn Maildir.write_draft(self, draft_name: Str, write: fn(io.File) fails io.Error) {
+  claim if succeeds { owners.give_to_owner returned _ and io.File.close returned _ }
 
   draft = @tmp.create_new(draft_name, replacing: none, mode: 0o600)
   {
     owners.give_to_owner(draft, @top)
     write(draft)
     draft.close()
-    @tmp.rename_new(draft_name, name.name, into: @folder(name.place))
   } catch e {
-    @tmp.remove(draft_name, durable: false) catch _ {}  // The first failure is the one to report.
+    @discard(draft_name)
     fail e
   }
+}
+
+// Makes a draft a message.
+pub fn Maildir.publish(self, draft_name: Str, name: FileName) {
+  claim before io.Folder.rename_new(_, _, _, is_durable, _) { is_durable }
+  claim if succeeds { io.Folder.rename_new returned _ }
+
+  @tmp.rename_new(draft_name, name.name, into: @folder(name.place)) catch e {
+    @discard(draft_name)
+    fail e
+  }
+}
+
+// Removes a draft after a failure. That first failure is the one to report.
+pub fn Maildir.discard(self, draft_name: Str) {
+  @tmp.remove(draft_name, durable: false) catch _ {}
 }

@@ -3,11 +3,13 @@ import cli
 import io
 import ./choice { Choice }
 import ./commands
+import ./delivery
 import ./index { Index }
 import ./legend { Tag }
 import ./mailbox_commands
 import ./maildir { Maildir }
 import ./moves
+import ./notes { Notes }
 import ./retagging { Retagging }
 import ./store { FolderLock, Store }
 
@@ -28,7 +30,8 @@ type Command =
 type Messages = List<Text> where it.size > 0
 
 data Deliver {
-  quiet: Bool,  // don't print the id
+  tags: List<Tag>,  // give the message this tag
+  quiet: Bool,      // don't print the id
 }
 
 data Filter {
@@ -65,7 +68,7 @@ fn chooses(messages: [Text], tags: [Tag], without: [Tag]) -> Bool {
 }
 
 Command is cli.Cli
-Deliver is cli.Cli
+Deliver is cli.Cli { tags as "--tag TAG" }
 Filter is cli.Cli { tags as "--tag TAG" }
 
 Find is cli.Cli {
@@ -91,12 +94,18 @@ fn choice_of(messages: [Text], tags: [Tag], without: [Tag]) -> Choice {
 // A message is removed only where a claim shows that it has another copy or name.
 claim never uses Maildir.remove except [Maildir.rename, moves.copy_and_remove]
 
-// Only the legend and the side file are ever replaced.
-claim never uses io.Folder.rename except [Store.save_legend, Store.save_side]
+// A message appears only when it's whole and the owner's.
+claim before Maildir.publish(_, draft_name, _) {
+  Maildir.write_draft(draft_name: draft_name) returned _
+}
+
+// Only the legend, the side file and notes are ever replaced.
+claim never uses io.Folder.rename except [Store.save_legend, Store.save_side, notes.leave]
 
 // Tags reach the legend and the side file only in the stages of a commit.
 claim never uses Store.save_legend except [Store.commit]
 claim never uses Store.save_side except [Store.commit]
+claim never uses Notes.remove except [Store.commit]
 
 // Only its owner locks a folder to change it.
 claim before Store.open(folder) {
@@ -118,7 +127,9 @@ claim never uses files except [
   io.File.sync,
   maildir.create,
   Maildir.open,
-  Maildir.deliver,
+  Maildir.receive,
+  Maildir.publish,
+  Maildir.discard,
   Maildir.store_copy,
   Maildir.rename_new,
   Maildir.rename,
@@ -128,6 +139,8 @@ claim never uses files except [
   Maildir.settle,
   Store.save_legend,
   Store.save_side,
+  notes.leave,
+  Notes.remove,
   Index.read_to_fence,
 ]
 
@@ -140,7 +153,7 @@ fn run(command: Command) {
   match command {
     :init(folder) => maildir.create(folder.path())
     :deliver(folder, deliver) => {
-      id = Maildir.open(folder.path()).deliver()
+      id = delivery.deliver(folder.path(), deliver.tags)
       if not deliver.quiet { Console.print(id) }
     }
     :list(folder, messages, filter) => commands.list(folder.path(), messages, filter.tags)

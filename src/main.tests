@@ -1958,3 +1958,110 @@ test "commands on mailboxes inside each other don't deadlock, even if a tmp is a
     expect processes.all(process => process.wait_for_exit(1m) == 0)
   }))
 }
+
+// Runs a scene while another tool has the lock of In.
+fn while_busy(scene: fn()) {
+  main_host().run_function(() => {
+    _lock = io.lock("In/")
+    scene()
+  })
+}
+
+// Delivers "hello" to In while it's locked, and returns the id.
+fn deliver_while_busy(options: Str) -> Text {
+  var id = ""
+  while_busy(() => { id = mailtag("deliver In {options}", input: "hello").trim() })
+  id
+}
+
+fn notes_in(folder: Path) -> List<Text> {
+  names_in(folder).filter(name => name.starts_with("mailtag-note-"))
+}
+
+test "mail with tags arrives while the folder is locked, and every command sees them" {
+  with_folders(() => {
+    id = deliver_while_busy("--tag lead --tag 'call back' --tag lead")
+    expect read_file("In/new/{id}") == "hello" and names_in("In/tmp").is_empty()
+    expect read_file("In/mailtag-note-{id}.json") == `{"tags":["lead","call back","lead"]}`
+    expect mailtag("list In") == "{id}\tcall back\tlead\n"
+    expect mailtag("legend In") == "-\t1\tcall back\n-\t1\tlead\n"
+    expect mailtag("gather . Out --without lead") == ""
+
+    (command, found) = each(
+      ("add In won {id}", "./In\t{id}\tcall back\tlead\twon\n"),
+      ("remove In lead {id}", "./In\t{id}\tcall back\n"),
+      ("retag . --tag lead --remove lead --add won", "./In\t{id}\tcall back\twon\n"),
+      ("tidy In", "./In\t{id}\tcall back\tlead\n"),
+      ("move In Out {id}", "./Out\t{id}\tcall back\tlead\n"),
+      ("gather . Out --tag lead", "./Out\t{id}\tcall back\tlead\n"),
+    )
+
+    _ = mailtag(command)
+    power_loss()
+    expect mailtag("find .") == found and notes_in("In").is_empty()
+  })
+}
+
+test "a tag that's empty or has a control character stores nothing" {
+  with_folders(() => {
+    before = tree_of("In")
+    result = run_command("deliver In --tag done --tag '{each("", "a\tb", "a\n")}'", input: "hello")
+    expect result.exit_code == 2 and result.stdout == "" and result.stderr.contains("empty")
+    expect tree_of("In") == before
+  })
+}
+
+test "mail with tags arrives in a damaged folder, and has them once that's mended" {
+  with_folders(() => {
+    damaged = "In/{each("dovecot-keywords", "mailtag-side.json", "mailtag-note-one.json")}"
+    write_file("In/new/one", "")
+    write_file(damaged, "damaged")
+    id = mailtag("deliver In --tag lead").trim()
+    expect read_file(damaged) == "damaged" and run_command("list In").stderr.contains("is damaged")
+    remove_file(damaged)
+    expect mailtag("list In") == "{id}\tlead\none\n"
+  })
+}
+
+test "a note is kept while its message is a draft, and removed once the message is gone" {
+  with_folders(() => {
+    id = deliver_while_busy("--tag lead")
+    rename("In/new/{id}", "In/tmp/{id}")
+    _ = mailtag("tidy In")
+    expect notes_in("In").size == 1 and mailtag("legend In") == ""
+    remove_file("In/tmp/{id}")
+    _ = mailtag("tidy In")
+    expect notes_in("In").is_empty()
+  })
+}
+
+test "a note that a crash left behind doesn't attach to a message that comes back" {
+  with_folders(() => {
+    write_file("In/mailtag-note-one.json", `{"tags":["stale"]}`)
+    if each(false, true) { write_file("In/tmp/one", "") }
+    write_file("Out/new/one", "")
+    _ = mailtag("move Out In one")
+    expect mailtag("list In") == "one\n"
+  })
+}
+
+test "a message that arrives with a note at any point in a command keeps its tags" {
+  set_time_limit(120s)
+  with_full_folders(() => {
+    write_file("In/tmp/late", "hello")
+    write_file("In/mailtag-note-late.json", `{"tags":["i7","lead"]}`)
+    command = each("add In fresh i-plain", "move In Out i-all", "find In --without lead")
+    result = interrupt(command, () => rename("In/tmp/late", "In/new/late"))
+    expect result.exit_code == 0 and not result.stdout.contains("late")
+    expect mailtag("list In late") == "late\ti7\tlead\n"
+  })
+}
+
+test "whatever fails, a change to a message with a note happens or doesn't" {
+  set_time_limit(120s)
+  with_full_folders(() => {
+    write_file("In/mailtag-note-i-plain.json", `{"tags":["i3","lead","urgent"]}`)
+    command = each("remove In lead i-plain", "retag In --tag i3 --remove lead --remove urgent")
+    check_all_or_nothing(command, reads: reads)
+  })
+}

@@ -8,6 +8,7 @@ import ./letters { union }
 import ./maildir { Identity, Maildir, identity, is_mail_folder }
 import ./marks { Marks }
 import ./names
+import ./notes { Notes }
 import ./problems { Problem }
 import ./rewrite { Rewrite }
 import ./tagging { Tagging }
@@ -59,11 +60,11 @@ pub fn snapshot(path: Path) -> Tagging {
 pub type View { pub readonly maildir: Maildir, pub index: Index, pub readonly tagging: Tagging }
 
 fn View.of(take maildir: Maildir, take spare: unix.Watcher?) -> View {
-  claim before tagging_of(_, _, _) { Index.catch_up called }
+  claim before tagging_of(_, _, _, _) { Index.catch_up called }
 
   var index = Index.of(maildir, spare)
   index.try_to_catch_up(maildir)
-  tagging = tagging_of(index, load_legend(maildir), load_side(maildir))
+  tagging = tagging_of(index, load_legend(maildir), load_side(maildir), Notes.read(maildir, index))
   View { maildir, index, tagging }
 }
 
@@ -110,6 +111,7 @@ pub type Store {
   pub index: Index,
   pub readonly tagging: Tagging,  // as it is on the disk
   side: SideFile,                 // which may still mention messages that have left
+  notes: Notes,
 }
 
 pub fn Store.open(take maildir: Maildir) -> Store {
@@ -125,15 +127,16 @@ fn Store.load(take maildir: Maildir, take lock: io.Lock, take spare: unix.Watche
   claim before load_legend(_) { Maildir.settle returned _ }
   claim before load_side(_) { Maildir.settle returned _ }
   claim before Index.merge_twins(_, _) { Index.catch_up returned _ }
-  claim before tagging_of(_, _, _) { Index.merge_twins returned _ }
+  claim before tagging_of(_, _, _, _) { Index.merge_twins returned _ }
 
   maildir.settle()
   var index = Index.of(maildir, spare)
   index.catch_up(maildir)
   index.merge_twins(maildir)
   side = load_side(maildir)
-  tagging = tagging_of(index, load_legend(maildir), side)
-  Store { lock, maildir, index, tagging, side }
+  notes = Notes.read(maildir, index)
+  tagging = tagging_of(index, load_legend(maildir), side, notes)
+  Store { lock, maildir, index, tagging, side, notes }
 }
 
 // Unlocks the folder.
@@ -170,6 +173,9 @@ pub fn Store.commit(edit self, take goal: Tagging) {
 
   rewrite = Rewrite.new(@tagging.legend, goal.legend)
   @save_side(side_file(goal, (id, marks) => rewrite.bridge(@marks_of(id), marks)))
+
+  // The bridges have the notes' tags. A note that stayed would bring back one that's being removed.
+  @notes.remove(@maildir, edit @index, id => goal.messages.has(id))
 
   if goal.legend != @tagging.legend {
     while @strip_carriers(rewrite) {}
@@ -269,10 +275,13 @@ fn lock_folder(maildir: Maildir, shared: Bool, wait: Duration = forever) -> io.L
   maildir.top.lock(wait, shared)
 }
 
-fn tagging_of(index: Index, legend: Legend, side: SideFile) -> Tagging {
+fn tagging_of(index: Index, legend: Legend, side: SideFile, notes: Notes) -> Tagging {
   by_id = side.joined()
   var messages = Map<Text, Marks>()
   for (id, letters) in index.letters() { messages[id] = Marks { letters, side: by_id.tags_of(id) } }
+  for id, tags in notes.tags {
+    for tag in tags { messages[id].side.push_unique(tag) }
+  }
 
   Tagging { legend, messages }
 }
