@@ -88,7 +88,7 @@ pub fn tidy(folder: Path) {
 // The lock is held from the read to the last write, so no other tool's change can be lost.
 fn change<E>(folder: Path, plan: fn(edit Tagging) fails E) {
   var locked = Store.open(Maildir.open_own(folder))
-  var goal = copy locked.tagging
+  var goal = locked.baseline()
   plan(edit goal)
   locked.commit(goal)
 }

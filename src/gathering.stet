@@ -85,7 +85,7 @@ fn admit(edit target: Store, sources: [Source]) {
     }
   }
 
-  var goal = copy target.tagging
+  var goal = target.baseline()
   recycling.add_tags(edit goal, arrivals(sources))
   target.commit(goal)
 }

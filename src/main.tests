@@ -2057,11 +2057,57 @@ test "a message that arrives with a note at any point in a command keeps its tag
   })
 }
 
+// A second run may give urgent the letter that the first took from lead, so the legend can differ.
 test "whatever fails, a change to a message with a note happens or doesn't" {
   set_time_limit(120s)
   with_full_folders(() => {
     write_file("In/mailtag-note-i-plain.json", `{"tags":["i3","lead","urgent"]}`)
-    command = each("remove In lead i-plain", "retag In --tag i3 --remove lead --remove urgent")
-    check_all_or_nothing(command, reads: reads)
+    (command, removed) = each(
+      ("remove In lead i-plain", "\tlead"),
+      ("retag In --tag i3 --remove lead --remove urgent", "\tlead\turgent"),
+    )
+
+    before = mailtag("list In")
+    after = before.replace(removed, "")
+    result = simulate(() => run_command(command))
+    if each(false, true) { power_loss() }
+    now = mailtag("list In")
+    expect now == after or (now == before and result.exit_code != 0)
+
+    _ = mailtag(command)
+    power_loss()
+    expect mailtag("list In") == after and notes_in("In").is_empty()
+    expect names_in("In/cur").any(name => name.starts_with("i-plain:2,d"))
+  })
+}
+
+test "a note's tags get their letters at the folder's next change" {
+  with_full_folders(() => {
+    id = deliver_while_busy("--tag i3 --tag lead")
+    others = mailtag("list In i-all i-most")
+    _ = mailtag(
+      each(
+        "add In i0 i-plain",
+        "remove In i0 i-plain",
+        "tidy In",
+        "move In Out i-plain",
+        "move Out In o-plain",
+        "retag In i-plain --add i0",
+        "gather . In o-plain",
+      )
+    )
+
+    expect read_file("In/cur/{id}:2,dh") == "hello" and mailtag("list In i-all i-most") == others
+    expect read_file("In/mailtag-side.json") == `{"tags_by_message":{"i-all":["i7"]}}`
+  })
+}
+
+test "a refused command leaves a note as it is" {
+  with_folders(() => {
+    id = deliver_while_busy("--tag lead")
+    before = tree_of("In")
+    command = each("add In x", "move In Out", "retag In --add x", "gather . Out")
+    expect run_command("{command} {id} gone") == refusal("no such message: gone")
+    expect tree_of("In") == before
   })
 }

@@ -44,7 +44,7 @@ pub fn move(take from: Maildir, take to: Maildir, ids: [Text]) {
   var (source, target) = lock_both(from, to)
   for id in ids { check(edit source, edit target, id) }
 
-  target.commit(with_arrivals(source.tagging, target.tagging, ids))
+  target.commit(with_arrivals(source.tagging, target.baseline(), ids))
   hand_over(edit source, edit target, ids)
 }
 
@@ -65,7 +65,7 @@ pub fn hand_over(edit source: Store, edit target: Store, ids: [Text]) {
   claim before Maildir.finish_move(_, _) { last has_any returned false }
   claim before Store.commit(_, _) { Maildir.finish_move returned _ }
 
-  var remaining = copy source.tagging
+  var remaining = source.baseline()
   for id in ids { remaining.messages.swap_remove(id) }
 
   departing = ids.filter(id => source.tagging.messages.has(id))
@@ -129,10 +129,10 @@ pub fn check_movable(edit index: Index, maildir: Maildir, tagging: Tagging, id: 
 }
 
 // Returns the target's tagging as it will be once these messages have arrived.
-fn with_arrivals(source: Tagging, target: Tagging, ids: [Text]) -> Tagging {
+fn with_arrivals(source: Tagging, take target: Tagging, ids: [Text]) -> Tagging {
   // A message brings all of its tags and no others, and those that were there keep theirs.
   claim every id: Text, tag: Tag {
-    result.has(id, tag) == (target.has(id, tag) or (ids.has(id) and source.has(id, tag)))
+    result.has(id, tag) == ((old target).has(id, tag) or (ids.has(id) and source.has(id, tag)))
   }
 
   var arrivals = Map<Text, List<Tag>>()
@@ -144,9 +144,8 @@ fn with_arrivals(source: Tagging, target: Tagging, ids: [Text]) -> Tagging {
     if source.tags_of(message) is some(tags) { arrivals[message] = tags }
   }
 
-  var goal = copy target
-  recycling.add_tags(edit goal, arrivals)
-  goal
+  recycling.add_tags(edit target, arrivals)
+  target
 }
 
 // Whether a fresh look finds a file of any of these messages.

@@ -51,7 +51,7 @@ fn load(maildir: Maildir, name: Str) -> Note {
 }
 
 // Removes the notes, apart from those of deliveries that were under way when they were read. The
-// side file has to have their tags by now. It doesn't sync.
+// side file has to have their tags by now.
 pub fn Notes.remove(
   edit self,
   maildir: Maildir,
@@ -62,6 +62,8 @@ pub fn Notes.remove(
   finished = @absent.filter(id => is_moving_in(id) or not maildir.tmp.exists(id))
   if not finished.is_empty() { index.catch_up(maildir) }
   stale = finished.filter(id => not index.has_file(id, _ => true))
-  for id in @tags.keys() + stale { maildir.top.remove(name_of(id), durable: false) }
+  unneeded = @tags.keys() + stale
+  for id in unneeded { maildir.top.remove(name_of(id), durable: false) }
+  if not unneeded.is_empty() { maildir.top.sync() }
   self = Notes {}
 }

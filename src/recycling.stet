@@ -199,6 +199,20 @@ pub fn add_tags(edit tagging: Tagging, additions: Map<Text, List<Tag>>) {
   give_letters(edit tagging, ranked, evicted)
 }
 
+// Finds letters for these messages' side tags, as if a move were only now bringing them.
+pub fn readmit(edit tagging: Tagging, ids: [Text]) {
+  claim every id: Text, tag: Tag { tagging.has(id, tag) == (old tagging).has(id, tag) }
+
+  var arrivals = Map<Text, List<Tag>>()
+  for message in ids {
+    if edit tagging.messages.get(message) is some(marks) {
+      arrivals.get_or_insert(message, []).append(replace(edit marks.side, []))
+    }
+  }
+
+  add_tags(edit tagging, arrivals)
+}
+
 // Any of these tags may have an unused letter. When there's none, a tag that's new to the folder
 // takes the rarest tag's. One that was evicted doesn't, or two tags could take turns forever.
 fn give_letters(edit tagging: Tagging, tags: [Tag], evicted: Set<Tag>) {

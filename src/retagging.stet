@@ -27,25 +27,25 @@ pub fn Retagging.apply(self, edit folder: Store, choice: Choice) -> Listing {
   }
 
   ids = choice.apply(folder.tagging).filter((_, tags) => @alters(tags)).keys()
-  folder.commit(@planned(folder.tagging, ids))
+  folder.commit(@planned(folder.baseline(), ids))
   listing_of(folder.tagging, ids)
 }
 
 // The removals come first, so that a renamed tag can take its old letter.
-fn Retagging.planned(self, tagging: Tagging, ids: [Text]) -> Tagging {
+fn Retagging.planned(self, take goal: Tagging, ids: [Text]) -> Tagging {
   claim every id: Text, tag: Tag {
     result.has(id, tag)
       == if ids.has(id) {
-        @added.has(tag) or (tagging.has(id, tag) and not @removed.has(tag))
+        @added.has(tag) or ((old goal).has(id, tag) and not @removed.has(tag))
       } else {
-        tagging.has(id, tag)
+        (old goal).has(id, tag)
       }
   }
 
-  var goal = copy tagging
   for at, message in ids {
     invariant every id: Text, tag: Tag {
-      goal.has(id, tag) == (tagging.has(id, tag) and not (ids[..at].has(id) and @removed.has(tag)))
+      goal.has(id, tag)
+        == ((old goal).has(id, tag) and not (ids[..at].has(id) and @removed.has(tag)))
     }
 
     spec earlier = goal

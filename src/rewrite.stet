@@ -1,11 +1,11 @@
 // A change to a folder takes many renames and two files, and can be cut off after any of them. So
 // it's written in five stages, each of which leaves every message with the right tags:
 //
-// 1. The side file gets each message's `bridge`, and the notes whose tags it now has are removed.
+// 1. The side file gets each message's `bridge`.
 // 2. File names lose the letters that are being reassigned.
 // 3. The legend changes.
 // 4. File names get their final letters.
-// 5. The side file gets its final contents.
+// 5. Any notes are removed, and the side file gets its final contents.
 import ./legend { Legend, Tag }
 import ./letters { Letters, letter_count, no_letters }
 import ./marks { Marks, has_tag }

@@ -10,6 +10,7 @@ import ./marks { Marks }
 import ./names
 import ./notes { Notes }
 import ./problems { Problem }
+import ./recycling
 import ./rewrite { Rewrite }
 import ./tagging { Tagging }
 
@@ -142,6 +143,15 @@ fn Store.load(take maildir: Maildir, take lock: io.Lock, take spare: unix.Watche
 // Unlocks the folder.
 pub fn Store.into_watcher(take self) -> unix.Watcher? { (take @index).into_watcher() }
 
+// Returns the tagging that a change starts from, in which the notes' tags have got their letters.
+pub fn Store.baseline(self) -> Tagging {
+  claim every id: Text, tag: Tag { result.has(id, tag) == @tagging.has(id, tag) }
+
+  var baseline = copy @tagging
+  if not @notes.tags.is_empty() { recycling.readmit(edit baseline, @notes.tags.keys()) }
+  baseline
+}
+
 // Changes the disk to match `goal`, in the stages that rewrite.stet describes. Each is durable
 // before the next begins.
 pub fn Store.commit(edit self, take goal: Tagging) {
@@ -174,9 +184,6 @@ pub fn Store.commit(edit self, take goal: Tagging) {
   rewrite = Rewrite.new(@tagging.legend, goal.legend)
   @save_side(side_file(goal, (id, marks) => rewrite.bridge(@marks_of(id), marks)))
 
-  // The bridges have the notes' tags. A note that stayed would bring back one that's being removed.
-  @notes.remove(@maildir, edit @index, id => goal.messages.has(id))
-
   if goal.legend != @tagging.legend {
     while @strip_carriers(rewrite) {}
     @save_legend(goal.legend)
@@ -187,6 +194,9 @@ pub fn Store.commit(edit self, take goal: Tagging) {
   while @write_letters(changed) {}
 
   @maildir.sync()
+
+  // The bridges have the notes' tags. A note that stayed would bring back one that's being removed.
+  @notes.remove(@maildir, edit @index, id => goal.messages.has(id))
   @save_side(side_file(goal, (_, marks) => marks.side))
   @tagging = goal
 }
