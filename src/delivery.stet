@@ -1,23 +1,51 @@
-// Stores a new message, with its tags.
+// Stores a new message, with its tags. They're on the disk before the message appears.
 import ./legend { Tag }
 import ./maildir { Maildir }
 import ./names { FileName }
 import ./notes
+import ./owners
+import ./recycling
+import ./store { FolderLock, Store }
 
-// Returns the message's id. With no letters, it doesn't depend on the legend, and needn't wait for
-// a tool that's changing it.
+// Long enough for the usual change, or a few other deliveries, to finish.
+const max_lock_wait = 1s
+
+// Returns the message's id.
 pub fn deliver(folder: Path, tags: [Tag]) -> Text {
   claim if succeeds { Maildir.publish returned _ }
 
   maildir = Maildir.open(folder)
-  id = maildir.receive()
+  id = maildir.receive()  // The sender may be slow, so this comes before the lock.
+  name = FileName { place: :new, name: id }
   if not tags.is_empty() {
+    if try_admit(maildir, id, tags) is some(locked) {
+      locked.maildir.publish(id, name.with_letters(locked.tagging.messages[id].letters))
+      return id
+    }
+
     notes.leave(maildir, id, tags) catch e {
       maildir.discard(id)
       fail e
     }
   }
 
-  maildir.publish(id, FileName { place: :new, name: id })
+  // With no letters, it doesn't depend on the legend, and so needs no lock.
+  maildir.publish(id, name)
   id
+}
+
+// Records the message's tags, as a move would, and returns the folder, still locked. Mail has to
+// keep arriving, so if anything is in the way, such as another tool, a damaged legend or a lack of
+// inotify watches, this just returns none. A change that stops partway alters no message's tags.
+fn try_admit(maildir: Maildir, id: Text, tags: [Tag]) -> Store? {
+  {
+    owners.check_folder(maildir.top)
+    var locked = FolderLock.of(maildir, false, max_lock_wait).into_store(maildir.path, none)
+    var goal = locked.baseline()
+    recycling.add_tags(edit goal, Map.of([id], each => (each, tags)))
+    locked.commit(goal)
+    locked
+  } catch _ {
+    none
+  }
 }

@@ -10,6 +10,7 @@ import ./mailbox_commands
 import ./maildir { Maildir }
 import ./moves
 import ./notes { Notes }
+import ./owners
 import ./retagging { Retagging }
 import ./store { FolderLock, Store }
 
@@ -113,7 +114,7 @@ claim before Store.open(folder) {
 }
 
 claim before FolderLock.of(folder, shared, _) {
-  shared or any Maildir.open_own(_) returned own { identical(own, folder) }
+  shared or any owners.check_folder(top) returned _ { identical(top, folder.top) }
 }
 
 // A folder is opened for a change only under one of those two locks.
@@ -145,10 +146,15 @@ claim never uses files except [
 ]
 
 fn run(command: Command) {
-  // Delivery waits for no other tool.
-  claim if command is :deliver(_, _) {
-    io.Folder.lock never called and io.lock never called and io.File.lock never called
+  // No other tool can hold mail up. A delivery takes locks only for tags, and waits for two at
+  // most, for a second each.
+  claim if command is :deliver(_, options) {
+    io.lock never called
+      and io.File.lock never called
+      and io.Folder.lock.calls.size <= if options.tags.is_empty() { 0 } else { 2 }
   }
+
+  claim before io.Folder.lock(_, wait, _) { command is not :deliver(_, _) or wait <= 1s }
 
   match command {
     :init(folder) => maildir.create(folder.path())

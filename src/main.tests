@@ -2111,3 +2111,122 @@ test "a refused command leaves a note as it is" {
     expect tree_of("In") == before
   })
 }
+
+test "delivered tags get letters, and the message has no flags" {
+  with_folders(() => {
+    write_folder("In", [], ["cur/m1:2,Sa", "cur/m2:2,Sac"])
+    write_file("In/dovecot-keywords", "0 lead\n2 done\n")
+    quote = "Subject: quote\n\nPlease call.\n"
+    expect mailtag("deliver In --tag lead --tag 'call back' --tag lead --quiet", input: quote) == ""
+    name = names_in("In/cur")[0]
+    expect name.ends_with(".mailtag:2,ab") and read_file("In/cur/{name}") == quote
+
+    expect mailtag("deliver In --quiet", input: "Subject: hello\n") == ""
+    expect mailtag("legend In") == "a\t3\tlead\nb\t1\tcall back\nc\t1\tdone\n"
+    expect mailtag("find In --tag lead --without 'call back'")
+      == "In\tm1\tlead\nIn\tm2\tdone\tlead\n"
+    expect notes_in("In").is_empty() and names_in("In/tmp").is_empty()
+  })
+}
+
+test "of two new tags that are delivered to a full folder, one evicts the rarest" {
+  with_folders(() => {
+    tags = List.filled_by(26, at => "t{at}")
+    write_folder("In", tags, ["cur/m1:2,S{alphabet}", "cur/m2:2,abceghijklmnopqrstuvwxyz"])
+    expect mailtag("deliver In --quiet --tag urgent --tag quote --tag t3") == ""
+    rows = List.filled_by(26, at => {
+      if at == 5 { "f\t1\tquote" } else { "{Char(u8(at) + 'a')}\t2\tt{at}" }
+    })
+
+    expect mailtag("legend In") == rows.join("\n") + "\n-\t1\tt5\n-\t1\turgent\n"
+  })
+}
+
+test "mail with tags isn't delivered to what isn't a mail folder" {
+  with_folders(() => {
+    write_file("Notes/todo.txt", "not mail\n")
+    expect run_command("deliver Notes --tag lead --quiet")
+      == refusal(`"Notes" isn't a mail folder: it needs cur, new and tmp`)
+    expect names_in("Notes") == ["todo.txt"]
+  })
+}
+
+test "a delivery leaves the same folder as a move that brings the same tags" (
+  numbers: List<TagNumber>,
+) {
+  options = numbers.map(number => "i{number}")
+  [delivered, moved] = [false, true].map(is_moved => {
+    var legend = ""
+    with_full_folders(() => {
+      folder = if is_moved { "Out" } else { "In" }
+      id = mailtag("deliver {folder} {options.map(tag => "--tag {tag}").join(" ")}").trim()
+      if is_moved { _ = mailtag("move Out In {id}") }
+      expect mailtag("list In {id}") == ([id] + Set.of(options).keys().sorted()).join("\t") + "\n"
+      legend = mailtag("legend In")
+    })
+
+    legend
+  }) else panic("there are two")
+
+  expect delivered == moved
+}
+
+test "a delivery waits a moment for the lock, but never for its input while it has it" {
+  with_folders(() => main_host().run_function(() => {
+    sender = start_waiting("deliver In --tag lead")
+    lock = io.lock("In/", 0s)
+    sender.close_input()
+    expect sender.wait_for_exit(200ms) is none
+    _ = take lock
+    expect sender.wait_for_exit(10s) == 0
+    expect names_in("In/cur") == ["{sender.stdout().trim()}:2,a"]
+  }))
+}
+
+test "mail with tags arrives though a reader has the lock, and a writer is waiting for it" {
+  with_folders(() => main_host().run_function(() => {
+    write_file("In/new/one", "")
+    lock = io.lock("In/", shared: true)
+    writer = start_waiting("add In urgent one")
+    sender = start_command("deliver In --tag lead", piped_input: "hello".bytes)
+    expect sender.wait_for_exit(3s) == 0
+    _ = take lock
+    expect writer.wait_for_exit(10s) == 0
+    expect names_in("In/cur") == ["{sender.stdout().trim()}:2,a", "one:2,b"]
+  }))
+}
+
+test "a delivery doesn't take its letters from a folder that has replaced its own" {
+  with_full_folders(() => main_host().run_function(() => {
+    sender = start_waiting("deliver In --tag o3")
+    rename("In", "Old")
+    rename("Out", "In")
+    before = tree_of("In")
+    sender.close_input()
+    expect sender.wait_for_exit(10s) == 0 and tree_of("In") == before
+    expect mailtag("list Old --tag o3") == "{sender.stdout().trim()}\to3\n"
+  }))
+}
+
+const tagged_delivery = "deliver In --tag i3 --tag lead --tag urgent"
+
+// Returns what `list In` should print, if that delivery has added this message.
+fn with_delivered(listing: Str, id: Str) -> Text { "{id.trim()}\ti3\tlead\turgent\n{listing}" }
+
+test "whatever fails, a message arrives whole and with all of its tags, or not at all" {
+  set_time_limit(120s)
+  with_full_folders(() => main_host().run_function(() => {
+    before = mailtag("list In")
+    lock: io.Lock? = if each(false, true) { io.lock("In/") } else { none }
+    result = simulate(() => run_command(tagged_delivery, input: "hello"))
+    _ = take lock
+    if each(false, true) { power_loss() }
+    _ = mailtag(each("list In", "tidy In"))
+
+    // The simulation may cut the power after a command, and take an unreported message with it.
+    is_stored = contents_of("In").has("hello")
+    now = mailtag("list In")
+    if result.exit_code == 0 { expect now == with_delivered(before, result.stdout) }
+    expect now == if is_stored { with_delivered(before, now.cut('\t').0) } else { before }
+  }))
+}
