@@ -3,7 +3,6 @@ import ./legend { Tag }
 import ./maildir { Maildir }
 import ./names { FileName }
 import ./notes
-import ./owners
 import ./recycling
 import ./store { FolderLock, Store }
 
@@ -39,7 +38,6 @@ pub fn deliver(folder: Path, tags: [Tag]) -> Text {
 // inotify watches, this just returns none. A change that stops partway alters no message's tags.
 fn try_admit(maildir: Maildir, id: Text, tags: [Tag]) -> Store? {
   {
-    owners.check_folder(maildir.top)
     var locked = FolderLock.of(maildir, false, max_lock_wait).into_store(maildir.path, none)
     var goal = locked.baseline()
     recycling.add_tags(edit goal, Map.of([id], each => (each, tags)))

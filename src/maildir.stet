@@ -238,7 +238,7 @@ pub fn Maildir.settle(self) {
 // Writes standard input as a draft, and returns its name, which is the new message's id.
 pub fn Maildir.receive(self) -> Text {
   id = new_id()
-  @write_draft(id, draft => {
+  @write_draft(id, replacing: none, draft => {
     while io.read_stdin_chunk() is some(chunk) { draft.add(chunk) }
   })
 
@@ -253,7 +253,7 @@ fn new_id() -> Text {
 // locked, since every copy uses the same draft.
 pub fn Maildir.store_copy(self, original: io.File, name: FileName) {
   @tmp.remove(copy_draft, durable: false)
-  @write_draft(copy_draft, draft => {
+  @write_draft(copy_draft, replacing: none, draft => {
     original.read_with(chunk => draft.add(chunk))
     details = file_details.metadata_of(original)
     mode = (details.mode & 0o777) | owner_may_read  // The original may be someone else's.
@@ -263,16 +263,17 @@ pub fn Maildir.store_copy(self, original: io.File, name: FileName) {
   @publish(copy_draft, name)
 }
 
-// Saves a file in the folder's top. It's the owner's from the moment that it appears.
+// Saves a file in the folder's top. It's the owner's from the moment that it appears. An existing
+// file keeps its mode.
 pub fn Maildir.save_for_owner(self, name: Str, contents: [u8]) {
-  claim before io.Folder.rename(_, _, _, is_durable, _) {
-    is_durable and Maildir.write_draft returned _
+  claim before io.Folder.rename(_, _, to, is_durable, _) {
+    to == name and is_durable and Maildir.write_draft returned _
   }
 
   claim if succeeds { io.Folder.rename returned _ }
 
   draft_name = new_id()
-  @write_draft(draft_name, draft => draft.add(contents))
+  @write_draft(draft_name, replacing: name, draft => draft.add(contents))
   @tmp.rename(draft_name, name, into: @top) catch e {
     @discard(draft_name)
     fail e
@@ -280,10 +281,10 @@ pub fn Maildir.save_for_owner(self, name: Str, contents: [u8]) {
 }
 
 // Writes a file in tmp/, so that nobody sees it until it's whole, durable and the owner's.
-fn Maildir.write_draft(self, draft_name: Str, write: fn(io.File) fails io.Error) {
+fn Maildir.write_draft(self, draft_name: Str, replacing: Str?, write: fn(io.File) fails io.Error) {
   claim if succeeds { owners.give_to_owner returned _ and io.File.close returned _ }
 
-  draft = @tmp.create_new(draft_name, replacing: none, mode: 0o600)
+  draft = @tmp.create_new(draft_name, replacing, mode: 0o600, replacing_in: @top)
   {
     owners.give_to_owner(draft, @top)
     write(draft)

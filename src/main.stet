@@ -10,7 +10,6 @@ import ./mailbox_commands
 import ./maildir { Maildir }
 import ./moves
 import ./notes { Notes }
-import ./owners
 import ./retagging { Retagging }
 import ./store { FolderLock, Store }
 
@@ -108,13 +107,15 @@ claim never uses Store.save_legend except [Store.commit]
 claim never uses Store.save_side except [Store.commit]
 claim never uses Notes.remove except [Store.commit]
 
-// Only its owner locks a folder to change it.
+// Only its owner locks a folder to change it, except to deliver a message that's been made hers.
 claim before Store.open(folder) {
   any Maildir.open_own(_) returned own { identical(own, folder) }
 }
 
 claim before FolderLock.of(folder, shared, _) {
-  shared or any owners.check_folder(top) returned _ { identical(top, folder.top) }
+  shared
+    or (any Maildir.open_own(_) returned own { identical(own, folder) })
+    or any Maildir.receive(receiver) returned _ { identical(receiver, folder) }
 }
 
 // A folder is opened for a change only under one of those two locks.

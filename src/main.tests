@@ -1359,6 +1359,8 @@ fn give_to_her(path: Path) {
     for name in [""] + folder.walk(enter: _ => true).map(entry => entry.name) {
       file_details.set_metadata(folder, name, user: her, group: her)
     }
+
+    io.sync_tree(path)
   })
 }
 
@@ -2217,11 +2219,13 @@ test "whatever fails, a message arrives whole and with all of its tags, or not a
   set_time_limit(120s)
   with_full_folders(() => main_host().run_function(() => {
     before = mailtag("list In")
+    is_hers = each(false, true)
+    if is_hers { give_to_her("In") }
     lock: io.Lock? = if each(false, true) { io.lock("In/") } else { none }
     result = simulate(() => run_command(tagged_delivery, input: "hello"))
     _ = take lock
     if each(false, true) { power_loss() }
-    _ = mailtag(each("list In", "tidy In"))
+    if is_hers { expect is_all_hers("In") } else { _ = mailtag(each("list In", "tidy In")) }
 
     // The simulation may cut the power after a command, and take an unreported message with it.
     is_stored = contents_of("In").has("hello")
@@ -2229,4 +2233,40 @@ test "whatever fails, a message arrives whole and with all of its tags, or not a
     if result.exit_code == 0 { expect now == with_delivered(before, result.stdout) }
     expect now == if is_stored { with_delivered(before, now.cut('\t').0) } else { before }
   }))
+}
+
+fn is_all_hers(folder: Path) -> Bool {
+  ["", "/new", "/cur"].all(
+    below => owners_in(system.any_path("{folder}{below}")).all(user => user == her)
+  )
+}
+
+fn mode_of(path: Path) -> Int? {
+  main_host().run_function(
+    () => file_details.metadata(path, follow: false).map(details => details.mode & 0o777)
+  )
+}
+
+test "root's delivery gives letters, and what it writes is hers from the moment that it appears" {
+  with_full_folders(() => {
+    main_host().run_function(() => file_details.chmod("In/dovecot-keywords", 0o640))
+    give_to_her("In")
+    before = mailtag("list In")
+    result = interrupt(tagged_delivery, () => { expect is_all_hers("In") })
+    expect is_all_hers("In") and names_in("In/tmp").is_empty() and notes_in("In").is_empty()
+    expect mailtag("list In") == with_delivered(before, result.stdout)
+    expect names_in("In/cur").has("{result.stdout.trim()}:2,dh")
+    expect mode_of("In/dovecot-keywords") == 0o640 and mode_of("In/mailtag-side.json") == 0o600
+  })
+}
+
+test "a delivery with tags that can't be made hers changes nothing" {
+  with_full_folders(() => {
+    give_to_her("In")
+    before = tree_of("In")
+    main_host().edit_disk(disk => { disk.user = her + 1 })
+    result = run_command(tagged_delivery, input: "hello")
+    expect result.exit_code == 1 and result.stderr.contains("can't give") and result.stdout == ""
+    expect tree_of("In") == before
+  })
 }

@@ -26,6 +26,10 @@ fn check(details: unix.Metadata, name: Str) {
   if details.user != Process.user() { fail Problem.another_users(name) }
 }
 
+pub fn is_callers_own(folder: io.Folder) -> Bool {
+  file_details.metadata_of(folder).user == Process.user()
+}
+
 // Makes a new file belong to the folder's owner.
 pub fn give_to_owner(file: io.File, folder: io.Folder) {
   owner = file_details.metadata_of(folder)

@@ -9,6 +9,7 @@ import ./maildir { Identity, Maildir, identity, is_mail_folder }
 import ./marks { Marks }
 import ./names
 import ./notes { Notes }
+import ./owners
 import ./problems { Problem }
 import ./recycling
 import ./rewrite { Rewrite }
@@ -255,20 +256,38 @@ fn side_file(tagging: Tagging, entry: fn(Str, Marks) -> List<Tag>) -> SideFile {
 }
 
 fn Store.save_legend(self, legend: Legend) {
-  claim before io.Folder.save(_, _, _, _, is_durable) { is_durable and Maildir.sync returned _ }
-  claim if succeeds { io.Folder.save(_, legend_name) returned _ }
+  claim before save(_, _, _) { Maildir.sync returned _ }
+  claim if succeeds { save(_, legend_name) returned _ }
 
   @maildir.sync()  // Otherwise a power cut could bring back a name that has an old letter.
-  @maildir.top.save(legend_name, legends.format(legend), mode: private_mode)
+  save(@maildir, legend_name, legends.format(legend))
 }
 
 fn Store.save_side(edit self, take side: SideFile) {
-  claim before io.Folder.save(_, name, _, _, is_durable) { name == side_name and is_durable }
-  claim if succeeds and old side != old @side { io.Folder.save returned _ }
+  claim before save(_, name, _) { name == side_name }
+  claim if succeeds and old side != old @side { save returned _ }
 
   if side == @side { return }
-  @maildir.top.save(side_name, json.encode(side), mode: private_mode)
+  save(@maildir, side_name, json.encode(side))
   @side = side
+}
+
+// When root delivers, a file that was left as root's would shut the folder's owner out.
+fn save(maildir: Maildir, name: Str, contents: [u8]) {
+  claim before io.Folder.save(_, saved, _, _, is_durable) {
+    saved == name and is_durable and owners.is_callers_own returned true
+  }
+
+  claim before Maildir.save_for_owner(_, saved, _) { saved == name }
+  claim if succeeds {
+    io.Folder.save returned _ or Maildir.save_for_owner returned _
+  }
+
+  if owners.is_callers_own(maildir.top) {
+    maildir.top.save(name, contents, mode: private_mode)
+  } else {
+    maildir.save_for_owner(name, contents)
+  }
 }
 
 // The kernel releases the lock however this process ends, so it's never left stale.

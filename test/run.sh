@@ -26,6 +26,16 @@ same "$(mailtag list Won --tag 'call back')" "$id${tab}call back"
 mailtag tidy Inbox
 same "$(mailtag legend Inbox)" ''
 
+# A message is delivered with its tags, even while another tool has the lock.
+mailtag init Leads
+same "$(echo quote | mailtag deliver Leads --tag lead --tag 'call back' --quiet 2>&1)" ''
+same "$(cat Leads/cur/*:2,ab)" quote
+id=$(echo late | flock Leads timeout 20 "$PROGRAM" deliver Leads --tag urgent)
+same "$(mailtag list Leads --tag urgent)" "$id${tab}urgent"
+mailtag tidy Leads
+same "$(cat "Leads/cur/$id:2,c")" late
+same "$(ls Leads | xargs)" 'cur dovecot-keywords mailtag-side.json new tmp'
+
 # A name needn't be UTF-8, and a folder may be reached through a link.
 odd=$(printf 'caf\351')
 : > "Inbox/new/$odd"
@@ -75,6 +85,14 @@ if [ "$(id -u)" = 0 ] && chown -R 1001:1002 Hers; then
   if mailtag add Hers urgent "$id" 2> err; then exit 1; fi
   same "$(cat err)" 'mailtag: "Hers" belongs to another user'
   same "$(mailtag list Hers)" "$id"
+
+  # The legend, the side file and any note that it writes are hers too.
+  id=$(mailtag deliver Hers $(seq -f '--tag t%02g' 27) < /dev/null)
+  late=$(flock Hers "$PROGRAM" deliver Hers --tag late < /dev/null)
+  same "$(ls Hers/cur)" "$id:2,abcdefghijklmnopqrstuvwxyz"
+  for file in dovecot-keywords mailtag-side.json "mailtag-note-$late.json" "new/$late"; do
+    same "$(stat -c '%u %g %a' "Hers/$file")" '1001 1002 600'
+  done
 fi
 
 # A move to another disk keeps the contents, the mode and the time.
