@@ -1165,14 +1165,15 @@ type Step =
   | sync(Message, Fields)
   | retag(Pick, added: FewTags, removed: FewTags)
   | gather(Pick, Message)
+  | redeliver(Message, FewTags, is_busy: Bool)  // A reader deletes it, and another takes its place.
 
 type FewTags = List<TagNumber> where it.size <= 3
 
 // The messages that a command on the whole mailbox chooses.
 data Pick { named: Named?, tag: TagNumber?, without: TagNumber? }
 
-fn Pick.arguments(self) -> Text {
-  named = @named.map(them => operands(them)) else ""
+fn Pick.arguments(self, beliefs: [Belief]) -> Text {
+  named = @named.map(them => operands(beliefs, them)) else ""
   tag = @tag.map(number => "--tag t{number}") else ""
   "{named} {tag} --without {@without.map(number => "t{number}") else "unused"}"
 }
@@ -1186,13 +1187,13 @@ fn Pick.takes(self, message: Int, belief: Belief) -> Bool {
 type Steps = List<Step> where it.size <= 14
 
 // What the user believes about a message, with no letters in it.
-data Belief { folder: Text, tags: Set<Text> }
+data Belief { id: Text, folder: Text, tags: Set<Text> }
 
 fn believed_listing(beliefs: [Belief], folder: Str) -> Text {
   var listing = ""
-  for number, belief in beliefs {
+  for belief in beliefs.sorted_by(each => each.id[..]) {
     if belief.folder != folder { continue }
-    listing.add("m{number}")
+    listing.add(belief.id)
     for tag in belief.tags.keys().sorted() { listing.add("\t{tag}") }
     listing.add("\n")
   }
@@ -1204,9 +1205,10 @@ fn believed_listing(beliefs: [Belief], folder: Str) -> Text {
 fn believed_lines(beliefs: [Belief], is_wanted: fn(Int) -> Bool) -> Text {
   var text = ""
   for folder in ["In", "Out"] {
-    for number, belief in beliefs {
+    for number in List.filled_by(beliefs.size, at => at).sorted_by(at => beliefs[at].id[..]) {
+      belief = beliefs[number]
       if belief.folder != folder or not is_wanted(number) { continue }
-      text.add((["./{folder}", "m{number}"] + belief.tags.keys().sorted()).join("\t") + "\n")
+      text.add((["./{folder}", belief.id] + belief.tags.keys().sorted()).join("\t") + "\n")
     }
   }
 
@@ -1216,14 +1218,14 @@ fn believed_lines(beliefs: [Belief], is_wanted: fn(Int) -> Bool) -> Text {
 // Runs a command on the whole mailbox, which should make `change` to each message that it chooses.
 fn change_chosen(edit beliefs: List<Belief>, command: Str, pick: Pick, change: fn(edit Belief)) {
   before = copy beliefs
-  expect mailtag("find . {pick.arguments()}")
+  expect mailtag("find . {pick.arguments(beliefs)}")
     == believed_lines(before, number => pick.takes(number, before[number]))
 
   for number, edit belief in beliefs {
     if pick.takes(number, belief) { change(edit belief) }
   }
 
-  expect mailtag("{command} {pick.arguments()}")
+  expect mailtag("{command} {pick.arguments(beliefs)}")
     == believed_lines(beliefs, number => beliefs[number] != before[number])
 }
 
@@ -1237,12 +1239,14 @@ fn crowd(edit beliefs: List<Belief>, folder: Str, first_tag: Int) {
 
   write_file("{folder}/dovecot-keywords", legend)
   write_file("{folder}/cur/m{beliefs.size}:2,abcdefghijklmnopqrstuvwxyz", "")
-  beliefs.push(Belief { folder, tags: Set.of(tags) })
+  beliefs.push(Belief { id: "m{beliefs.size}", folder, tags: Set.of(tags) })
   write_file("{folder}/cur/m{beliefs.size}:2,abc", "")
-  beliefs.push(Belief { folder, tags: Set.of(tags[..3]) })
+  beliefs.push(Belief { id: "m{beliefs.size}", folder, tags: Set.of(tags[..3]) })
 }
 
-fn operands(named: [Message]) -> Text { named.map(message => "m{message}").join(" ") }
+fn operands(beliefs: [Belief], named: [Message]) -> Text {
+  named.map(message => beliefs[message].id).join(" ")
+}
 
 // Adds or removes a tag. Naming messages of both folders has to be refused, with no change.
 fn change_tag(beliefs: [Belief], verb: Str, tag: Str, named: [Message]) {
@@ -1250,18 +1254,28 @@ fn change_tag(beliefs: [Belief], verb: Str, tag: Str, named: [Message]) {
     present = named.filter(message => beliefs[message].folder == folder)
     if named.first_where(message => not present.has(message)) is some(absent) {
       before = mailtag("list {folder}")
-      expect run_command("{verb} {folder} {tag} {operands(named)}")
-        == refusal("no such message: m{absent}")
+      expect run_command("{verb} {folder} {tag} {operands(beliefs, named)}")
+        == refusal("no such message: {beliefs[absent].id}")
       expect mailtag("list {folder}") == before
     }
 
     if present.is_empty() { continue }
     is_new = not legend_of(folder).any(row => row.tag == tag)
-    _ = mailtag("{verb} {folder} {tag} {operands(present)}")
+    _ = mailtag("{verb} {folder} {tag} {operands(beliefs, present)}")
     if verb == "add" and is_new {
       expect legend_of(folder).any(row => row.tag == tag and row.has_letter)
     }
   }
+}
+
+fn redeliver(edit belief: Belief, tags: [Text], is_busy: Bool) {
+  folder = belief.folder
+  for path in mailtag("find {folder} {belief.id} --paths").lines() { remove_file(path) }
+  belief.tags = Set.of(tags)
+  belief.id = main_host().run_function(() => {
+    _lock: io.Lock? = if is_busy { io.lock("./{folder}/") } else { none }
+    "{mailtag("deliver {folder} {tags.map(tag => "--tag {tag}").join(" ")}").trim()}"
+  })
 }
 
 data LegendRow { has_letter: Bool, count: Int, tag: Text }
@@ -1301,7 +1315,7 @@ test "the folders agree with a plain set of tags for each message" (steps: Steps
         :move(named) => {
           // Some of the others may be in the target already.
           target = if beliefs[named[0]].folder == "In" { "Out" } else { "In" }
-          _ = mailtag("move {beliefs[named[0]].folder} {target} {operands(named)}")
+          _ = mailtag("move {beliefs[named[0]].folder} {target} {operands(beliefs, named)}")
           for message in named { beliefs[message].folder = target }
         }
         :tidy(message) => {
@@ -1314,7 +1328,7 @@ test "the folders agree with a plain set of tags for each message" (steps: Steps
           options = added.map(tag => "--add t{tag}") + removed.map(tag => "--remove t{tag}")
           command = "retag . {options.join(" ")}"
           if options.is_empty() or added.any(tag => removed.has(tag)) {
-            expect run_command("{command} {pick.arguments()}").exit_code == 2
+            expect run_command("{command} {pick.arguments(beliefs)}").exit_code == 2
           } else {
             change_chosen(edit beliefs, command, pick, (edit belief) => {
               for tag in added { belief.tags.add("t{tag}") }
@@ -1328,6 +1342,8 @@ test "the folders agree with a plain set of tags for each message" (steps: Steps
             belief.folder = target
           })
         }
+        :redeliver(message, tags, is_busy) =>
+          redeliver(edit beliefs[message], tags.map(tag => "t{tag}"), is_busy)
       }
 
       for folder in ["In", "Out"] {
@@ -2268,5 +2284,66 @@ test "a delivery with tags that can't be made hers changes nothing" {
     result = run_command(tagged_delivery, input: "hello")
     expect result.exit_code == 1 and result.stderr.contains("can't give") and result.stdout == ""
     expect tree_of("In") == before
+  })
+}
+
+// The other command either waits for the delivery, or runs while it's paused.
+test "a command that starts at any point in a delivery meets the message with all of its tags" {
+  set_time_limit(120s)
+  with_full_folders(() => {
+    // This forces a note, and is mended once there is one.
+    if each(false, true) { write_file("In/mailtag-side.json", "damaged") }
+    command = each("gather . Out --without lead", "add In fresh i-plain", "list In")
+    result = interrupt(tagged_delivery, () => {
+      if notes_in("In").size > 0 { remove_file("In/mailtag-side.json") }
+      other = start_command(command)
+      _ = other.wait_for_exit(10s)
+      expect other.stdout()
+        .lines()
+        .all(line => line.ends_with("urgent") or not line.contains("mailtag"))
+    })
+
+    if read_file("In/mailtag-side.json") == "damaged" { remove_file("In/mailtag-side.json") }
+    expect mailtag("list In {result.stdout.trim()}") == with_delivered("", result.stdout)
+  })
+}
+
+test "mail with tags arrives at any point in another command, and changes no other tags" {
+  set_time_limit(300s)
+  arguments = each(
+    Writer.all.map(writer => "{writer.arguments}") + ["tidy In", "retag . --without lead --add x"]
+  )
+  var alone = ""
+  with_full_folders(() => {
+    _ = mailtag(arguments)
+    alone = mailtag("list In") + mailtag("list Out")
+  })
+
+  with_full_folders(() => {
+    result = interrupt_within(300, arguments, () => {
+      expect start_command(tagged_delivery, piped_input: "hello".bytes).wait_for_exit(3s) == 0
+    })
+
+    now = mailtag("list In") + mailtag("list Out")
+    expect result.exit_code == 0 and now == with_delivered(alone, now.cut('\t').0)
+  })
+}
+
+test "a reader may rename every message at any point in a delivery that evicts" {
+  with_full_folders(() => {
+    before = mailtag("list In")
+    result = run_beside_reader(tagged_delivery)
+    expect mailtag("list In") == with_delivered(before, result.stdout) and notes_in("In").is_empty()
+  })
+}
+
+test "several filters deliver at once, and each message gets its own tags and their letters" {
+  with_folders(() => {
+    ids = tasks.map_index(4, n => mailtag("deliver In --tag all --tag own{n}", input: "{n}"))
+    for n, id in ids {
+      expect mailtag("list In {id.trim()}") == "{id.trim()}\tall\town{n}\n"
+    }
+
+    expect legend_of("In").count(row => row.has_letter) == 5
   })
 }
