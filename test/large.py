@@ -14,7 +14,8 @@ BATCH = min(COUNT, 20_000)
 
 def mailtag(*arguments):
     start = time.monotonic()
-    output = subprocess.run([PROGRAM, *arguments], check=True, stdout=subprocess.PIPE, text=True)
+    command = [PROGRAM, *arguments]
+    output = subprocess.run(command, check=True, input="", stdout=subprocess.PIPE, text=True)
     print(f"{time.monotonic() - start:6.2f} s  {' '.join(arguments[:3])}")
     return output.stdout
 
@@ -45,6 +46,9 @@ mailtag("add", "A", "fresh", *batch)
 mailtag("remove", "A", "tag4", *batch)
 for message in batch:
     expected[message] = (expected[message] | {"fresh"}) - {"tag4"}
+for tags in [["tag5"], ["lead", "tag5"], [f"many{number}" for number in range(1000)]]:
+    message = mailtag("deliver", "A", *(f"--tag={tag}" for tag in tags)).strip()
+    expected[message] = set(tags)
 assert listed("A") == expected
 
 mailtag("move", "A", "B", *batch)
