@@ -11,7 +11,15 @@ const max_lock_wait = 1s
 
 // Returns the message's id.
 pub fn deliver(folder: Path, tags: [Tag]) -> Text {
-  claim if succeeds { Maildir.publish returned _ }
+  claim if succeeds { Maildir.publish(draft_name: result) returned _ }
+
+  // The message doesn't appear until its tags are in a note, or in the folder's legend and side
+  // file.
+  claim before Maildir.publish(_, message, _) {
+    tags.is_empty()
+      or notes.leave(_, message, tags) returned _
+      or try_admit(_, message, tags) returned some(_)
+  }
 
   maildir = Maildir.open(folder)
   id = maildir.receive()  // The sender may be slow, so this comes before the lock.
@@ -37,6 +45,18 @@ pub fn deliver(folder: Path, tags: [Tag]) -> Text {
 // keep arriving, so if anything is in the way, such as another tool, a damaged legend or a lack of
 // inotify watches, this just returns none. A change that stops partway alters no message's tags.
 fn try_admit(maildir: Maildir, id: Text, tags: [Tag]) -> Store? {
+  // The message gets just these tags, and every other keeps its own.
+  claim before Store.commit(locked, goal) {
+    every message: Text, tag: Tag {
+      goal.has(message, tag)
+        == (locked.tagging.has(message, tag) or (message == id and tags.has(tag)))
+    }
+  }
+
+  claim if result is some(locked) {
+    Store.commit returned _ and every tag in tags { locked.tagging.has(id, tag) }
+  }
+
   {
     var locked = FolderLock.of(maildir, false, max_lock_wait).into_store(maildir.path, none)
     var goal = locked.baseline()

@@ -99,6 +99,8 @@ claim before Maildir.publish(_, draft_name, _) {
   Maildir.write_draft(draft_name: draft_name) returned _
 }
 
+claim never uses Maildir.publish except [delivery.deliver, Maildir.store_copy]
+
 // Only the legend, the side file and notes are ever replaced.
 claim never uses io.Folder.rename except [Store.save_legend, Store.save_side, notes.leave]
 

@@ -205,6 +205,10 @@ pub fn readmit(edit tagging: Tagging, ids: [Text]) {
 
   var arrivals = Map<Text, List<Tag>>()
   for message in ids {
+    invariant every id: Text, tag: Tag {
+      (tagging.has(id, tag) or adds(arrivals, id, tag)) == (old tagging).has(id, tag)
+    }
+
     if edit tagging.messages.get(message) is some(marks) {
       arrivals.get_or_insert(message, []).append(replace(edit marks.side, []))
     }

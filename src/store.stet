@@ -176,6 +176,14 @@ pub fn Store.commit(edit self, take goal: Tagging) {
     not Store.save_side called or last Store.write_letters returned false
   }
 
+  // Notes go while the bridges have their tags, once the names are final and durable.
+  claim before Notes.remove(_, _, _, _) {
+    is_bridged()
+      and last Store.write_letters returned false
+      and after Store.write_letters(_, _) returned _ { Maildir.sync returned _ }
+  }
+
+  claim before Store.save_side(_, _) { not Store.save_side called or Notes.remove returned _ }
   claim before Index.relabel(_, _, _, _) { is_bridged() }
   claim before Store.save_legend(_, legend) { is_bridged() and legend == goal.legend }
   claim if succeeds {
@@ -305,11 +313,22 @@ fn lock_folder(maildir: Maildir, shared: Bool, wait: Duration = forever) -> io.L
 }
 
 fn tagging_of(index: Index, legend: Legend, side: SideFile, notes: Notes) -> Tagging {
+  // A message has all of the tags in its note.
+  claim every id, tags in notes.tags {
+    every tag in tags { result.has(id, tag) }
+  }
+
   by_id = side.joined()
   var messages = Map<Text, Marks>()
   for (id, letters) in index.letters() { messages[id] = Marks { letters, side: by_id.tags_of(id) } }
   for id, tags in notes.tags {
-    for tag in tags { messages[id].side.push_unique(tag) }
+    invariant every done, its_tags in notes.tags {
+      _rest.has(done)
+        or every tag in its_tags { messages.get(done) is some(marks) and marks.side.has(tag) }
+    }
+
+    edit side_tags = messages[id].side
+    side_tags.append(tags.filter(tag => not side_tags.has(tag)))
   }
 
   Tagging { legend, messages }
