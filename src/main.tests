@@ -2041,6 +2041,14 @@ test "mail with tags arrives in a damaged folder, and has them once that's mende
   })
 }
 
+test "mail with tags arrives though the user has run out of inotify instances" {
+  with_folders(() => {
+    Watch.open.answer_next(:failed(:full))
+    id = mailtag("deliver In --tag lead").trim()
+    expect notes_in("In").size == 1 and mailtag("list In") == "{id}\tlead\n"
+  })
+}
+
 test "a note is kept while its message is a draft, and removed once the message is gone" {
   with_folders(() => {
     id = deliver_while_busy("--tag lead")
