@@ -2239,23 +2239,43 @@ const tagged_delivery = "deliver In --tag i3 --tag lead --tag urgent"
 // Returns what `list In` should print, if that delivery has added this message.
 fn with_delivered(listing: Str, id: Str) -> Text { "{id.trim()}\ti3\tlead\turgent\n{listing}" }
 
+// Checks that In has what it had before, and either the whole message with its tags, or none.
+fn check_delivery(before: Str, result: CommandResult) {
+  // The simulation may cut the power after a command, and take an unreported message with it.
+  is_stored = contents_of("In").has("hello")
+  now = mailtag("list In")
+  if result.exit_code == 0 { expect now == with_delivered(before, result.stdout) }
+  expect now == if is_stored { with_delivered(before, now.cut('\t').0) } else { before }
+}
+
 test "whatever fails, a message arrives whole and with all of its tags, or not at all" {
-  set_time_limit(120s)
+  set_time_limit(300s)
+  with_full_folders(() => {
+    before = mailtag("list In")
+    (is_hers, is_damaged) = (each(false, true), each(false, true))
+    if is_damaged { write_file("In/mailtag-side.json", "damaged") }  // This forces a note.
+    if is_hers { give_to_her("In") }
+    result = simulate(() => run_command(tagged_delivery, input: "hello"))
+    if each(false, true) { power_loss() }
+    if is_damaged {
+      main_host().run_function(() => io.remove("In/mailtag-side.json"))
+    }
+
+    if is_hers { expect is_all_hers("In") } else { _ = mailtag(each("list In", "tidy In")) }
+    check_delivery(before, result)
+  })
+}
+
+// Each try for the lock is a point of failure, so this has just one case.
+test "whatever fails while a delivery waits for the lock, it has all of its tags or isn't there" {
+  set_time_limit(300s)
   with_full_folders(() => main_host().run_function(() => {
     before = mailtag("list In")
-    is_hers = each(false, true)
-    if is_hers { give_to_her("In") }
-    lock: io.Lock? = if each(false, true) { io.lock("In/") } else { none }
+    lock = io.lock("In/")
     result = simulate(() => run_command(tagged_delivery, input: "hello"))
     _ = take lock
-    if each(false, true) { power_loss() }
-    if is_hers { expect is_all_hers("In") } else { _ = mailtag(each("list In", "tidy In")) }
-
-    // The simulation may cut the power after a command, and take an unreported message with it.
-    is_stored = contents_of("In").has("hello")
-    now = mailtag("list In")
-    if result.exit_code == 0 { expect now == with_delivered(before, result.stdout) }
-    expect now == if is_stored { with_delivered(before, now.cut('\t').0) } else { before }
+    power_loss()
+    check_delivery(before, result)
   }))
 }
 
