@@ -51,3 +51,57 @@ Each of these follows from a rule in README.md or NOTES.md, but could hurt. I sa
 - **Should tagging break a link to a message?** If Saved/cur/m:2,S is a symbolic link to In/cur/m:2,S, `retag Mail m --add x` exits with 0 and leaves the link dangling. NOTES.md assumes that there are no such links, but nothing checks.
 - **Are DEL and U+0080 to U+009F control characters?** The ticket refuses a tag that has "a control character". NOTES.md narrows that to those below the space, so `--tag $'\x7f'` and `--tag $'\u0085'` are stored, and printed raw.
 - **Should a mailbox's size be bounded by `ulimit -n`?** At the usual 1,024, `find` fails with "too many files are open" on more than about 1,010 folders. With a higher limit, 5,000 work.
+
+## 2027-01-09, a second review, at 320c46c
+
+The code hasn't changed, so the bugs and questions above still stand. I looked where that review didn't:
+- Folders that are renamed, replaced or deleted during a command.
+- Deliveries under limits on memory and file size, with signals and a 70 s stall of the disk, and with input that's closed, non-blocking, partly read, or a connection that's reset.
+- Every character and stray byte that a tag may have, in the legend, the side file and a note. Every byte that an id or a folder's name may have. Tags that look like options.
+- A reader and a syncer making 3 million renames among 60,000 messages, during `add`, `tidy`, `deliver`, `retag`, `gather` and `find`. Every tag stayed right.
+- Retagging a million messages beside a reader (18 to 38 s), and moving 20,000 to another disk (6 s).
+- Read-only folders and legends, and an unreadable directory, as root without its capabilities.
+
+No message was lost. I didn't try a real power cut, a real mail server or another user either.
+
+### Bugs, worst first
+
+**1. If a folder is renamed, `find`, `retag` and `gather` can skip all of its mail, and exit with 0.** Here strace only holds the command still for a second, so that the rename comes at the right moment.
+
+    for f in A B; do mailtag init Mail/$f; echo $f | mailtag deliver Mail/$f --tag lead; done
+    strace -f -o /dev/null -e inject=getdents64:delay_enter=1s:when=11 \
+      mailtag retag Mail --tag lead --remove lead --add prospect &
+    sleep 0.5; mv Mail/A Mail/C; wait $!; echo $?
+    mailtag list Mail/C
+
+Right: both messages are retagged, or else the command fails, as it does when the rename comes a little later. The message was in the mailbox throughout, and rule 11 says that none is missed because it's being moved within it. `mailtag` can't rename a folder, so she or her reader has to, and the legend goes with it.
+
+Seen: `retag` prints only B's message, and exits with 0 and no warning. C's message still has `lead`. `find Mail` and `gather Mail Mail/B --tag lead` leave it out likewise. Without strace, on 300 folders with one rename at a random moment in each run, 12 of 300 `find`s and 2 of 40 `retag`s silently missed that folder.
+
+**2. Under a memory limit, tagged mail stops arriving once the folder is large.** Mail servers often run their filters under such a limit. Give F 300,000 messages, with names like `cur/1700000000.M123456P12345.host7:2,S`.
+
+    (ulimit -v 262144                                             # 256 MB
+     echo hi | mailtag deliver F --quiet; echo $?                 # 0
+     echo hi | mailtag deliver F --tag lead --quiet; echo $?)     # 102
+
+Right: the message arrives, with its tag. Rule 6 says that mail keeps arriving, and NOTES.md that if a delivery "can't give letters, for any reason, it leaves a note, and still succeeds". It does just that, under the same limit, if someone holds the folder's lock.
+
+Seen: "stopped: Memory" and exit code 102. The message isn't delivered, and its draft stays in tmp/. Trying again does the same. At 128 MB, 100,000 messages are enough, and at 64 MB, 50,000.
+
+**3. A tagged delivery can hang, holding the lock, if its folder is replaced.** That might be at the turn of a year. The moment is brief, so strace widens it here too.
+
+    mailtag init In
+    echo hi | strace -f -o /dev/null -e inject=inotify_add_watch:delay_exit=1s:when=3 \
+      mailtag deliver In --tag x &
+    sleep 0.5; mv In Old; mailtag init In
+    mailtag list Old
+
+Right: the message arrives in one of the two folders, or the delivery fails, within seconds. Nothing else is running, and README.md says that a delivery waits two seconds at most for other tools.
+
+Seen: after two minutes, when I ended them, the message was still a draft in Old/tmp, and `list Old` was still waiting for the lock. Without strace, I made In a symbolic link, and switched it to another folder once during each delivery. Of 2,644 deliveries, 10 hung until I killed them after 5 s, and the rest succeeded.
+
+### For the owner to decide
+Each of these follows from a rule in README.md or NOTES.md, but could hurt. I saw each one.
+- **Should a folder that has lost its empty tmp/ be skipped in silence?** Some backups and cleaners drop empty directories. After `rmdir Mail/A/tmp`, `retag Mail --tag lead --remove lead --add prospect` exits with 0 and leaves out all of A's mail, though A has a legend and messages.
+- **Should a backup's suffix count as letters?** If a means `spam`, then after `cp F/cur/m:2,S F/cur/m:2,S.bak`, `find F --tag spam --paths` hands both files to a sweeper. A later `add F keep m` writes the a into the original's name, so it stays spam when the backup is deleted.
+- **Should a `retag` that fails print what it had changed in its last folder?** With `todo` on three messages and a disk error at the third rename, `retag Q --tag todo --remove todo` prints nothing, and a second run prints only the third. A tool that takes its work from that output never hears of the other two.
