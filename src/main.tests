@@ -2375,3 +2375,31 @@ test "several filters deliver at once, and each message gets its own tags and th
     expect legend_of("In").count(row => row.has_letter) == 5
   })
 }
+
+test "a sweeper isn't handed kept mail when the legend is lost" {
+  with_folders(() => {
+    id = mailtag("deliver In --tag keep").trim()
+    remove_file("In/dovecot-keywords")
+    expect run_command("find In --without keep --paths")
+      == refusal("\"{id}\" has the letter a, which isn't in its legend")
+  })
+}
+
+test "an unexplained letter stops just a --without that would choose its message" {
+  scenarios.run(main, autostart: false, () => {
+    write_folder("Mail/A", ["keep"], ["cur/m1:2,Sab", "cur/m2:2,S"])
+    write_folder("Mail/B", [], ["cur/m3:2,Sa"])
+    write_file("Mail/B/dovecot-keywords", "1 keep\n")
+
+    before = tree_of("Mail")
+    command = each("find Mail", "retag Mail --add junk", "gather Mail Mail/{each("A", "B")}")
+    expect run_command("{command} --without keep")
+      == refusal("m3 has the letter a, which isn't in its legend")
+    expect tree_of("Mail") == before
+
+    expect mailtag("find Mail") == "Mail/A\tm1\tkeep\nMail/A\tm2\nMail/B\tm3\n"
+    expect mailtag("find Mail m1 m2 --without keep --paths") == "Mail/A/cur/m2:2,S\n"
+    expect mailtag("list Mail/B") == "m3\n"
+    expect mailtag("retag Mail m3 --add junk") == "Mail/B\tm3\tjunk\n"
+  })
+}
