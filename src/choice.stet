@@ -24,6 +24,11 @@ pub spec fn Choice.takes(self, tagging: Tagging, id: Text) -> Bool {
 
 // Returns the chosen messages of one folder.
 pub fn Choice.apply(self, tagging: Tagging) -> Listing {
+  // No message is said to lack a tag unless all of its tags are known.
+  claim if succeeds and not @without.is_empty() {
+    every id, _ in result { not tagging.is_in_doubt(id) }
+  }
+
   claim every id: Text { result.has(id) == @takes(tagging, id) }
   claim every id, tags in result {
     every tag: Tag { tags.has(tag) == tagging.has(id, tag) }

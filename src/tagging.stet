@@ -12,6 +12,12 @@ pub spec fn Tagging.has(self, id: Text, tag: Tag) -> Bool {
   @messages.get(id) is some(marks) and has_tag(@legend, marks, tag)
 }
 
+// Whether the message has a letter that the legend doesn't explain, and so may have any tag at all.
+pub spec fn Tagging.is_in_doubt(self, id: Text) -> Bool {
+  @messages.get(id) is some(marks)
+    and any letter in 0..letter_count { marks.letters[letter] and @legend[letter] is none }
+}
+
 // The number of messages that have the tag. This is what makes a tag rare or common.
 pub spec fn Tagging.count(self, tag: Tag) -> Int {
   @messages.count((_, marks) => has_tag(@legend, marks, tag))
