@@ -21,6 +21,7 @@
 15. `retag` and `gather` make every refusal before any change, in any folder.
 16. No command ever meets a new message without all of the tags that it was delivered with, unless I've since removed them.
 17. Delivering with tags never changes another message's tags.
+18. `--without` never chooses a message that has an unexplained letter.
 
 ## Other rules
 - Tags are changed, and messages moved, only by `mailtag`. A plain `mv` carries letters to a legend where they mean something else, and a program that only reads letters doesn't see a tag in the side file or in a note.

@@ -1,5 +1,7 @@
 // Which messages a command on a mailbox is about.
 import ./legend { Tag }
+import ./letters { letter_char }
+import ./problems { Problem }
 import ./tagging { Tagging }
 
 pub data Choice {
@@ -29,9 +31,16 @@ pub fn Choice.apply(self, tagging: Tagging) -> Listing {
     every id, _ in result { not tagging.is_in_doubt(id) }
   }
 
-  claim every id: Text { result.has(id) == @takes(tagging, id) }
-  claim every id, tags in result {
-    every tag: Tag { tags.has(tag) == tagging.has(id, tag) }
+  // That's the only reason to refuse.
+  claim if fails {
+    not @without.is_empty()
+      and any id, _ in tagging.messages { @takes(tagging, id) and tagging.is_in_doubt(id) }
+  }
+
+  claim if succeeds {
+    (every id: Text { result.has(id) == @takes(tagging, id) }) and every id, tags in result {
+      every tag: Tag { tags.has(tag) == tagging.has(id, tag) }
+    }
   }
 
   var chosen = Map<Text, List<Tag>>()
@@ -39,6 +48,10 @@ pub fn Choice.apply(self, tagging: Tagging) -> Listing {
     if not @ids.is_empty() and not @ids.has(id) { continue }
     tags = marks.tags(tagging.legend)
     if @tags.all(tag => tags.has(tag)) and not @without.any(tag => tags.has(tag)) {
+      if not @without.is_empty() and marks.stray_letter(tagging.legend) is some(letter) {
+        fail Problem.unknown_letter(id, letter_char(letter))
+      }
+
       chosen[id] = tags
     }
   }

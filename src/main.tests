@@ -2394,7 +2394,7 @@ test "an unexplained letter stops just a --without that would choose its message
     before = tree_of("Mail")
     command = each("find Mail", "retag Mail --add junk", "gather Mail Mail/{each("A", "B")}")
     expect run_command("{command} --without keep")
-      == refusal("m3 has the letter a, which isn't in its legend")
+      == refusal(`"m3" has the letter a, which isn't in its legend`)
     expect tree_of("Mail") == before
 
     expect mailtag("find Mail") == "Mail/A\tm1\tkeep\nMail/A\tm2\nMail/B\tm3\n"

@@ -25,6 +25,9 @@ pub fn Marks.has(self, legend: Legend, tag: Tag) -> Bool {
 
 // Returns one of the message's letters that the legend doesn't explain.
 pub fn Marks.stray_letter(self, legend: Legend) -> Letter? {
+  claim (result is none)
+    == every letter in 0..letter_count { not @letters[letter] or legend[letter] is not none }
+
   for letter in 0..letter_count {
     if @letters[letter] and legend[letter] is none { return letter }
   }
