@@ -2403,3 +2403,16 @@ test "an unexplained letter stops just a --without that would choose its message
     expect mailtag("retag Mail m3 --add junk") == "Mail/B\tm3\tjunk\n"
   })
 }
+
+test "gather doesn't carry off a directory that's in new/ or cur/" {
+  scenarios.run(main, autostart: false, () => {
+    write_folder("M/A", [], ["cur/m1:2,S"])
+    write_folder("M/B", [], [])
+    write_folder("M/A/cur/Old", ["keep"], ["cur/m2:2,Sa"])
+    write_file("M/A/new/drafts/notes.txt", "not mail\n")
+
+    expect mailtag("gather M M/B --without keep") == "M/B\tm1\n"
+    expect mailtag("list M/A/cur/Old") == "m2\tkeep\n"
+    expect read_file("M/A/new/drafts/notes.txt") == "not mail\n"
+  })
+}
