@@ -95,6 +95,14 @@ pub fn Maildir.is_tied_to_place(self, file: FileName) -> Bool {
 pub fn Maildir.rename_new(self, from: FileName, target: Maildir, to: FileName) -> Bool {
   claim never uses files except [files.read, io.Folder.rename_new]
 
+  // It's never a directory that's renamed.
+  claim before io.Folder.rename_new(_, name, _, _, _) {
+    name == from.name
+      and last Maildir.stat(folder, from) returned some(found)
+      and identical(folder, self)
+      and found.kind is not :folder
+  }
+
   destination = target.folder(to.place)
   @folder(from.place).rename_new(from.name, to.name, durable: false, into: destination) catch e {
     // The same error comes from a destination that was deleted, where the message is still here.

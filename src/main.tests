@@ -2416,3 +2416,65 @@ test "gather doesn't carry off a directory that's in new/ or cur/" {
     expect read_file("M/A/new/drafts/notes.txt") == "not mail\n"
   })
 }
+
+// Directories that look like messages. Some have a message's id, and some a name that it will need.
+const decoys: List<Text> = [
+  "In/new/drafts",
+  "In/cur/Old:2,Sh",
+  "In/cur/i-most:2,h",
+  "In/cur/i-plain:2,h",
+  "Out/new/i-plain",
+  "Out/cur/i-plain:2,a",
+]
+
+fn make_decoys() {
+  for decoy in decoys { write_file("{decoy}/inside", "not mail") }
+}
+
+fn are_decoys_in_place() -> Bool {
+  decoys.all(decoy => read_file("{decoy}/inside") == "not mail")
+}
+
+// Returns how a command ends, and what the full folders then have, if `scene` runs it.
+fn full_outcome(scene: fn() -> CommandResult) -> (CommandResult, List<Text>) {
+  var outcome = (CommandResult {}, List<Text>())
+  with_full_folders(() => { outcome = (scene(), tags_and_letters()) })
+  outcome
+}
+
+test "directories in new/ and cur/ make no difference to any command, and stay where they are" {
+  is_on_another_disk = each(false, true)
+  arguments = each(
+    Writer.all.map(writer => "{writer.arguments}") + [
+      "tidy In",
+      "list In drafts",
+      "add In x Old",
+      "move In Out drafts",
+      "move In Out i-plain",
+      "find . --paths",
+      "retag . --without i7 --add x",
+      "gather . Out --without o0",
+    ]
+  )
+
+  [with_decoys, without] = [true, false].map(has_decoys => full_outcome(() => {
+    if is_on_another_disk { main_host().edit_disk(disk => disk.mount("Out")) }
+    if has_decoys { make_decoys() }
+    result = run_command(arguments)
+    expect are_decoys_in_place() == has_decoys
+    result
+  })) else panic("there are two")
+
+  expect with_decoys == without
+}
+
+test "a directory that's made at any point in a command isn't taken for a message" {
+  set_time_limit(120s)
+  arguments = each("add In fresh i-plain", "find In", "retag In --without i7 --add x")
+  alone = full_outcome(() => run_command(arguments))
+  expect alone == full_outcome(() => {
+    result = interrupt(arguments, () => write_file("In/cur/Old:2,h/inside", "not mail"))
+    expect read_file("In/cur/Old:2,h/inside") == "not mail"
+    result
+  })
+}
