@@ -22,6 +22,7 @@
 16. No command ever meets a new message without all of the tags that it was delivered with, unless I've since removed them.
 17. Delivering with tags never changes another message's tags.
 18. `--without` never chooses a message that has an unexplained letter.
+19. No command renames or moves a directory.
 
 ## Other rules
 - Tags are changed, and messages moved, only by `mailtag`. A plain `mv` carries letters to a legend where they mean something else, and a program that only reads letters doesn't see a tag in the side file or in a note.
@@ -42,6 +43,7 @@
 - When a move finds the message in the target, or a reader flags it while it's being copied, it ends up with the flags of both names. But it's trash (T) only if both were. It keeps the fields that it has in the target.
 - A message moves from new/ to cur/ when it gets a letter, unless it's a symbolic link whose target doesn't start with `/` or `../`, which would lead elsewhere from there. Files in one folder that share an id count as one message. A reader that changes flags by a link and an unlink, in place of a rename, can leave such a pair. Identical files become one when a change gives them the same name.
 - When a change within a folder would give two different files one name, the one that's being renamed gets an extra field, as in `ID,1:2,S`. That's the lowest number that's free, or just a comma if the name has no room for one. Both keep their contents, flags and id. A symbolic link, or a file that can't be read, counts as different.
+- A message gets an extra field in the same way if a directory has the name that it needs, even in the target of a move.
 - A `move` or `gather` that would take two different files with one id is refused before it changes anything. So is one whose target has any file with that id that differs. Give one another id, or delete it, to go on.
 - No symbolic link leads to another message's file. Tagging or moving that message would break the link.
 - A file's name has to hold its letters, so a change fails if it would make one longer than the disk allows, usually 255 bytes. That's a failure of the disk, even in `retag`, which may have changed earlier folders by then.

@@ -12,12 +12,13 @@ import io
 import system
 import unix
 import ./letters { Letters, no_letters, union }
-import ./maildir { Maildir }
+import ./maildir { Entry, Maildir }
 import ./names { FileName, Place, is_message }
 import ./problems { Problem }
 
 pub type Index {
   files: Map<Text, List<FileName>> = Map(),  // by message id
+  directories: Set<FileName> = Set(),        // They aren't messages, but their names are taken.
   watcher: unix.Watcher,
   places: Map<Int, Place> = Map(),  // by watch id
 }
@@ -127,6 +128,17 @@ fn Index.rename_apart(
   }
 }
 
+// Returns the wanted name, with an extra field if a directory has that.
+pub fn Index.clear_of_directories(self, wanted: FileName) -> FileName {
+  var name = copy wanted, clashes = 0
+  while @directories.has(name) {
+    clashes += 1
+    name = wanted.with_extra_field(clashes)
+  }
+
+  name
+}
+
 // Opens one of a message's files. Returns none if the message is gone.
 pub fn Index.open(edit self, maildir: Maildir, id: Str) -> io.File? {
   loop {
@@ -224,7 +236,8 @@ fn Index.read_to_fence(edit self, maildir: Maildir) -> Bool {
       if change.id == fence { is_past_fence = true }
       if change.kind is :events_lost { has_lost_events = true }
       if change.kind is :created | :moved_here and @places.get(change.id) is some(place) {
-        @add(FileName { place, name: system.decode_file_name(change.name) })
+        name = FileName { place, name: system.decode_file_name(change.name) }
+        @add_entry(Entry { name, is_directory: change.is_folder })
       }
     }
   }
@@ -253,8 +266,12 @@ fn Index.next_changes(self, maildir: Maildir) -> List<unix.Change> {
 
 fn Index.list(edit self, maildir: Maildir) {
   for place in Place.all {
-    for name in take maildir.folder(place).list_names() { @add(FileName { place, name }) }
+    for entry in take maildir.entries(place) { @add_entry(entry) }
   }
+}
+
+fn Index.add_entry(edit self, take entry: Entry) {
+  if entry.is_directory { @directories.add(take entry.name) } else { @add(take entry.name) }
 }
 
 pub fn Index.add(edit self, take file: FileName) {

@@ -20,6 +20,23 @@ test "it has the messages of both places, and no hidden file or draft" {
   expect index.summary() == ["a=", "b=xy"]
 }
 
+test "a directory isn't a message, even on a disk whose listings have no kinds" {
+  maildir = folder_with(["new/a", "new/b/inside"])
+  entries = ["a", "b", "gone"].map(name => unix.Entry { name: copy name.bytes, kind: :unknown })
+  FileInfo.read_folder.answer_next(:ok(entries))
+  expect Index.of(maildir).summary() == ["a="]
+}
+
+test "a directory that takes a message's old name isn't renamed in its place" {
+  maildir = folder_with(["cur/a:2,x"])
+  var index = Index.of(maildir)
+  io.rename("In/cur/a:2,x", "In/cur/a:2,Sx")
+  io.make_folders("In/cur/a:2,x")
+
+  index.relabel(maildir, "a", _ => no_letters)
+  expect io.list_names("In/cur") == ["a:2,S", "a:2,x"]
+}
+
 test "it learns of a message that the listing missed" {
   maildir = folder_with(["cur/a:2,x"])
   var index = Index.of(maildir)

@@ -73,6 +73,29 @@ pub fn Maildir.is_at_its_path(self) -> Bool {
   io.stat(@path) is some(found) and (found.device, found.inode) == identity(@top)
 }
 
+// A name in new/ or cur/.
+pub data Entry { name: FileName, is_directory: Bool }
+
+// Returns what's in new/ or cur/, sorted by name. Most disks give the kinds along with the names,
+// which is several times faster than looking each one up.
+pub fn Maildir.entries(self, place: Place) -> List<Entry> {
+  folder = @folder(place)
+  listed = match FileInfo.read_folder(folder.handle) {
+    :ok(listed) => listed
+    :failed(reason) => fail folder.error("", reason)
+  }
+
+  var entries = List<Entry>()
+  for entry in listed {
+    name = FileName { place, name: entry.text() }
+    kind = if entry.kind is :unknown { @stat(name)?.kind else continue } else { entry.kind }
+    entries.push(Entry { name, is_directory: kind is :folder })
+  }
+
+  entries.sort_by(entry => entry.name.name[..])
+  entries
+}
+
 // Returns none if no file has that name.
 pub fn Maildir.open_file(self, file: FileName) -> io.File? {
   @folder(file.place).open(file.name) catch io.Error { reason: :missing, .. } { return none }
@@ -102,6 +125,9 @@ pub fn Maildir.rename_new(self, from: FileName, target: Maildir, to: FileName) -
       and identical(folder, self)
       and found.kind is not :folder
   }
+
+  found = @stat(from) else return false
+  if found.kind is :folder { return false }  // It has taken a name that the message left.
 
   destination = target.folder(to.place)
   @folder(from.place).rename_new(from.name, to.name, durable: false, into: destination) catch e {

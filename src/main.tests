@@ -721,7 +721,8 @@ test "a message that a folder holds several times acts as one" (files: Duplicate
   expect outcome_with(files, arguments) == outcome_with([single], arguments)
 }
 
-// What may be under one of a message's names. Only the first two can be compared with another.
+// What may be under one of a message's names. Only the first two can be compared with another, and
+// a folder is no part of the message.
 type Contents = first | second | unreadable | link | broken_link | folder
 
 data Namesake { name: Duplicate, has_field: Bool, contents: Contents }
@@ -760,6 +761,16 @@ fn namesakes() -> Set<(Text, Bool)> {
   })))
 }
 
+// Returns the one file that has the letters of all of these, or none if there are only folders.
+fn as_one(files: [Namesake]) -> Duplicate? {
+  // Of several with one name, only the first is written.
+  written = files.group_by(file => (file.name.path(), file.has_field)).map((_, same) => same[0])
+  names = written.filter(file => file.contents is not :folder).map(file => file.name)
+  if names.is_empty() { return none }
+  (has_a, has_h) = (names.any(name => name.has_a), names.any(name => name.has_h))
+  Duplicate { is_new: false, is_seen: false, has_a, has_h }
+}
+
 test "whatever files share an id, they act as one message and all are kept" (files: Namesakes) {
   set_time_limit(120s)
   arguments = each(
@@ -776,14 +787,19 @@ test "whatever files share an id, they act as one message and all are kept" (fil
       _ = mailtag("remove In i7 i-all")  // So that it's the rarest, even if `twice` has it.
       write_file("In/mailtag-side.json", `{"tags_by_message":{"twice":["x"],"i-all":["x"]}}`)
       if is_single {
-        (has_a, has_h) = (files.any(file => file.name.has_a), files.any(file => file.name.has_h))
-        write_file(Duplicate { is_new: false, is_seen: false, has_a, has_h }.path(), "")
+        if as_one(files) is some(single) { write_file(single.path(), "") }
       } else {
         for file in files { file.write() }
       }
 
       before = namesakes()
-      _ = mailtag(arguments)
+      expect run_command(arguments)
+        == if as_one(files) is none and arguments.ends_with("twice") {
+          refusal("no such message: twice")
+        } else {
+          CommandResult {}
+        }
+
       expect namesakes() == before
       outcome = tags_and_letters()
     })

@@ -160,7 +160,7 @@ fn has_any(edit folder: Store, ids: [Text]) -> Bool {
 fn transfer(edit source: Store, edit target: Store, id: Text) {
   letters = target.tagging.messages[id].letters
   while source.index.take_file(id, _ => true) is some(name) {
-    translated = name.with_letters(letters)
+    translated = target.index.clear_of_directories(name.with_letters(letters))
     if not try_rename(source.maildir, name, edit target, translated) {
       copy_and_remove(source.maildir, name, edit target, translated)
       source.index.catch_up(source.maildir)
