@@ -2494,3 +2494,31 @@ test "a directory that's made at any point in a command isn't taken for a messag
     result
   })
 }
+
+// Makes a mail folder as another program would, with no checks.
+fn make_by_hand(folder: Str) {
+  for name in ["tmp", "new", "cur"] { write_file("{folder}/{name}/.keep", "") }
+}
+
+fn nesting_refusal(directory: Str) -> CommandResult {
+  refusal("\"{directory}\" can't be both a mail folder and another's new or cur")
+}
+
+test "retag doesn't break up a mail folder that's another's new/" {
+  with_folders(() => {
+    write_folder("Mail", [], ["cur/m1:2,S"])
+    make_by_hand("Mail/new")
+    write_file("Mail/new/dovecot-keywords", "0 lead\n")
+    write_file("Mail/new/cur/m2:2,a", "two\n")
+
+    expect run_command("retag Mail --without done --add todo") == nesting_refusal("Mail/new")
+    expect mailtag("list Mail/new") == "m2\tlead\n"
+  })
+}
+
+test "init doesn't make a mail folder of another's new/" {
+  with_folders(() => {
+    expect run_command("init In/new") == nesting_refusal("In/new")
+    expect names_in("In/new").is_empty()
+  })
+}
