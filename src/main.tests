@@ -2522,3 +2522,104 @@ test "init doesn't make a mail folder of another's new/" {
     expect names_in("In/new").is_empty()
   })
 }
+
+test "a folder whose new/ or cur/ is a mail folder stops every command but init and deliver" {
+  with_full_folders(() => {
+    inner = "In/{each("new", "cur")}"
+    make_by_hand(inner)
+    write_file("{inner}/dovecot-keywords", "0 lead\n")
+    before = tree_of("In") + tree_of("Out")
+    others: List<Text> = [
+      "list In",
+      "legend In",
+      "tidy In",
+      "find .",
+      "retag . o-all --add x",
+      "gather . Out i-all",
+    ]
+
+    for arguments in Writer.all.map(writer => "{writer.arguments}") + others {
+      result = run_command(arguments)
+      expect CommandResult { ..result, stderr: result.stderr.replace("./", "") }
+        == nesting_refusal(inner)
+    }
+
+    expect mailtag("init In") == "" and tree_of("In") + tree_of("Out") == before
+
+    id = mailtag("deliver In --tag i3").trim()
+    main_host().run_function(() => io.Folder.open_to_edit(".").remove_tree("{inner}/tmp"))
+    expect mailtag("list In {id}") == "{id}\ti3\n"
+  })
+}
+
+type DirectoryName = tmp | new | cur | other
+type Below = List<DirectoryName> where it.size <= 3
+type Spelling = plain | slash | dot | absolute | detour
+
+data Init { below: Below, spelling: Spelling }
+type Inits = List<Init> where it.size <= 12
+
+// Returns each new/ or cur/ among these directories that's a mail folder, and is in one.
+fn nested_among(directories: Set<Text>) -> Set<Text> {
+  folders = directories.keys()
+    .filter(path => ["tmp", "new", "cur"].all(name => directories.has("{path}/{name}")))
+
+  Set.of(folders.filter(inner => folders.any(outer => ["{outer}/new", "{outer}/cur"].has(inner))))
+}
+
+// Runs each init, and checks it against a plain set of directories.
+fn check_inits(inits: [Init]) {
+  with_folders(() => {
+    write_file("Box/.keep", "")
+    var directories = Set<Text>()
+    for init in inits {
+      var path = "Box/Mail", after = copy directories
+      after.add(path)
+      for name in init.below {
+        path.add("/{name}")
+        after.add(path)
+      }
+
+      for name in ["tmp", "new", "cur"] { after.add("{path}/{name}") }
+      spelled = match init.spelling {
+        :plain => path
+        :slash => "{path}//"
+        :dot => "{path}/."
+        :absolute => "/here/{path}"
+        :detour => "In/../{path}"
+      }
+
+      is_refused = not nested_among(after).is_empty()
+      expect run_command("init {spelled}").exit_code == if is_refused { 1 } else { 0 }
+      if not is_refused { directories = after }
+      made = main_host().run_function(() => io.walk("Box", _ => true).map(entry => entry.name))
+      expect Set.of(made.filter(name => name != ".keep").map(name => "Box/{name}")) == directories
+    }
+  })
+}
+
+test "init refuses just what would nest a folder in new/ or cur/, and makes nothing" (
+  inits: Inits,
+) {
+  check_inits(inits)
+}
+
+test "init refuses to finish a nested folder, whichever directory is the last" {
+  spelling = each(Spelling.all)
+  paths: List<List<Below>> = [
+    [[:new], []],
+    [[:cur], [:new], [:tmp, :other]],
+    [[:tmp], [:new, :other], [:cur]],
+    [[], [:cur, :other], [:cur]],
+    [[], [:new, :tmp], [:new, :new], [:new, :cur, :other]],
+  ]
+
+  check_inits(each(paths).map(below => Init { below, spelling }))
+}
+
+test "init refuses a link that leads to another folder's cur/" {
+  with_folders(() => {
+    make_symlink("In/cur", "Link")
+    expect run_command("init Link") == nesting_refusal("Link") and names_in("In/cur").is_empty()
+  })
+}
