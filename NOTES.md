@@ -34,7 +34,7 @@
 - A letter that's on a message but not in the legend is never given out, and that message can't be moved until the legend explains it.
 - A delivery with tags reads all of its input, and then waits up to a second for its turn and a second for the lock. If it can't give letters, for any reason, it leaves a note, and still succeeds with no warning.
 - The next change to a folder first gives letters to the tags in its notes, as if one move had brought those messages.
-- A damaged legend, side file or note stops every command in that folder but `init` and `deliver`, and every command on a mailbox that has the folder.
+- A damaged legend, side file or note, or a new/ or cur/ that's a mail folder itself, stops every command in that folder but `init` and `deliver`, and every command on a mailbox that has the folder. The inner folder still works when it's named by itself, so that its mail can be moved out.
 - Commands other than `deliver` wait for a lock as long as it takes, and `list`, `legend` and `find` wait behind a change that's already waiting, unless the folder's tmp/ is a mail folder too. So don't run `mailtag` on a folder while you hold its lock yourself.
 - A command that names a missing message changes nothing, and nor does a move that's refused. But `add`, `remove` and `move` first finish any rename that a kill or a power cut left half done. A command that's interrupted may have dealt with only some of its messages.
 - Moving a message that's only in the target succeeds, so that a move can be repeated. A different message with the same id there is refused.

@@ -25,6 +25,7 @@ pub type Index {
 
 // `spare` is a watcher that an earlier Index has finished with.
 pub fn Index.of(maildir: Maildir, take spare: unix.Watcher? = none) -> Index {
+  maildir.check_not_nested()
   watcher = spare else match Watch.open() {
     :ok(opened) => opened
     :failed(reason) => fail Problem.cannot_watch(maildir.top.name, reason)

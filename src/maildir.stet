@@ -6,6 +6,7 @@ import system
 import unix
 import ./copies { is_safe_copy }
 import ./names { FileName, Place }
+import ./nesting
 import ./owners
 import ./problems { Problem }
 
@@ -23,12 +24,18 @@ const copy_draft = "mailtag-copy"
 const owner_may_read = 0o400
 
 // Mail is private, so nobody else may look in a new folder.
-pub fn create(path: Path) {
-  claim before io.make_private_folders(_) { owners.check_path(path) returned _ }
+pub fn create(folder: system.Setting) {
+  claim before io.make_private_folders(_) {
+    owners.check_path(path_of(folder)) returned _ and nesting.check(folder) returned _
+  }
 
+  path = path_of(folder)
   owners.check_path(path)
+  nesting.check(folder)
   for name in subfolders { io.make_private_folders("{path}/{name}") }
 }
+
+fn path_of(folder: system.Setting) -> Path { "{folder}" }
 
 pub fn Maildir.open(path: Path) -> Maildir {
   top = io.Folder.open_to_edit(path)
@@ -40,6 +47,13 @@ pub fn Maildir.open(path: Path) -> Maildir {
 
 pub fn is_mail_folder(folder: io.Folder) -> Bool {
   subfolders.all(name => folder.stat(name)?.kind == :folder)
+}
+
+// Fails if new/ or cur/ is a mail folder too, since its legend would be taken for a message.
+pub fn Maildir.check_not_nested(self) {
+  for place in Place.all {
+    if is_mail_folder(@folder(place)) { fail Problem.nested_folder(@top.name_of(place.name)) }
+  }
 }
 
 // Opens a folder that's to be changed, which only its owner may do.

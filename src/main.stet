@@ -160,7 +160,7 @@ fn run(command: Command) {
   claim before io.Folder.lock(_, wait, _) { command is not :deliver(_, _) or wait <= 1s }
 
   match command {
-    :init(folder) => maildir.create(folder.path())
+    :init(folder) => maildir.create(folder.setting())
     :deliver(folder, deliver) => {
       id = delivery.deliver(folder.path(), deliver.tags)
       if not deliver.quiet { Console.print(id) }

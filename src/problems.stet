@@ -11,6 +11,7 @@ pub type Problem =
   | cannot_watch(folder: Text, reason: system.FsError)
   | damaged_legend(file: Text, line_number: Int)
   | damaged_side_file(file: Text, reason: json.Error)
+  | nested_folder(directory: Text)
   | no_such_message(id: Text)
   | same_folder
   | id_is_taken(id: Text)
@@ -29,6 +30,8 @@ pub Problem is Shown {
       :cannot_watch(folder, reason) => "can't watch {folder} with inotify: {reason}"
       :damaged_legend(file, line_number) => "{file} is damaged at line {line_number}"
       :damaged_side_file(file, reason) => "{file} is damaged: {reason}"
+      :nested_folder(directory) =>
+        "{directory} can't be both a mail folder and another's new or cur"
       :no_such_message(id) => "no such message: {id}"
       :same_folder => "a move needs two different folders"
       :id_is_taken(id) => "a different message is already called {id}"
