@@ -2623,3 +2623,16 @@ test "init refuses a link that leads to another folder's cur/" {
     expect run_command("init Link") == nesting_refusal("Link") and names_in("In/cur").is_empty()
   })
 }
+
+test "retag doesn't skip a folder in silence, whenever that's renamed" {
+  scenarios.run(main, autostart: false, () => {
+    for name in ["A", "B"] { write_folder("Mail/{name}", ["lead"], ["cur/{name}:2,a"]) }
+    result = interrupt_within(
+      300,
+      "retag Mail --tag lead --remove lead --add prospect",
+      () => rename("Mail/A", "Mail/C"),
+    )
+
+    expect result.exit_code == 1 or mailtag("list Mail/C") == "A\tprospect\n"
+  })
+}
