@@ -2636,3 +2636,49 @@ test "retag doesn't skip a folder in silence, whenever that's renamed" {
     expect result.exit_code == 1 or mailtag("list Mail/C") == "A\tprospect\n"
   })
 }
+
+// Moves a folder, or a directory above one, within the mailbox Box. The search may have passed its
+// old place, its new one, both or neither.
+fn rearrange(way: Int) {
+  match way {
+    0 => rename("Box/P/A", "Box/P/C")
+    1 => rename("Box/P/A", "Box/Q/A")
+    2 => rename("Box/Q/B", "Box/P/B")
+    3 => rename("Box/P", "Box/Q/B/P")
+    4 => {
+      write_file("Box/Q/New/.keep", "")
+      rename("Box/P/A", "Box/Q/New/A")
+    }
+    else => {
+      rename("Box/P", "Box/R")
+      rename("Box/Q", "Box/P")
+    }
+  }
+}
+
+fn ids_in(lines: Str) -> List<Text> {
+  lines.lines().map(line => "{line.split('\t').list()[1]}").sorted()
+}
+
+test "however and whenever folders are renamed, a command deals with each just once, or fails" {
+  set_time_limit(300s)
+  way = each(0..6)
+  (arguments, done) = each(
+    ("find Box", "find Box"),
+    ("retag Box --tag lead --add seen", "find Box --tag seen"),
+    ("gather Box Box/To --tag lead", "find Box/To"),
+  )
+
+  scenarios.run(main, autostart: false, () => {
+    write_folder("Box/P/A", ["lead"], ["cur/a:2,a"])
+    write_folder("Box/Q/B", ["lead"], ["cur/b:2,a"])
+    write_folder("Box/To", [], [])
+    result = interrupt_within(400, arguments, () => rearrange(way))
+    if result.exit_code != 1 {
+      expect result.exit_code == 0 and ids_in(result.stdout) == ["a", "b"]
+      expect ids_in(mailtag(done)) == ["a", "b"]
+    }
+
+    expect ids_in(mailtag("find Box --tag lead")) == ["a", "b"]
+  })
+}
