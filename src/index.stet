@@ -15,6 +15,7 @@ import ./letters { Letters, no_letters, union }
 import ./maildir { Entry, Maildir }
 import ./names { FileName, Place, is_message }
 import ./problems { Problem }
+import ./watching
 
 pub type Index {
   files: Map<Text, List<FileName>> = Map(),  // by message id
@@ -26,12 +27,7 @@ pub type Index {
 // `spare` is a watcher that an earlier Index has finished with.
 pub fn Index.of(maildir: Maildir, take spare: unix.Watcher? = none) -> Index {
   maildir.check_not_nested()
-  watcher = spare else match Watch.open() {
-    :ok(opened) => opened
-    :failed(reason) => fail Problem.cannot_watch(maildir.top.name, reason)
-  }
-
-  var index = Index { watcher }
+  var index = Index { watcher: spare else watching.open(maildir.top.name) }
   for place in Place.all {
     watch_id = index.watch(maildir, place.name)
     index.places[watch_id] = place

@@ -8,6 +8,7 @@ import unix
 import ./maildir { Identity, Maildir, identity, subfolders }
 import ./problems { Problem }
 import ./store { FolderLock, Store, View }
+import ./watching
 
 pub data Folder {
   path: Path,
@@ -22,21 +23,28 @@ pub type Mailbox {
 }
 
 // A message may move to a new folder while we wait for the others. So this ends only when a look
-// that began with all of its locks held finds no other folder. One that's made later can only get
-// messages from outside.
+// that began with all of its locks held finds just those folders. One that's made later can only
+// get messages from outside.
 pub fn Mailbox.lock(top: cli.File, shared: Bool) -> Mailbox {
   claim if succeeds {
-    last find_folders(_) returned found
+    last find_folders(_, _) returned some(found)
       and identical(found, result.folders)
       and every folder in found { result.locks.has(folder.identity) }
   }
 
   var locks = Map<Identity, FolderLock>()
+  watcher = watching.open(top.text())
   loop {
-    folders = find_folders(top)
+    folders = find_folders(top, watcher) else continue
     if folders.is_empty() { fail Problem.no_folders(top.text()) }
     unlocked = folders.filter(folder => not locks.has(folder.identity))
-    if unlocked.is_empty() { return Mailbox { folders, locks } }
+    if unlocked.is_empty() and locks.size == folders.size {
+      return Mailbox { folders, locks, spare_watcher: watcher }
+    }
+
+    // A rename shows a moment before it's reported, so a folder that has gone gets another look.
+    identities = Set.of(folders.map(folder => folder.identity))
+    locks.retain((locked, _) => identities.has(locked))
 
     // Every tool waits for folders in one order, so that none can deadlock. A folder that's found
     // later is out of order, so if it's busy, we let go of everything and start again.
@@ -94,7 +102,36 @@ pub fn Mailbox.close(edit self, take folder: Store) { @spare_watcher = folder.in
 // synced.
 pub fn Mailbox.settle(self, folder: Folder) { @locks[folder.identity].settle(folder.path) }
 
-fn find_folders(top: cli.File) -> List<Folder> {
+// A folder that's renamed can pass from where a search hasn't been to where it has. So each
+// directory is watched before it's listed, and this fails if one was renamed meanwhile. It returns
+// none if one may have been made, since a folder could have gone there unseen.
+fn find_folders(top: cli.File, watcher: unix.Watcher) -> List<Folder>? {
+  var watch_ids = Set<Int>()
+  folders = walk(top, path => match Watch.add(watcher, path) {
+    :ok(watch_id) => watch_ids.add(watch_id)
+    :failed(reason) => {
+      if reason is :missing | :not_folder | :link | :denied { fail io.error(path, reason) }
+      fail Problem.cannot_watch("{path}", reason)
+    }
+  })
+
+  changes = watching.changes_so_far(watcher, top.text())
+    .filter(change => change.kind is :events_lost or watch_ids.has(change.id))
+  if changes.any(change => change.is_folder and change.kind is :moved_away | :moved_here) {
+    fail Problem.renamed_meanwhile(top.text())
+  }
+
+  // This fails only for a directory that has been deleted, whose watch went with it.
+  for watch_id in watch_ids { _ = Watch.remove(watcher, watch_id) }
+  may_have_grown = changes.any(change => {
+    change.kind is :events_lost or (change.is_folder and change.kind is :created)
+  })
+
+  if may_have_grown { none } else { folders }
+}
+
+// Returns the mail folders in a tree. Each directory is passed to `enter` before it's listed.
+fn walk(top: cli.File, enter: fn(Path) fails io.Error | Problem) -> List<Folder> {
   root = io.Folder.open_to_read(top.path())
   var top_name: Text = top.text()  // A Path would leave out each "/./".
   while top_name.ends_with("/") { _ = top_name.pop() }
@@ -102,27 +139,26 @@ fn find_folders(top: cli.File) -> List<Folder> {
   var found = List<Folder>()
   var waiting: List<(Text, Identity)> = [("", identity(root))]
   while waiting.pop() is some((below, its_identity)) {
-    entries = root.list(below) catch e {
+    path = top.path().inside(below) else top.path()
+    entries = {
+      enter(path)
+      root.list(below)
+    } catch io.Error(e) {
       if below.is_empty() or e.reason is not :missing | :not_folder | :link { fail e }
-      continue  // It has just been deleted.
+      continue  // It has just been deleted or renamed.
     }
 
     children = entries.filter(entry => entry.stat.kind is :folder)
     is_mail_folder = subfolders.all(name => children.any(child => child.name == name))
     if is_mail_folder {
-      found.push(
-        if top.path().inside(below) is some(path) {
-          Folder { path, name: "{top_name}/{below}", identity: its_identity }
-        } else {
-          Folder { path: top.path(), name: top_name, identity: its_identity }
-        }
-      )
+      name = if below.is_empty() { top_name } else { "{top_name}/{below}" }
+      found.push(Folder { path, name, identity: its_identity })
     }
 
     for child in children {
       if is_mail_folder and subfolders.has(child.name) { continue }
-      path = if below.is_empty() { child.name } else { "{below}/{child.name}" }
-      waiting.push((path, (child.stat.device, child.stat.inode)))
+      further = if below.is_empty() { child.name } else { "{below}/{child.name}" }
+      waiting.push((further, (child.stat.device, child.stat.inode)))
     }
   }
 

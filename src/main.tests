@@ -2682,3 +2682,14 @@ test "however and whenever folders are renamed, a command deals with each just o
     expect ids_in(mailtag("find Box --tag lead")) == ["a", "b"]
   })
 }
+
+test "a search that can't watch a directory fails, and one whose events were lost starts again" {
+  with_sales_mailbox(() => {
+    expected = mailtag("find Mail")
+    Watch.read.answer_next(:ok([unix.Change { id: -1, kind: :events_lost }]))
+    expect mailtag("find Mail") == expected
+
+    Watch.add.answer_next(:failed(:full))
+    expect run_command("find Mail").stderr.contains("can't watch")
+  })
+}

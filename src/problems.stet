@@ -6,6 +6,7 @@ pub type Problem =
   | not_maildir(folder: Text)
   | no_folders(mailbox: Text)
   | not_in_mailbox(folder: Text, mailbox: Text)
+  | renamed_meanwhile(mailbox: Text)
   | another_users(folder: Text)
   | cannot_give(folder: Text, reason: system.FsError)
   | cannot_watch(folder: Text, reason: system.FsError)
@@ -25,6 +26,7 @@ pub Problem is Shown {
       :not_maildir(folder) => "{folder} isn't a mail folder: it needs cur, new and tmp"
       :no_folders(mailbox) => "{mailbox} has no mail folder"
       :not_in_mailbox(folder, mailbox) => "{folder} isn't one of the folders of {mailbox}"
+      :renamed_meanwhile(mailbox) => "a directory in {mailbox} was just renamed, so try again"
       :another_users(folder) => "{folder} belongs to another user"
       :cannot_give(folder, reason) => "can't give the message to the owner of {folder}: {reason}"
       :cannot_watch(folder, reason) => "can't watch {folder} with inotify: {reason}"
