@@ -2693,3 +2693,42 @@ test "a search that can't watch a directory fails, and one whose events were los
     expect run_command("find Mail").stderr.contains("can't watch")
   })
 }
+
+// Runs a command while In is replaced. The test is repeated at each of the command's file
+// operations. Returns none if the command hangs.
+fn run_beside_replacement(arguments: Str, replace: concurrent fn()) -> CommandResult? {
+  operation = each(1..=250)
+  (result, interrupted) = sim.pause_at_file_operation(
+    operation,
+    1m,
+    () => {
+      process = start_command(arguments, piped_input: "hello".bytes)
+      exit_code = process.wait_for_exit(5s) else return none
+      CommandResult { exit_code, stdout: process.stdout(), stderr: process.stderr() }
+    },
+    _ => replace(),
+  )
+
+  if operation == 250 { expect interrupted is none }  // So no operation was left out.
+  if interrupted is none { replace() }
+  result
+}
+
+fn replace_inbox() {
+  rename("In", "Old")
+  make_by_hand("In")
+}
+
+test "a delivery ends, with its tags or with nothing stored, whenever its folder is replaced" {
+  with_full_folders(() => {
+    before = mailtag("find .").replace("./In", "./Old")
+    result = run_beside_replacement(tagged_delivery, replace_inbox) else panic("it hangs")
+    (delivered, others) = (mailtag("find . --tag lead"), mailtag("find . --without lead"))
+    expect others == before
+    if result.exit_code == 0 {
+      expect delivered.cut('\t').1 == with_delivered("", result.stdout)
+    } else {
+      expect result.exit_code == 1 and delivered == ""
+    }
+  })
+}
