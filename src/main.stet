@@ -1,6 +1,7 @@
 // The command line.
 import cli
 import io
+import unix
 import ./choice { Choice }
 import ./commands
 import ./delivery
@@ -12,6 +13,7 @@ import ./moves
 import ./notes { Notes }
 import ./retagging { Retagging }
 import ./store { FolderLock, Store }
+import ./watching
 
 // Tags the messages in Maildir folders, safely beside other mail tools.
 type Command =
@@ -122,6 +124,9 @@ claim before FolderLock.of(folder, shared, _) {
 
 // A folder is opened for a change only under one of those two locks.
 claim never uses Store.load except [Store.open, FolderLock.into_store]
+
+// An event may never come, so they're read only where there's a time limit.
+claim never uses unix.Watch.read except [watching.next_changes]
 
 // Nothing else changes the disk. A new way to do so needs its own claims, and a place in this list.
 claim never uses files except [

@@ -2732,3 +2732,21 @@ test "a delivery ends, with its tags or with nothing stored, whenever its folder
     }
   })
 }
+
+test "no command hangs or loses a tag, however and whenever its folder is replaced" {
+  set_time_limit(300s)
+  arguments = each("add In fresh i-plain", "list In", "move In Out i-all", "retag In i-all --add x")
+  is_whole = each(true, false)
+  with_full_folders(() => {
+    before = mailtag("list In i-all")
+    result = run_beside_replacement(arguments, () => if is_whole {
+      replace_inbox()
+    } else {
+      rename("In/tmp", "In/old-tmp")
+      write_file("In/tmp/.keep", "")
+    })
+
+    expect result is some(ended) and ended.exit_code <= 1
+    expect mailtag("find . i-all").replace("\tx", "").ends_with(before)
+  })
+}

@@ -10,16 +10,21 @@ pub fn open(folder: Str) -> unix.Watcher {
   }
 }
 
+// Returns the next changes, or none if there are none and none comes in time. The list is empty if
+// the time ran out before it had looked.
+pub fn next_changes(watcher: unix.Watcher, folder: Str, wait: Duration) -> List<unix.Change>? {
+  match tasks.limit_waits(wait, () => Watch.read(watcher)) {
+    :ok(changes) => changes
+    :timed_out => none
+    :canceled if not tasks.is_canceled() => List<unix.Change>()
+    :failed(reason) => fail Problem.cannot_watch(folder, reason)
+    :canceled | :malformed => fail NoAnswer {}
+  }
+}
+
 // Returns the changes that have been reported so far, and any that come before there's a pause.
 pub fn changes_so_far(watcher: unix.Watcher, folder: Str) -> List<unix.Change> {
   var changes = List<unix.Change>()
-  loop {
-    match tasks.limit_waits(1ms, () => Watch.read(watcher)) {
-      :ok(more) => changes.append(more)
-      :timed_out => return changes
-      :canceled if not tasks.is_canceled() => {}  // The time ran out before it had looked.
-      :failed(reason) => fail Problem.cannot_watch(folder, reason)
-      :canceled | :malformed => fail NoAnswer {}
-    }
-  }
+  while next_changes(watcher, folder, 1ms) is some(more) { changes.extend(more) }
+  changes
 }
