@@ -17,6 +17,9 @@ import ./names { FileName, Place, is_message }
 import ./problems { Problem }
 import ./watching
 
+// A change is reported as it's made, so this is ample. Running out of it only costs another look.
+const max_fence_wait = 500ms
+
 pub type Index {
   files: Map<Text, List<FileName>> = Map(),  // by message id
   directories: Set<FileName> = Set(),        // They aren't messages, but their names are taken.
@@ -221,15 +224,18 @@ pub fn Index.try_to_catch_up(edit self, maildir: Maildir) {
 }
 
 // Events come in order. So once a new watch has reported a change, every earlier event has been
-// read, which a timeout couldn't show. Returns false if the kernel's queue had overflowed.
+// read, which a timeout couldn't show. Returns false if the kernel's queue had overflowed, or if
+// that change isn't reported. It never is if tmp/ was replaced between the watch and the touch.
 fn Index.read_to_fence(edit self, maildir: Maildir) -> Bool {
   fence = @watch(maildir, "tmp")
   now = system.FileTime.of(Clock.now())
   file_details.set_times("{maildir.path}/tmp", now, now)
 
+  deadline = Clock.monotonic() + max_fence_wait
   var is_past_fence = false, has_lost_events = false
-  while not is_past_fence and not has_lost_events {
-    for change in @next_changes(maildir) {
+  while not is_past_fence and not has_lost_events and Clock.monotonic() < deadline {
+    changes = watching.next_changes(@watcher, maildir.top.name, max_fence_wait) else break
+    for change in changes {
       if change.id == fence { is_past_fence = true }
       if change.kind is :events_lost { has_lost_events = true }
       if change.kind is :created | :moved_here and @places.get(change.id) is some(place) {
@@ -243,21 +249,13 @@ fn Index.read_to_fence(edit self, maildir: Maildir) -> Bool {
     fail Problem.cannot_watch(maildir.top.name, reason)
   }
 
-  not has_lost_events
+  is_past_fence and not has_lost_events
 }
 
 fn Index.watch(self, maildir: Maildir, subfolder: Str) -> Int {
   match Watch.add(@watcher, "{maildir.path}/{subfolder}") {
     :ok(watch_id) => watch_id
     :failed(reason) => fail Problem.cannot_watch(maildir.top.name, reason)
-  }
-}
-
-fn Index.next_changes(self, maildir: Maildir) -> List<unix.Change> {
-  match Watch.read(@watcher) {
-    :ok(changes) => changes
-    :failed(reason) => fail Problem.cannot_watch(maildir.top.name, reason)
-    :timed_out | :canceled | :malformed => fail NoAnswer {}
   }
 }
 

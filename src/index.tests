@@ -87,3 +87,14 @@ test "a folder that was replaced isn't watched in its place" {
   maildirs.create("In")
   expect Index.of(maildir) fails io.Error { reason: :changed, .. }
 }
+
+test "it looks again if its own change is never reported" {
+  maildir = folder_with([])
+  var index = Index.of(maildir)
+  Fs.files["In/cur/a:2,x"] = []    // No event reports this.
+  Watch.add.answer_next(:ok(999))  // This watch is on some other directory.
+  Watch.remove.answer_next(:done)
+
+  index.catch_up(maildir)
+  expect index.summary() == ["a=x"]
+}

@@ -2719,17 +2719,12 @@ fn replace_inbox() {
   make_by_hand("In")
 }
 
-test "a delivery ends, with its tags or with nothing stored, whenever its folder is replaced" {
+test "mail arrives in one of the two folders, with its tags, whenever its folder is replaced" {
   with_full_folders(() => {
     before = mailtag("find .").replace("./In", "./Old")
     result = run_beside_replacement(tagged_delivery, replace_inbox) else panic("it hangs")
-    (delivered, others) = (mailtag("find . --tag lead"), mailtag("find . --without lead"))
-    expect others == before
-    if result.exit_code == 0 {
-      expect delivered.cut('\t').1 == with_delivered("", result.stdout)
-    } else {
-      expect result.exit_code == 1 and delivered == ""
-    }
+    expect result.exit_code == 0 and mailtag("find . --without lead") == before
+    expect mailtag("find . --tag lead").cut('\t').1 == with_delivered("", result.stdout)
   })
 }
 

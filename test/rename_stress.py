@@ -1,5 +1,5 @@
 #!/usr/bin/env python3
-"""Runs commands on a real disk while folders are renamed, again and again, and checks each answer."""
+"""Runs commands on a real disk while folders are renamed and replaced, again and again."""
 import os
 import random
 import subprocess
@@ -56,4 +56,24 @@ def rename_within_a_mailbox():
     assert find()
 
 
+def replace_during_deliveries():
+    for folder in ["Years/A", "Years/B"]:
+        mailtag("init", folder)
+    os.symlink("Years/A", "In")
+
+    def replace():
+        os.symlink(random.choice(["Years/A", "Years/B"]), "Next")
+        os.rename("Next", "In")
+        time.sleep(random.uniform(0, 0.004))
+
+    def deliver():
+        return mailtag("deliver", "In", "--tag", "x")
+
+    _, _, ids = repeat(replace, lambda: mailtag("tidy", "In"), deliver)
+    rows = [line.split("\t")[1:] for line in mailtag("find", "Years").splitlines()]
+    print(f"{len(rows)} of {len(ids)} deliveries succeeded")
+    assert rows and sorted(rows) == sorted([message.strip(), "x"] for message in ids if message)
+
+
 rename_within_a_mailbox()
+replace_during_deliveries()
