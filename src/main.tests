@@ -7,7 +7,7 @@ import tasks
 import unix
 import server/scenarios {
   CommandResult, HostProcess, check_all_or_nothing, check_concurrent, main_host, power_loss,
-  read_file, read_file_bytes, remove_file, run_command, start_command, write_file,
+  read_file, read_file_bytes, remove_file, run_command, set_disk_fault, start_command, write_file,
 }
 
 with scenarios
@@ -2744,4 +2744,55 @@ test "no command hangs or loses a tag, however and whenever its folder is replac
     expect result is some(ended) and ended.exit_code <= 1
     expect mailtag("find . i-all").replace("\tx", "").ends_with(before)
   })
+}
+
+test "however long tagged mail keeps coming, every command ends within a few seconds" {
+  set_time_limit(300s)
+  commands: List<Text> = [
+    "add In x i-plain",
+    "list In",
+    "move Out In o-plain",
+    "retag . i-all --add x",
+  ]
+  with_full_folders(() => {
+    if each(false, true) { make_by_hand("In/tmp") }
+    set_disk_fault(:slow(50ms))  // So that there's always a delivery at work, and others waiting.
+    end = Clock.monotonic() + 20s
+    _ = tasks.map_index(
+      21,
+      number => while Clock.monotonic() < end {
+        if number > 0 {
+          _ = mailtag("deliver In --tag i3")
+        } else {
+          for arguments in commands { expect start_command(arguments).wait_for_exit(3s) == 0 }
+        }
+      },
+    )
+  })
+}
+
+test "a command that's waiting goes before every delivery, even one that was there first" {
+  with_folders(() => main_host().run_function(() => {
+    if each(false, true) { make_by_hand("In/tmp") }
+    lock = io.lock("In/")
+    is_one_early = each(true, false)
+    var senders = List<HostProcess>()
+    if is_one_early {
+      senders.push(start_command("deliver In --tag x", piped_input: []))
+    }
+
+    _ = tasks.sleep(100ms)
+    reader = start_command("legend In")
+    _ = tasks.sleep(each(100ms, 9s))
+    for _ in 0..3 {
+      senders.push(start_command("deliver In --tag x", piped_input: []))
+    }
+
+    _ = tasks.sleep(100ms)
+
+    _ = take lock
+    expect reader.wait_for_exit(1s) == 0 and not reader.stdout().starts_with("a")
+    expect senders.all(sender => sender.wait_for_exit(2s) == 0)
+    expect mailtag("list In --tag x").lines().size == senders.size
+  }))
 }
