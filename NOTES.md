@@ -1,8 +1,5 @@
 # Notes
 
-## Open questions
-- **May a delivery's letters come late?** Giving letters takes the folder's lock, but rule 6 says that mail keeps arriving. We keep rule 6: if the folder stays busy or is damaged, the message arrives with its tags in a note, and gets its letters at the folder's next change. Every command sees those tags at once. A sweeper that reads the files itself has to read the notes too.
-
 ## Rules that must always hold
 1. A message never gains or loses a tag because a letter was reassigned, even for a moment, or after a crash.
 2. When two tools add different tags to one message, it ends up with both.
@@ -23,6 +20,7 @@
 17. Delivering with tags never changes another message's tags.
 18. `--without` never chooses a message that has an unexplained letter.
 19. No command renames or moves a directory.
+20. Arriving mail never keeps a command waiting for more than a few seconds.
 
 ## Other rules
 - Tags are changed, and messages moved, only by `mailtag`. A plain `mv` carries letters to a legend where they mean something else, and a program that only reads letters doesn't see a tag in the side file or in a note.
@@ -32,10 +30,10 @@
 - A new tag gets a letter: a blank one, or else an unused one, or else the rarest tag's. Ties go to the earliest letter. Of several new tags in one `move`, `gather`, `retag` or `deliver`, the commonest go first, and once one of those is the rarest, the rest go to the side file.
 - An evicted tag gets a letter again when it's added while one is unused, or when `tidy` finds it commoner than a tag that has one.
 - A letter that's on a message but not in the legend is never given out, and that message can't be moved until the legend explains it.
-- A delivery with tags reads all of its input, and then waits up to a second for its turn and a second for the lock. If it can't give letters, for any reason, it leaves a note, and still succeeds with no warning.
+- A delivery's letters may come late. One with tags reads all of its input, and then waits up to a second for any command that's waiting, and a second for the lock. It gives the lock up if a command is waiting by then. If it can't give letters, for that or any other reason, it leaves a note, and still succeeds with no warning. A sweeper that reads the files itself has to read the notes too.
 - The next change to a folder first gives letters to the tags in its notes, as if one move had brought those messages.
 - A damaged legend, side file or note, or a new/ or cur/ that's a mail folder itself, stops every command in that folder but `init` and `deliver`, and every command on a mailbox that has the folder. The inner folder still works when it's named by itself, so that its mail can be moved out.
-- Commands other than `deliver` wait for a lock as long as it takes, and `list`, `legend` and `find` wait behind a change that's already waiting, unless the folder's tmp/ is a mail folder too. So don't run `mailtag` on a folder while you hold its lock yourself.
+- Commands other than `deliver` wait for a lock as long as it takes, and `list`, `legend` and `find` wait behind a change that's already waiting. So don't run `mailtag` on a folder while you hold its lock yourself.
 - A command that names a missing message changes nothing, and nor does a move that's refused. But `add`, `remove` and `move` first finish any rename that a kill or a power cut left half done. A command that's interrupted may have dealt with only some of its messages.
 - Moving a message that's only in the target succeeds, so that a move can be repeated. A different message with the same id there is refused.
 - A copy on another disk keeps the original's time and mode, and its owner can always read it.

@@ -58,7 +58,7 @@ fn try_admit(maildir: Maildir, id: Text, tags: [Tag]) -> Store? {
   }
 
   {
-    var locked = FolderLock.of(maildir, false, max_lock_wait).into_store(maildir.path, none)
+    var locked = FolderLock.giving_way(maildir, max_lock_wait).into_store(maildir.path, none)
     var goal = locked.baseline()
     recycling.add_tags(edit goal, Map.of([id], each => (each, tags)))
     locked.commit(goal)

@@ -117,12 +117,14 @@ claim before Store.open(folder) {
 }
 
 claim before FolderLock.of(folder, shared, _) {
-  shared
-    or (any Maildir.open_own(_) returned own { identical(own, folder) })
-    or any Maildir.receive(receiver) returned _ { identical(receiver, folder) }
+  shared or any Maildir.open_own(_) returned own { identical(own, folder) }
 }
 
-// A folder is opened for a change only under one of those two locks.
+claim before FolderLock.giving_way(folder, _) {
+  any Maildir.receive(receiver) returned _ { identical(receiver, folder) }
+}
+
+// A folder is opened for a change only under one of those locks.
 claim never uses Store.load except [Store.open, FolderLock.into_store]
 
 // An event may never come, so they're read only where there's a time limit.
@@ -159,10 +161,15 @@ fn run(command: Command) {
   claim if command is :deliver(_, options) {
     io.lock never called
       and io.File.lock never called
-      and io.Folder.lock.calls.size <= if options.tags.is_empty() { 0 } else { 2 }
+      and (not options.tags.is_empty() or io.Folder.lock never called)
   }
 
-  claim before io.Folder.lock(_, wait, _) { command is not :deliver(_, _) or wait <= 1s }
+  claim before io.Folder.lock(_, wait, _) {
+    command is not :deliver(_, _) or wait <= if io.Folder.lock.calls.size < 2 { 1s } else { 0s }
+  }
+
+  // Nor does mail hold them up. A delivery has the folder's lock only by giving way to them.
+  claim if command is :deliver(_, _) { FolderLock.of never called and Store.open never called }
 
   match command {
     :init(folder) => maildir.create(folder.setting())

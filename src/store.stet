@@ -5,7 +5,7 @@ import unix
 import ./index { Index }
 import ./legend as legends { Legend, Tag }
 import ./letters { union }
-import ./maildir { Identity, Maildir, identity, is_mail_folder }
+import ./maildir { Identity, Maildir, identity }
 import ./marks { Marks }
 import ./names
 import ./notes { Notes }
@@ -80,6 +80,24 @@ pub fn FolderLock.of(maildir: Maildir, shared: Bool, wait: Duration) -> FolderLo
 
   lock = lock_folder(maildir, shared, wait)
   FolderLock { lock, is_shared: shared, folder: identity(maildir.top) }
+}
+
+// Like `of`, but fails with :busy rather than go ahead of a command that's waiting. It only passes
+// through the turnstile, so however many do this, a command can always take that.
+pub fn FolderLock.giving_way(maildir: Maildir, wait: Duration) -> FolderLock {
+  claim if succeeds {
+    not result.is_shared
+      and (any io.Folder.lock(folder, _, is_shared) returned _ {
+        identical(folder, maildir.top) and not is_shared
+      })
+      and last io.Folder.lock(passed, _, _) returned _
+      and identical(passed, turnstile(maildir))
+  }
+
+  pass_turnstile(maildir, wait)
+  lock = maildir.top.lock(wait)
+  pass_turnstile(maildir, 0s)  // A command may have come meanwhile.
+  FolderLock { lock, is_shared: false, folder: identity(maildir.top) }
 }
 
 pub fn FolderLock.view(self, path: Path, take spare: unix.Watcher?) -> View {
@@ -306,10 +324,20 @@ fn lock_folder(maildir: Maildir, shared: Bool, wait: Duration = forever) -> io.L
       and is_shared == shared
   }
 
-  // A writer holds this while it waits, so that overlapping readers can't keep it out forever.
-  // If tmp/ is a mail folder too, its lock has another place in the order, and could deadlock here.
-  _turnstile: io.Lock? = if is_mail_folder(maildir.tmp) { none } else { maildir.tmp.lock(wait) }
+  maildir.check_not_nested()
+  _turn = turnstile(maildir).lock(wait)
   maildir.top.lock(wait, shared)
+}
+
+// Locks aren't given in turn. So a command holds this one while it waits for the folder's, and
+// neither overlapping readers nor deliveries can keep it out. It mustn't be a mail folder's own
+// lock, which has another place in the order, and could deadlock here.
+fn turnstile(maildir: Maildir) -> read io.Folder { maildir.folder(:new) }
+
+// Fails with :busy if a command has the turnstile for all that time.
+fn pass_turnstile(maildir: Maildir, wait: Duration) {
+  turn = turnstile(maildir).lock(wait, shared: true)
+  _ = take turn
 }
 
 fn tagging_of(index: Index, legend: Legend, side: SideFile, notes: Notes) -> Tagging {
