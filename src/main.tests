@@ -2796,3 +2796,12 @@ test "a command that's waiting goes before every delivery, even one that was the
     expect mailtag("list In --tag x").lines().size == senders.size
   }))
 }
+
+test "add doesn't tag In's message when it's given the path of another folder's" {
+  with_folders(() => {
+    write_file("In/new/same", "one\n")
+    write_folder("Won", [], ["new/same"], contents: "two\n")
+    expect run_command("add In x Won/new/same") == refusal(`"Won/new/same" isn't a message of In`)
+    expect mailtag("find .") == "./In\tsame\n./Won\tsame\n"
+  })
+}
