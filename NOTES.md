@@ -35,6 +35,7 @@
 - A damaged legend, side file or note, or a new/ or cur/ that's a mail folder itself, stops every command in that folder but `init` and `deliver`, and every command on a mailbox that has the folder. The inner folder still works when it's named by itself, so that its mail can be moved out.
 - Commands other than `deliver` wait for a lock as long as it takes, and `list`, `legend` and `find` wait behind a change that's already waiting. So don't run `mailtag` on a folder while you hold its lock yourself.
 - A command that names a missing message changes nothing, and nor does a move that's refused. But `add`, `remove` and `move` first finish any rename that a kill or a power cut left half done. A command that's interrupted may have dealt with only some of its messages.
+- A path that's given to `add`, `remove`, `move` or `list` has to be directly in the new/ or cur/ of one of their folders, or be a symbolic link to such a file with the same id, or lead nowhere. So a draft, a hard link elsewhere and a message of a folder inside theirs are refused, as is a path that can't be looked up. `find`, `retag` and `gather` take any path for its id.
 - Moving a message that's only in the target succeeds, so that a move can be repeated. A different message with the same id there is refused.
 - A copy on another disk keeps the original's time and mode, and its owner can always read it.
 - A power cut during a move, or any interruption of one between disks, can leave a message in both folders, with its tags in each. Repeating the move removes the source's copy, and the other keeps the tags and flags of both. So one that was taken off just one copy comes back.

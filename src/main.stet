@@ -11,6 +11,7 @@ import ./mailbox_commands
 import ./maildir { Maildir }
 import ./moves
 import ./notes { Notes }
+import ./operands
 import ./retagging { Retagging }
 import ./store { FolderLock, Store }
 import ./watching
@@ -19,7 +20,7 @@ import ./watching
 type Command =
   | init(folder: cli.File)  // make an empty mail folder
   | deliver(folder: cli.File, Deliver)  // store standard input as a new message, and print its id
-  | list(folder: cli.File, messages: List<Text>, Filter)  // print messages and their tags
+  | list(folder: cli.File, messages: List<cli.Setting>, Filter)  // print messages and their tags
   | add(folder: cli.File, tag: Tag, messages: Messages)  // give messages a tag
   | remove(folder: cli.File, tag: Tag, messages: Messages)  // take a tag from messages
   | move(from: cli.File, to: cli.File, messages: Messages)  // move messages, with their tags
@@ -29,7 +30,7 @@ type Command =
   | retag(mailbox: cli.File, Retag)  // change the chosen messages' tags
   | gather(mailbox: cli.File, to: cli.File, Gather)  // move the chosen messages to one folder
 
-type Messages = List<Text> where it.size > 0
+type Messages = List<cli.Setting> where it.size > 0
 
 data Deliver {
   tags: List<Tag>,  // give the message this tag
@@ -177,10 +178,14 @@ fn run(command: Command) {
       id = delivery.deliver(folder.path(), deliver.tags)
       if not deliver.quiet { Console.print(id) }
     }
-    :list(folder, messages, filter) => commands.list(folder.path(), messages, filter.tags)
-    :add(folder, tag, messages) => commands.add(folder.path(), tag, messages)
-    :remove(folder, tag, messages) => commands.remove(folder.path(), tag, messages)
-    :move(from, to, messages) => commands.move(from.path(), to.path(), messages)
+    :list(folder, messages, filter) =>
+      commands.list(folder.path(), operands.checked(messages, [folder]), filter.tags)
+    :add(folder, tag, messages) =>
+      commands.add(folder.path(), tag, operands.checked(messages, [folder]))
+    :remove(folder, tag, messages) =>
+      commands.remove(folder.path(), tag, operands.checked(messages, [folder]))
+    :move(from, to, messages) =>
+      commands.move(from.path(), to.path(), operands.checked(messages, [from, to]))
     :legend(folder) => commands.legend(folder.path())
     :tidy(folder) => commands.tidy(folder.path())
     :find(mailbox, find) =>

@@ -14,6 +14,7 @@ pub type Problem =
   | damaged_side_file(file: Text, reason: json.Error)
   | nested_folder(directory: Text)
   | no_such_message(id: Text)
+  | foreign_path(path: Text, folders: Text)
   | same_folder
   | id_is_taken(id: Text)
   | symbolic_link(id: Text)
@@ -35,6 +36,7 @@ pub Problem is Shown {
       :nested_folder(directory) =>
         "{directory} can't be both a mail folder and another's new or cur"
       :no_such_message(id) => "no such message: {id}"
+      :foreign_path(path, folders) => "{path} isn't a message of {folders}"
       :same_folder => "a move needs two different folders"
       :id_is_taken(id) => "a different message is already called {id}"
       :symbolic_link(id) => "{id} is a symbolic link, so it can't be moved"

@@ -77,6 +77,12 @@ if mailtag move Links Won far 2> err; then exit 1; fi
 same "$(cat err)" "mailtag: \"far\" is a symbolic link, so it can't be moved"
 same "$(cat Links/cur/far:2,a Links/new/near:2,a | xargs)" 'precious precious'
 
+# A path has to lead to a message of the command's own folder.
+same "$(mailtag list Links Links/cur/far:2,a Won/new/near | cut -f 1 | xargs)" 'far near'
+: > Won/new/near
+if mailtag remove Links urgent Won/new/near 2> err; then exit 1; fi
+same "$(cat err)" 'mailtag: "Won/new/near" isn'"'"'t a message of Links'
+
 # Root can deliver to another user's folder, and list it, but can't change it otherwise.
 mailtag init Hers
 if [ "$(id -u)" = 0 ] && chown -R 1001:1002 Hers; then
