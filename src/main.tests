@@ -2898,3 +2898,12 @@ test "a move can be repeated with the path that the message has in the target" {
     expect mailtag("move In Out Out/new/one") == ""
   })
 }
+
+test "a delivery that has stored its message succeeds, though nobody reads the id" {
+  with_folders(() => {
+    sender = start_waiting("deliver In {each("", "--tag lead")}")
+    sender.close_output()
+    sender.close_input()
+    expect sender.wait_for_exit(10s) == 0 and contents_of("In").size == 1
+  })
+}

@@ -36,6 +36,17 @@ mailtag tidy Leads
 same "$(cat "Leads/cur/$id:2,c")" late
 same "$(ls Leads | xargs)" 'cur dovecot-keywords mailtag-side.json new tmp'
 
+# A message that's stored is delivered, even if neither its id nor a warning can be printed.
+mailtag init Mute
+mailtag deliver Mute < /dev/null > /dev/full 2> err
+mailtag deliver Mute --tag lead < /dev/null > /dev/full 2>&1
+mailtag deliver Mute < /dev/null >&- 2>&-
+mkfifo unread
+exec 3<> unread 4> unread 3<&-  # This leaves a pipe that has no reader.
+mailtag deliver Mute < /dev/null >&4 2>&4
+exec 4>&-
+same "$(mailtag list Mute | wc -l)" 4
+
 # A name needn't be UTF-8, and a folder may be reached through a link.
 odd=$(printf 'caf\351')
 : > "Inbox/new/$odd"
