@@ -204,6 +204,10 @@ fn run(command: Command) {
 }
 
 fn main() -> u8 {
+  // A filter that saw a failure would deliver the message again. Console.print can't fail, but if
+  // its line is lost, the exit code changes.
+  claim if delivery.deliver returned _ { result == 0 and Console.print never called }
+
   command = cli.read<Command>("mailtag") catch e { return cli.report(e) }
   run(command) catch e { return io.report(1, "mailtag: {e}") }
   0
