@@ -176,7 +176,7 @@ fn run(command: Command) {
     :init(folder) => maildir.create(folder.setting())
     :deliver(folder, deliver) => {
       id = delivery.deliver(folder.path(), deliver.tags)
-      if not deliver.quiet { Console.print(id) }
+      if not deliver.quiet { announce(id) }
     }
     :list(folder, messages, filter) =>
       commands.list(folder.path(), operands.checked(messages, [folder]), filter.tags)
@@ -200,6 +200,13 @@ fn run(command: Command) {
       to.path(),
       choice_of(gather.messages, gather.tags, gather.without),
     )
+  }
+}
+
+// The message is stored by now, so this mustn't fail.
+fn announce(id: Str) {
+  io.write_stdout("{id}\n") catch e {
+    Log.line("mailtag: the message was stored as {id}, but that couldn't be printed: {e}")
   }
 }
 

@@ -49,13 +49,19 @@ test "a quiet delivery prints nothing, unless it fails" {
   })
 }
 
+// The id that a successful delivery printed, or else gave in its warning.
+fn reported_id(result: CommandResult) -> Text {
+  warning = result.stderr.cut_text("the message was stored as ").1 else return result.stdout.trim()
+  warning.cut(',').0.replace(`"`, "")
+}
+
 test "whatever fails, a message arrives whole or not at all" {
   with_folders(() => {
     result = simulate(() => run_command("deliver In", input: "hello"))
     power_loss()
     arrived = names_in("In/new")
     expect arrived.all(name => read_file("In/new/{name}") == "hello")
-    if result.exit_code == 0 { expect arrived == [result.stdout.trim()] }
+    if result.exit_code == 0 { expect arrived == [reported_id(result)] }
   })
 }
 
@@ -2260,7 +2266,7 @@ fn check_delivery(before: Str, result: CommandResult) {
   // The simulation may cut the power after a command, and take an unreported message with it.
   is_stored = contents_of("In").has("hello")
   now = mailtag("list In")
-  if result.exit_code == 0 { expect now == with_delivered(before, result.stdout) }
+  if result.exit_code == 0 { expect now == with_delivered(before, reported_id(result)) }
   expect now == if is_stored { with_delivered(before, now.cut('\t').0) } else { before }
 }
 
