@@ -52,7 +52,7 @@
 - If a folder is renamed or replaced during a command, the command either finishes in the folder that it opened, or fails. A delivery finishes there, with a note if need be.
 - A message counts as stored once it would survive a power cut. So if the disk fails the sync just after it has appeared, `deliver` exits with 1 and leaves it there. A second copy is better than a lost one.
 - A killed delivery leaves its draft in tmp/, as is usual in a Maildir. Any note stays until the first change after that draft is deleted. One that fails or is killed while it gives letters may have evicted a tag, and left its own in the legend, unused.
-- A directory that lacks cur, new or tmp isn't a folder of a mailbox, and isn't an error, since a tool may still be making it. A command on a mailbox starts its work once a look for folders finds the same ones as before, and no directory was made meanwhile. It fails if any directory that it searches is renamed during a look.
+- A directory that lacks cur, new or tmp isn't a folder of a mailbox, and isn't an error, since a tool may still be making it. A command on a mailbox starts its work once a look for folders finds the same ones as before, and no directory was made meanwhile. It fails if any directory that it searches is renamed during that look.
 - A message that `gather` joins with a copy in TO counts as moved, and is printed once. That copy needn't have been chosen. Copies in other folders that weren't chosen stay where they are.
 - A `retag` or `gather` that fails partway prints the messages of the folders that it had finished. One that's killed prints nothing.
 - An interrupted `retag` may leave a message with its added tags, and still with its removed ones. A second run finishes it if it still chooses the message, which `--without` an added tag would prevent.

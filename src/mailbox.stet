@@ -27,28 +27,17 @@ pub type Mailbox {
 // get messages from outside.
 pub fn Mailbox.lock(top: cli.File, shared: Bool) -> Mailbox {
   claim if succeeds {
-    last find_folders(_, _) returned some(found)
+    last find_folders(_, _) returned found
       and identical(found, result.folders)
       and every folder in found { result.locks.has(folder.identity) }
   }
 
-  var locks = Map<Identity, FolderLock>()
-  watcher = watching.open(top.text())
+  var locks = Map<Identity, FolderLock>(), folders = walk(top, _ => {})
   loop {
-    folders = find_folders(top, watcher) else continue
-    if folders.is_empty() { fail Problem.no_folders(top.text()) }
-    unlocked = folders.filter(folder => not locks.has(folder.identity))
-    if unlocked.is_empty() and locks.size == folders.size {
-      return Mailbox { folders, locks, spare_watcher: watcher }
-    }
-
-    // A rename shows a moment before it's reported, so a folder that has gone gets another look.
-    identities = Set.of(folders.map(folder => folder.identity))
-    locks.retain((locked, _) => identities.has(locked))
-
     // Every tool waits for folders in one order, so that none can deadlock. A folder that's found
     // later is out of order, so if it's busy, we let go of everything and start again.
     wait = if locks.is_empty() { forever } else { 0s }
+    unlocked = folders.filter(folder => not locks.has(folder.identity))
     for folder in unlocked.sorted_by(each => each.identity) {
       lock = try_lock(folder, shared, wait) else {
         locks.clear()
@@ -57,6 +46,17 @@ pub fn Mailbox.lock(top: cli.File, shared: Bool) -> Mailbox {
 
       locks[folder.identity] = lock
     }
+
+    // A user has few inotify instances, so none is kept while we wait.
+    watcher = watching.open(top.text())
+    folders = find_folders(top, watcher)
+    if folders.size == locks.size and folders.all(folder => locks.has(folder.identity)) {
+      return Mailbox { folders, locks, spare_watcher: watcher }
+    }
+
+    // A rename shows a moment before it's reported, so a folder that has gone gets another look.
+    identities = Set.of(folders.map(folder => folder.identity))
+    locks.retain((locked, _) => identities.has(locked))
   }
 }
 
@@ -103,31 +103,36 @@ pub fn Mailbox.close(edit self, take folder: Store) { @spare_watcher = folder.in
 pub fn Mailbox.settle(self, folder: Folder) { @locks[folder.identity].settle(folder.path) }
 
 // A folder that's renamed can pass from where a search hasn't been to where it has. So each
-// directory is watched before it's listed, and this fails if one was renamed meanwhile. It returns
-// none if one may have been made, since a folder could have gone there unseen.
-fn find_folders(top: cli.File, watcher: unix.Watcher) -> List<Folder>? {
-  var watch_ids = Set<Int>()
-  folders = walk(top, path => match Watch.add(watcher, path) {
-    :ok(watch_id) => watch_ids.add(watch_id)
-    :failed(reason) => {
-      if reason is :missing | :not_folder | :link | :denied { fail io.error(path, reason) }
-      fail Problem.cannot_watch("{path}", reason)
+// directory is watched before it's listed, and this fails if one was renamed meanwhile. It starts
+// again if one may have been made, since a folder could have gone there unseen.
+fn find_folders(top: cli.File, watcher: unix.Watcher) -> List<Folder> {
+  loop {
+    var watch_ids = Set<Int>()
+    folders = walk(top, path => watch_ids.add(watch(watcher, path)))
+    changes = watching.changes_so_far(watcher, top.text())
+    kinds = changes
+      .filter(change => change.is_folder and watch_ids.has(change.id))
+      .map(change => change.kind)
+    if kinds.has(:moved_away) or kinds.has(:moved_here) {
+      fail Problem.renamed_meanwhile(top.text())
     }
-  })
 
-  changes = watching.changes_so_far(watcher, top.text())
-    .filter(change => change.kind is :events_lost or watch_ids.has(change.id))
-  if changes.any(change => change.is_folder and change.kind is :moved_away | :moved_here) {
-    fail Problem.renamed_meanwhile(top.text())
+    // This fails only for a directory that has been deleted, whose watch went with it.
+    for watch_id in watch_ids { _ = Watch.remove(watcher, watch_id) }
+    has_lost_events = changes.any(change => change.kind is :events_lost)
+    if not kinds.has(:created) and not has_lost_events { return folders }
   }
+}
 
-  // This fails only for a directory that has been deleted, whose watch went with it.
-  for watch_id in watch_ids { _ = Watch.remove(watcher, watch_id) }
-  may_have_grown = changes.any(change => {
-    change.kind is :events_lost or (change.is_folder and change.kind is :created)
-  })
-
-  if may_have_grown { none } else { folders }
+// If it's the directory that's at fault, this fails as listing it would.
+fn watch(watcher: unix.Watcher, directory: Path) -> Int {
+  match Watch.add(watcher, directory) {
+    :ok(watch_id) => watch_id
+    :failed(reason) => {
+      if reason is :missing | :not_folder | :link | :denied { fail io.error(directory, reason) }
+      fail Problem.cannot_watch("{directory}", reason)
+    }
+  }
 }
 
 // Returns the mail folders in a tree. Each directory is passed to `enter` before it's listed.
@@ -161,6 +166,8 @@ fn walk(top: cli.File, enter: fn(Path) fails io.Error | Problem) -> List<Folder>
       waiting.push((further, (child.stat.device, child.stat.inode)))
     }
   }
+
+  if found.is_empty() { fail Problem.no_folders(top.text()) }
 
   // A mount can show one folder in two places.
   var seen = Set<Identity>(), folders = List<Folder>()

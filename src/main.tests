@@ -2689,6 +2689,13 @@ test "however and whenever folders are renamed, a command deals with each just o
   })
 }
 
+test "a command on the mailbox takes no inotify instance while it waits" {
+  with_folders(() => while_busy(() => {
+    _ = start_waiting("find .")
+    expect Watch.open never called
+  }))
+}
+
 test "a search that can't watch a directory fails, and one whose events were lost starts again" {
   with_sales_mailbox(() => {
     expected = mailtag("find Mail")
