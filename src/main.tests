@@ -109,7 +109,7 @@ test "a damaged legend or side file stops every change, and isn't overwritten" {
     damaged = "In/{each("dovecot-keywords", "mailtag-side.json")}"
     write_file(damaged, "damaged")
     before = names_in("In/cur")
-    result = run_command(each(Writer.all.map(writer => "{writer.arguments}") + ["tidy In"]))
+    result = run_command(each(writer_commands + ["tidy In"]))
     expect result.exit_code == 1 and result.stderr.contains("is damaged")
     expect read_file(damaged) == "damaged" and names_in("In/cur") == before
     _ = mailtag("deliver In")
@@ -119,10 +119,8 @@ test "a damaged legend or side file stops every change, and isn't overwritten" {
 // Fills a folder's legend with NAME0 to NAME25. NAME-all has all of those tags, and NAME-most lacks
 // NAME7, which is at the letter h and so is the rarest.
 fn fill(folder: Str, name: Str) {
-  var legend = ""
-  for letter in 0..26 { legend.add("{letter} {name}{letter}\n") }
-  write_file("{folder}/dovecot-keywords", legend)
-  write_file("{folder}/cur/{name}-all:2,Sabcdefghijklmnopqrstuvwxyz", "all of {name}")
+  write_legend(folder, numbered(name, 0, 25))
+  write_file("{folder}/cur/{name}-all:2,S{alphabet}", "all of {name}")
   write_file("{folder}/cur/{name}-most:2,abcdefgijklmnopqrstuvwxyz", "most of {name}")
   write_file("{folder}/new/{name}-plain", "plain {name}")
 }
@@ -172,6 +170,7 @@ test "the 27th tag sends the rarest one to the side file" {
   })
 }
 
+// Commands that change the full folders, each in a different way.
 table Writer     | arguments: Str {
   add_known      | "add In i3 i-plain"
   add_fresh      | "add In fresh i-plain"
@@ -182,6 +181,9 @@ table Writer     | arguments: Str {
   remove_rarest  | "remove In i7 i-all"
 }
 
+const writer_commands: List<Text> = Writer.all.map(writer => "{writer.arguments}")
+
+// What shows whether two runs have ended alike.
 const reads: List<Text> = ["list In", "list Out"]
 
 test "two commands at once act as if one ran after the other" (first: Writer, second: Writer) {
@@ -212,7 +214,7 @@ test "a command on the mailbox and another at once act as if one ran after the o
 
 test "tidy and another command at once act as if one ran after the other" {
   set_time_limit(300s)
-  other = each(Writer.all.map(writer => "{writer.arguments}") + ["tidy In", "list In", "legend In"])
+  other = each(writer_commands + ["tidy In", "list In", "legend In"])
   (first, second) = each(("tidy In", other[..]), (other[..], "tidy In"))
   with_full_folders(() => {
     // Tidying will pass the letter h from i7 to this tag.
@@ -617,7 +619,7 @@ test "a file isn't replaced by another that shares its id" {
 
 test "two different files that share an id don't keep another message from getting a new tag" {
   with_folders(() => {
-    write_file("In/dovecot-keywords", List.filled_by(26, at => "{at} t{at + 1}\n").join(""))
+    write_legend("In", numbered("t", 1, 26))
     write_file("In/cur/m1:2,a", "one\n")
     write_file("In/cur/m1:2,", "other\n")
     write_file("In/cur/m2:2,bcdefghijklmnopqrstuvwxyz", "two\n")
@@ -972,7 +974,7 @@ fn with_synced_folders(scene: fn()) {
 
 test "whenever a syncer changes fields, a command does what it would have alone" {
   set_time_limit(300s)
-  arguments = each(Writer.all.map(writer => "{writer.arguments}") + ["tidy In", "list In"])
+  arguments = each(writer_commands + ["tidy In", "list In"])
   var alone = List<Text>()
   with_synced_folders(() => {
     printed = mailtag(arguments)
@@ -1253,14 +1255,9 @@ fn change_chosen(edit beliefs: List<Belief>, command: Str, pick: Pick, change: f
 
 // Puts two messages in a folder, with 26 tags from `first_tag` on, so that letters are short.
 fn crowd(edit beliefs: List<Belief>, folder: Str, first_tag: Int) {
-  var legend = "", tags = List<Text>()
-  for letter in 0..26 {
-    legend.add("{letter} t{first_tag + letter}\n")
-    tags.push("t{first_tag + letter}")
-  }
-
-  write_file("{folder}/dovecot-keywords", legend)
-  write_file("{folder}/cur/m{beliefs.size}:2,abcdefghijklmnopqrstuvwxyz", "")
+  tags = numbered("t", first_tag, first_tag + 25)
+  write_legend(folder, tags)
+  write_file("{folder}/cur/m{beliefs.size}:2,{alphabet}", "")
   beliefs.push(Belief { id: "m{beliefs.size}", folder, tags: Set.of(tags) })
   write_file("{folder}/cur/m{beliefs.size}:2,abc", "")
   beliefs.push(Belief { id: "m{beliefs.size}", folder, tags: Set.of(tags[..3]) })
@@ -1428,7 +1425,7 @@ test "root can't add a tag in her folder" {
 
 test "no command changes another user's folder, or the other folder of a move" {
   with_full_folders(() => {
-    arguments = each(Writer.all.map(writer => "{writer.arguments}") + ["tidy In", "init In"])
+    arguments = each(writer_commands + ["tidy In", "init In"])
     for folder in ["In", "Out"] { write_file("{folder}/mailtag-moving", "") }
     if arguments == "init In" and each(false, true) {
       main_host().run_function(() => io.remove("In/tmp"))
@@ -1462,7 +1459,7 @@ test "she can change her own folders" {
     give_to_her("Out")
     main_host().edit_disk(disk => { disk.user = her })
     for _ in 0..10 { Process.user.answer_next(her) }  // That doesn't follow the disk's user.
-    _ = mailtag(each(Writer.all.map(writer => "{writer.arguments}") + ["init In", "deliver In"]))
+    _ = mailtag(each(writer_commands + ["init In", "deliver In"]))
     while Process.user() == her {}  // Use up the answers that it didn't need.
   })
 }
@@ -1495,28 +1492,33 @@ test "a delivery that can't be made hers stores nothing" {
   })
 }
 
+// Gives the letters to these tags, from a on.
+fn write_legend(folder: Str, tags: [Text]) {
+  lines = List.filled_by(tags.size, at => "{at} {tags[at]}\n")
+  write_file("{folder}/dovecot-keywords", lines.join(""))
+}
+
 // Makes a mail folder with these tags in its legend, and these files, which all say `contents`.
 fn write_folder(folder: Str, tags: [Text], files: [Text], contents: Str = "") {
   _ = mailtag("init {folder}")
-  path = system.any_path(folder)
-  legend = List.filled_by(tags.size, at => "{at} {tags[at]}\n").join("")
-  main_host().run_function(() => {
-    top = io.Folder.open_to_edit(path)
-    if not tags.is_empty() { top.save("dovecot-keywords", legend) }
-    for file in files { top.save(file, contents) }
-  })
+  if not tags.is_empty() { write_legend(folder, tags) }
+  for file in files { write_file("{folder}/{file}", contents) }
 }
 
-fn numbered(name: Str, count: Int) -> List<Text> { List.filled_by(count, at => "{name}{at + 1}") }
+// Returns tags such as t1, t2 and t3.
+fn numbered(name: Str, first: Int, last: Int) -> List<Text> {
+  List.filled_by(last - first + 1, at => "{name}{first + at}")
+}
 
 const alphabet = "abcdefghijklmnopqrstuvwxyz"
 
-// Runs a scene on the mailbox of the ticket that asked for find, retag and gather.
+// Runs a scene on the mailbox Mail, which is a folder itself. Below it are a hidden folder, a full
+// one, an empty one, and one in tmp/ that isn't part of the mailbox.
 fn with_sales_mailbox(scene: fn()) {
   scenarios.run(main, autostart: false, () => {
     write_folder("Mail", ["call back", "lead"], ["cur/m2,U=5:2,Sab", "cur/m1:2,b", "new/m9"])
     write_folder("Mail/.Sent", ["done", "call back"], ["cur/m3:2,Sb", "cur/m4:2,Sab"])
-    write_folder("Mail/Deals/Won", ["lead"] + numbered("t", 25), [
+    write_folder("Mail/Deals/Won", ["lead"] + numbered("t", 1, 25), [
       "cur/m5:2,Sa",
       "cur/m6:2,{alphabet}",
     ])
@@ -1698,7 +1700,7 @@ test "a folder may be deleted while find waits" {
 test "retag renames a tag in every folder, and prints just the messages that changed" {
   with_sales_mailbox(() => {
     expect run_command("retag Mail m1 m7 --add stray") == refusal("no such message: m7")
-    many = numbered("t", 25).sorted().join("\t")
+    many = numbered("t", 1, 25).sorted().join("\t")
     expect mailtag("retag Mail --tag lead --remove lead --add prospect").lines() == [
       "Mail\tm1\tprospect",
       "Mail\tm2\tcall back\tprospect",
@@ -1762,7 +1764,10 @@ test "retag meets a message just once, whenever and wherever it's moved" {
 fn with_old_tag(scene: fn()) {
   scenarios.run(main, autostart: false, () => {
     write_folder("Box", ["old", "kept"], ["cur/roomy:2,Sab", "cur/other:2,b"])
-    write_folder("Box/Full", ["old"] + numbered("t", 25), ["cur/full:2,{alphabet}", "cur/only:2,a"])
+    write_folder("Box/Full", ["old"] + numbered("t", 1, 25), [
+      "cur/full:2,{alphabet}",
+      "cur/only:2,a",
+    ])
     write_folder("Box/Side", [], ["new/side"])
     write_file("Box/Side/mailtag-side.json", `{"tags_by_message":{"side":["old"]}}`)
     scene()
@@ -2179,7 +2184,7 @@ test "delivered tags get letters, and the message has no flags" {
 
 test "of two new tags that are delivered to a full folder, one evicts the rarest" {
   with_folders(() => {
-    tags = List.filled_by(26, at => "t{at}")
+    tags = numbered("t", 0, 25)
     write_folder("In", tags, ["cur/m1:2,S{alphabet}", "cur/m2:2,abceghijklmnopqrstuvwxyz"])
     expect mailtag("deliver In --quiet --tag urgent --tag quote --tag t3") == ""
     rows = List.filled_by(26, at => {
@@ -2360,9 +2365,7 @@ test "a command that starts at any point in a delivery meets the message with al
 
 test "mail with tags arrives at any point in another command, and changes no other tags" {
   set_time_limit(300s)
-  arguments = each(
-    Writer.all.map(writer => "{writer.arguments}") + ["tidy In", "retag . --without lead --add x"]
-  )
+  arguments = each(writer_commands + ["tidy In", "retag . --without lead --add x"])
   var alone = ""
   with_full_folders(() => {
     _ = mailtag(arguments)
@@ -2467,7 +2470,7 @@ fn full_outcome(scene: fn() -> CommandResult) -> (CommandResult, List<Text>) {
 test "directories in new/ and cur/ make no difference to any command, and stay where they are" {
   is_on_another_disk = each(false, true)
   arguments = each(
-    Writer.all.map(writer => "{writer.arguments}") + [
+    writer_commands + [
       "tidy In",
       "list In drafts",
       "add In x Old",
@@ -2544,7 +2547,7 @@ test "a folder whose new/ or cur/ is a mail folder stops every command but init 
       "gather . Out i-all",
     ]
 
-    for arguments in Writer.all.map(writer => "{writer.arguments}") + others {
+    for arguments in writer_commands + others {
       result = run_command(arguments)
       expect CommandResult { ..result, stderr: result.stderr.replace("./", "") }
         == nesting_refusal(inner)
