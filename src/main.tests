@@ -25,9 +25,17 @@ fn refusal(reason: Str) -> CommandResult {
 
 fn names_in(folder: Path) -> List<Text> { main_host().run_function(() => io.list_names(folder)) }
 
+// Runs a scene on a machine that has no files, and returns what the scene does. To compare two
+// runs, give each a machine, and compare what they return.
+fn on_new_machine<T>(scene: fn() -> T) -> T {
+  var outcome: T? = none
+  scenarios.run(main, autostart: false, () => { outcome = scene() })
+  outcome else panic("the scene has run")
+}
+
 // Runs a scene on a machine that has the empty folders In and Out.
-fn with_folders(scene: fn()) {
-  scenarios.run(main, autostart: false, () => {
+fn with_folders<T>(scene: fn() -> T) -> T {
+  on_new_machine(() => {
     for folder in ["In", "Out"] { _ = mailtag("init {folder}") }
     scene()
   })
@@ -126,7 +134,7 @@ fn fill(folder: Str, name: Str) {
 }
 
 // Runs a scene in which neither folder has a letter to spare.
-fn with_full_folders(scene: fn()) {
+fn with_full_folders<T>(scene: fn() -> T) -> T {
   with_folders(() => {
     fill("In", "i")
     fill("Out", "o")
@@ -459,7 +467,7 @@ test "a move doesn't leave a symbolic link that leads nowhere" {
 
 test "a move to another disk doesn't stop halfway at a symbolic link" {
   with_folders(() => {
-    main_host().edit_disk(disk => disk.mount("Out"))
+    put_out_on_another_disk()
     write_file("In/new/one", "")
     make_symlink("../../store/f", "In/new/s")
 
@@ -534,7 +542,7 @@ test "a symbolic link isn't moved, whenever it's renamed" {
 
 test "a copy on another disk can be read, though the original was only hers to read as a guest" {
   with_folders(() => {
-    main_host().edit_disk(disk => disk.mount("Out"))
+    put_out_on_another_disk()
     write_file("In/new/one", "precious")
     main_host().run_function(() => {
       file_details.chmod("In/new/one", 0o044)
@@ -698,19 +706,15 @@ fn Duplicate.path(self) -> Text {
   if @is_new and flags.is_empty() { "In/new/twice" } else { "In/cur/twice:2,{flags}" }
 }
 
-// Returns how the folders end up, when the message starts as these files.
-fn outcome_with(files: [Duplicate], arguments: Str) -> List<Text> {
-  var outcome = List<Text>()
+// Runs a command on a message that starts as these files, and returns how the folders end up.
+fn run_on_duplicates(files: [Duplicate], arguments: Str) -> List<Text> {
   with_full_folders(() => {
     _ = mailtag("remove In i7 i-all")  // So that it's the rarest, even if `twice` has it.
     for file in files { write_file(file.path(), "the same") }
     _ = mailtag(arguments)
     power_loss()
-    outcome =
-      tags_and_letters() + ["In", "Out"].flat_map(folder => Set.of(contents_of(folder)).keys())
+    tags_and_letters() + ["In", "Out"].flat_map(folder => Set.of(contents_of(folder)).keys())
   })
-
-  outcome
 }
 
 test "a message that a folder holds several times acts as one" (files: Duplicates) {
@@ -726,7 +730,7 @@ test "a message that a folder holds several times acts as one" (files: Duplicate
 
   (has_a, has_h) = (files.any(file => file.has_a), files.any(file => file.has_h))
   single = Duplicate { is_new: false, is_seen: false, has_a, has_h }
-  expect outcome_with(files, arguments) == outcome_with([single], arguments)
+  expect run_on_duplicates(files, arguments) == run_on_duplicates([single], arguments)
 }
 
 // What may be under one of a message's names. Only the first two can be compared with another, and
@@ -779,6 +783,21 @@ fn as_one(files: [Namesake]) -> Duplicate? {
   Duplicate { is_new: false, is_seen: false, has_a, has_h }
 }
 
+// Runs a command, which has to keep all of the files that `write_files` gives `twice`. Returns the
+// tags and letters that it leaves.
+fn run_on_namesakes(arguments: Str, expected: CommandResult, write_files: fn()) -> List<Text> {
+  with_full_folders(() => {
+    _ = mailtag("remove In i7 i-all")  // So that it's the rarest, even if `twice` has it.
+    write_file("In/mailtag-side.json", `{"tags_by_message":{"twice":["x"],"i-all":["x"]}}`)
+    write_files()
+
+    before = namesakes()
+    expect run_command(arguments) == expected
+    expect namesakes() == before
+    tags_and_letters()
+  })
+}
+
 test "whatever files share an id, they act as one message and all are kept" (files: Namesakes) {
   set_time_limit(120s)
   arguments = each(
@@ -789,33 +808,17 @@ test "whatever files share an id, they act as one message and all are kept" (fil
     "tidy In",
   )
 
-  [several, single] = [false, true].map(is_single => {
-    var outcome = List<Text>()
-    with_full_folders(() => {
-      _ = mailtag("remove In i7 i-all")  // So that it's the rarest, even if `twice` has it.
-      write_file("In/mailtag-side.json", `{"tags_by_message":{"twice":["x"],"i-all":["x"]}}`)
-      if is_single {
-        if as_one(files) is some(single) { write_file(single.path(), "") }
-      } else {
-        for file in files { file.write() }
-      }
+  single = as_one(files)
+  expected = if single is none and arguments.ends_with("twice") {
+    refusal("no such message: twice")
+  } else {
+    CommandResult {}
+  }
 
-      before = namesakes()
-      expect run_command(arguments)
-        == if as_one(files) is none and arguments.ends_with("twice") {
-          refusal("no such message: twice")
-        } else {
-          CommandResult {}
-        }
-
-      expect namesakes() == before
-      outcome = tags_and_letters()
+  expect run_on_namesakes(arguments, expected, () => for file in files { file.write() })
+    == run_on_namesakes(arguments, expected, () => if single is some(file) {
+      write_file(file.path(), "")
     })
-
-    outcome
-  }) else panic("there are two")
-
-  expect several == single
 }
 
 test "whatever fails in an eviction, files that share an id keep their contents and tags" {
@@ -842,9 +845,8 @@ fn renumber_namesakes() {
 
 // Returns whether both files are left, if they're renumbered before that file operation.
 fn survives_renumbering(arguments: Str, operation: Int) -> Bool {
-  var kept = Set<Text>()
   with_folders(() => {
-    main_host().edit_disk(disk => disk.mount("Out"))
+    put_out_on_another_disk()
     write_file("In/dovecot-keywords", "0 lead\n")
     write_file("In/cur/twice,U=2:2,a", "second")
     for name in ["twice,U=1:2,", "twice,U=1:2,a"] { write_file("In/cur/{name}", "first") }
@@ -855,10 +857,8 @@ fn survives_renumbering(arguments: Str, operation: Int) -> Bool {
       _ => renumber_namesakes(),
     )
 
-    kept = Set.of(contents_of("In") + contents_of("Out"))
+    Set.of(contents_of("In") + contents_of("Out")) == Set.of(["first", "second"])
   })
-
-  kept == Set.of(["first", "second"])
 }
 
 // Linux removes a file only by its name, so the moment just before that can't be made safe.
@@ -872,9 +872,8 @@ test "a file isn't removed for having taken the name of one that was compared or
 // A move refuses different files that it finds at the start, so here the second comes later.
 test "a file that arrives during a move isn't removed for having taken a copied one's name" {
   unsafe_points = List.filled_by(200, at => at + 1).filter(operation => {
-    var is_lost = false
     with_folders(() => {
-      main_host().edit_disk(disk => disk.mount("Out"))
+      put_out_on_another_disk()
       write_file("In/new/twice", "first")
       (_, has_arrived) = sim.pause_at_file_operation(
         operation,
@@ -887,10 +886,8 @@ test "a file that arrives during a move isn't removed for having taken a copied 
       )
 
       kept = contents_of("In") + contents_of("Out")
-      is_lost = not kept.has("first") or (has_arrived is not none and not kept.has("second"))
+      not kept.has("first") or (has_arrived is not none and not kept.has("second"))
     })
-
-    is_lost
   })
 
   expect unsafe_points.size <= 1
@@ -949,10 +946,9 @@ fn tags_and_letters() -> List<Text> {
 test "whenever and however a reader flags messages, a command does what it would have alone" {
   set_time_limit(300s)
   writer = each(Writer.all)
-  var alone = List<Text>()
-  with_full_folders(() => {
+  alone = with_full_folders(() => {
     _ = mailtag(writer.arguments)
-    alone = tags_and_letters()
+    tags_and_letters()
   })
 
   with_full_folders(() => {
@@ -962,7 +958,7 @@ test "whenever and however a reader flags messages, a command does what it would
 }
 
 // Fills both folders, and gives the messages fields, and i-all and o-all a tag in the side file.
-fn with_synced_folders(scene: fn()) {
+fn with_synced_folders<T>(scene: fn() -> T) -> T {
   with_full_folders(() => {
     write_file("In/mailtag-side.json", `{"tags_by_message":{"i-all":["rare"]}}`)
     write_file("Out/mailtag-side.json", `{"tags_by_message":{"o-all,U=5":["odd"]}}`)
@@ -975,12 +971,7 @@ fn with_synced_folders(scene: fn()) {
 test "whenever a syncer changes fields, a command does what it would have alone" {
   set_time_limit(300s)
   arguments = each(writer_commands + ["tidy In", "list In"])
-  var alone = List<Text>()
-  with_synced_folders(() => {
-    printed = mailtag(arguments)
-    alone = [printed] + tags_and_letters()
-  })
-
+  alone = with_synced_folders(() => [mailtag(arguments)] + tags_and_letters())
   with_synced_folders(() => {
     result = interrupt(arguments, () => {
       set_fields("In", :size_first)
@@ -1047,7 +1038,7 @@ test "a reader may rename every message at any point in a move" {
 
 test "a syncer may change every message's fields at any point in a move to another disk" {
   with_synced_folders(() => {
-    main_host().edit_disk(disk => disk.mount("Out"))
+    put_out_on_another_disk()
     expected = mailtag("list In i-all") + mailtag("list Out")
     result = interrupt("move In Out i-all", () => {
       set_fields("In", :dropped)
@@ -1061,7 +1052,7 @@ test "a syncer may change every message's fields at any point in a move to anoth
 
 test "a flag that's set while a message is copied to another disk goes with it" {
   with_folders(() => {
-    main_host().edit_disk(disk => disk.mount("Out"))
+    put_out_on_another_disk()
     write_file("In/new/one", "hello")
     result = interrupt("move In Out one", () => if not names_in("In/new").is_empty() {
       flag_every_message("In")
@@ -1115,8 +1106,11 @@ test "a move that's killed has happened or hasn't" {
   })
 }
 
+fn put_out_on_another_disk() { main_host().edit_disk(disk => disk.mount("Out")) }
+
+// The test is repeated with and without that.
 fn maybe_put_out_on_another_disk() {
-  if each(false, true) { main_host().edit_disk(disk => disk.mount("Out")) }
+  if each(false, true) { put_out_on_another_disk() }
 }
 
 // A copy can be interrupted, and a power cut can keep both names of a rename. So the message may be
@@ -1515,7 +1509,7 @@ const alphabet = "abcdefghijklmnopqrstuvwxyz"
 // Runs a scene on the mailbox Mail, which is a folder itself. Below it are a hidden folder, a full
 // one, an empty one, and one in tmp/ that isn't part of the mailbox.
 fn with_sales_mailbox(scene: fn()) {
-  scenarios.run(main, autostart: false, () => {
+  on_new_machine(() => {
     write_folder("Mail", ["call back", "lead"], ["cur/m2,U=5:2,Sab", "cur/m1:2,b", "new/m9"])
     write_folder("Mail/.Sent", ["done", "call back"], ["cur/m3:2,Sb", "cur/m4:2,Sab"])
     write_folder("Mail/Deals/Won", ["lead"] + numbered("t", 1, 25), [
@@ -1626,7 +1620,7 @@ test "a directory that can't be read stops a command on the whole mailbox" {
 
 // Runs a scene on a mailbox in which the message m has the tag todo, and starts in either folder.
 fn with_traveler(scene: fn(Text, Text)) {
-  scenarios.run(main, autostart: false, () => {
+  on_new_machine(() => {
     for folder in ["Box/A", "Box/B"] { write_folder(folder, ["todo"], []) }
     (home, other): (Text, Text) = each(("Box/A", "Box/B"), ("Box/B", "Box/A"))
     write_folder(home, ["todo"], ["cur/m:2,a"])
@@ -1673,7 +1667,7 @@ test "find waits for a folder that was made while it waited for another" {
 }
 
 test "a new folder that comes first in the order of locks doesn't deadlock find with a move" {
-  scenarios.run(main, autostart: false, () => main_host().run_function(() => {
+  on_new_machine(() => main_host().run_function(() => {
     for folder in ["Early", "Box/A", "Box/B"] { write_folder(folder, [], ["new/m"]) }
     expect io.stat("Early") is some(early) and io.stat("Box/A") is some(a) and early.inode < a.inode
 
@@ -1761,8 +1755,8 @@ test "retag meets a message just once, whenever and wherever it's moved" {
 }
 
 // Runs a scene on a mailbox whose folders have the tag `old` in each of the ways that they can.
-fn with_old_tag(scene: fn()) {
-  scenarios.run(main, autostart: false, () => {
+fn with_old_tag<T>(scene: fn() -> T) -> T {
+  on_new_machine(() => {
     write_folder("Box", ["old", "kept"], ["cur/roomy:2,Sab", "cur/other:2,b"])
     write_folder("Box/Full", ["old"] + numbered("t", 1, 25), [
       "cur/full:2,{alphabet}",
@@ -1777,10 +1771,9 @@ fn with_old_tag(scene: fn()) {
 test "however a rename is interrupted, no message has neither name, and a second run finishes it" {
   set_time_limit(300s)
   rename = "retag Box --tag old --remove old --add new{each("", " --add newer --remove t9")}"
-  var finished = List<Text>()
-  with_old_tag(() => {
+  finished = with_old_tag(() => {
     _ = mailtag(rename)
-    finished = [mailtag("find Box"), mailtag("find Box --paths")]
+    [mailtag("find Box"), mailtag("find Box --paths")]
   })
 
   with_old_tag(() => {
@@ -1859,7 +1852,7 @@ test "gather needs a choice, and a target in the mailbox" {
 }
 
 fn with_twins(scene: fn()) {
-  scenarios.run(main, autostart: false, () => {
+  on_new_machine(() => {
     write_folder("Box/A", ["x", "go"], ["cur/a:2,b", "cur/twin:2,Rab"])
     write_folder("Box/B", ["go", "y"], ["cur/twin:2,Sab"])
     write_folder("Box/C", ["go"], ["cur/z:2,a"], contents: "z two\n")
@@ -1980,7 +1973,7 @@ test "a reader may rename every message at any point in a gather" {
 }
 
 test "commands on mailboxes inside each other don't deadlock, even if a tmp is a mail folder" {
-  scenarios.run(main, autostart: false, () => main_host().run_function(() => {
+  on_new_machine(() => main_host().run_function(() => {
     // Folders are locked in the order in which they're made here.
     for folder in ["Drafts", "Box/A", "Box"] { write_folder(folder, ["todo"], ["cur/m:2,a"]) }
     io.remove("Box/tmp")
@@ -2204,24 +2197,22 @@ test "mail with tags isn't delivered to what isn't a mail folder" {
   })
 }
 
+// Delivers a message to a full folder, and moves it to In if that's the other. Returns In's legend.
+fn legend_after_arrival(tags: [Text], delivered_to: Str) -> Text {
+  with_full_folders(() => {
+    id = mailtag("deliver {delivered_to} {tags.map(tag => "--tag {tag}").join(" ")}").trim()
+    if delivered_to != "In" { _ = mailtag("move {delivered_to} In {id}") }
+    expect mailtag("list In {id}") == ([id] + Set.of(tags).keys().sorted()).join("\t") + "\n"
+    mailtag("legend In")
+  })
+}
+
 test "a delivery leaves the same folder as a move that brings the same tags" (
   numbers: List<TagNumber>,
 ) {
-  options = numbers.map(number => "i{number}")
-  [delivered, moved] = [false, true].map(is_moved => {
-    var legend = ""
-    with_full_folders(() => {
-      folder = if is_moved { "Out" } else { "In" }
-      id = mailtag("deliver {folder} {options.map(tag => "--tag {tag}").join(" ")}").trim()
-      if is_moved { _ = mailtag("move Out In {id}") }
-      expect mailtag("list In {id}") == ([id] + Set.of(options).keys().sorted()).join("\t") + "\n"
-      legend = mailtag("legend In")
-    })
-
-    legend
-  }) else panic("there are two")
-
-  expect delivered == moved
+  tags = numbers.map(number => "i{number}")
+  expect legend_after_arrival(tags, delivered_to: "In")
+    == legend_after_arrival(tags, delivered_to: "Out")
 }
 
 test "a delivery waits a moment for the lock, but never for its input while it has it" {
@@ -2366,10 +2357,9 @@ test "a command that starts at any point in a delivery meets the message with al
 test "mail with tags arrives at any point in another command, and changes no other tags" {
   set_time_limit(300s)
   arguments = each(writer_commands + ["tidy In", "retag . --without lead --add x"])
-  var alone = ""
-  with_full_folders(() => {
+  alone = with_full_folders(() => {
     _ = mailtag(arguments)
-    alone = mailtag("list In") + mailtag("list Out")
+    mailtag("list In") + mailtag("list Out")
   })
 
   with_full_folders(() => {
@@ -2411,7 +2401,7 @@ test "a sweeper isn't handed kept mail when the legend is lost" {
 }
 
 test "an unexplained letter stops just a --without that would choose its message" {
-  scenarios.run(main, autostart: false, () => {
+  on_new_machine(() => {
     write_folder("Mail/A", ["keep"], ["cur/m1:2,Sab", "cur/m2:2,S"])
     write_folder("Mail/B", [], ["cur/m3:2,Sa"])
     write_file("Mail/B/dovecot-keywords", "1 keep\n")
@@ -2430,7 +2420,7 @@ test "an unexplained letter stops just a --without that would choose its message
 }
 
 test "gather doesn't carry off a directory that's in new/ or cur/" {
-  scenarios.run(main, autostart: false, () => {
+  on_new_machine(() => {
     write_folder("M/A", [], ["cur/m1:2,S"])
     write_folder("M/B", [], [])
     write_folder("M/A/cur/Old", ["keep"], ["cur/m2:2,Sa"])
@@ -2460,13 +2450,6 @@ fn are_decoys_in_place() -> Bool {
   decoys.all(decoy => read_file("{decoy}/inside") == "not mail")
 }
 
-// Returns how a command ends, and what the full folders then have, if `scene` runs it.
-fn full_outcome(scene: fn() -> CommandResult) -> (CommandResult, List<Text>) {
-  var outcome = (CommandResult {}, List<Text>())
-  with_full_folders(() => { outcome = (scene(), tags_and_letters()) })
-  outcome
-}
-
 test "directories in new/ and cur/ make no difference to any command, and stay where they are" {
   is_on_another_disk = each(false, true)
   arguments = each(
@@ -2482,25 +2465,29 @@ test "directories in new/ and cur/ make no difference to any command, and stay w
     ]
   )
 
-  [with_decoys, without] = [true, false].map(has_decoys => full_outcome(() => {
-    if is_on_another_disk { main_host().edit_disk(disk => disk.mount("Out")) }
-    if has_decoys { make_decoys() }
+  without_decoys = with_full_folders(() => {
+    if is_on_another_disk { put_out_on_another_disk() }
     result = run_command(arguments)
-    expect are_decoys_in_place() == has_decoys
-    result
-  })) else panic("there are two")
+    expect not are_decoys_in_place()
+    (result, tags_and_letters())
+  })
 
-  expect with_decoys == without
+  with_full_folders(() => {
+    if is_on_another_disk { put_out_on_another_disk() }
+    make_decoys()
+    result = run_command(arguments)
+    expect are_decoys_in_place() and (result, tags_and_letters()) == without_decoys
+  })
 }
 
 test "a directory that's made at any point in a command isn't taken for a message" {
   set_time_limit(120s)
   arguments = each("add In fresh i-plain", "find In", "retag In --without i7 --add x")
-  alone = full_outcome(() => run_command(arguments))
-  expect alone == full_outcome(() => {
+  alone = with_full_folders(() => (run_command(arguments), tags_and_letters()))
+  with_full_folders(() => {
     result = interrupt(arguments, () => write_file("In/cur/Old:2,h/inside", "not mail"))
     expect read_file("In/cur/Old:2,h/inside") == "not mail"
-    result
+    expect (result, tags_and_letters()) == alone
   })
 }
 
@@ -2634,7 +2621,7 @@ test "init refuses a link that leads to another folder's cur/" {
 }
 
 test "retag doesn't skip a folder in silence, whenever that's renamed" {
-  scenarios.run(main, autostart: false, () => {
+  on_new_machine(() => {
     for name in ["A", "B"] { write_folder("Mail/{name}", ["lead"], ["cur/{name}:2,a"]) }
     result = interrupt_within(
       300,
@@ -2678,7 +2665,7 @@ test "however and whenever folders are renamed, a command deals with each just o
     ("gather Box Box/To --tag lead", "find Box/To"),
   )
 
-  scenarios.run(main, autostart: false, () => {
+  on_new_machine(() => {
     write_folder("Box/P/A", ["lead"], ["cur/a:2,a"])
     write_folder("Box/Q/B", ["lead"], ["cur/b:2,a"])
     write_folder("Box/To", [], [])
@@ -2823,7 +2810,7 @@ test "add doesn't tag In's message when it's given the path of another folder's"
 }
 
 // Runs a scene in which In has the message `same`, and so do other places.
-fn with_same_everywhere(scene: fn()) {
+fn with_same_everywhere<T>(scene: fn() -> T) -> T {
   with_folders(() => {
     write_folder("In", ["x"], ["cur/same:2,a", "cur/first:2,a"], contents: "hers")
     for folder in ["Won", "Inbox", "In/Sub", "In/cur/Old"] {
@@ -2874,6 +2861,16 @@ test "a path that leads to any file but a message of the folders is refused, and
   })
 }
 
+// Returns how the command ends, and what every folder then has.
+fn run_on_message(command: Str, message: Str) -> (CommandResult, Text) {
+  with_same_everywhere(() => {
+    // A move would refuse the link.
+    if command.starts_with("move") { main_host().run_function(() => io.remove("In/new/same,U=1")) }
+
+    (run_command("{command} {message}"), mailtag("find ."))
+  })
+}
+
 test "a path that leads to a message of the folders, or nowhere, stands for its id" {
   command = each_command_on_messages()
   path = each(
@@ -2891,21 +2888,8 @@ test "a path that leads to a message of the folders, or nowhere, stands for its 
     "Loop/same",
   )
 
-  [by_path, by_id] = [path, "same"].map(message => {
-    var outcome = (CommandResult {}, Text())
-    with_same_everywhere(() => {
-      // A move would refuse the link.
-      if command.starts_with("move") {
-        main_host().run_function(() => io.remove("In/new/same,U=1"))
-      }
-
-      outcome = (run_command("{command} {message}"), mailtag("find ."))
-    })
-
-    outcome
-  }) else panic("there are two")
-
-  expect by_path == by_id and by_id.0.exit_code == 0
+  by_id = run_on_message(command, "same")
+  expect run_on_message(command, path) == by_id and by_id.0.exit_code == 0
 }
 
 test "a move can be repeated with the path that the message has in the target" {
