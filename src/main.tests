@@ -304,24 +304,27 @@ fn set_fields(folder: Path, fields: Fields) {
   )
 }
 
-// Runs a command, and runs `interruption` before one of its file operations. The test is repeated
-// for each of them.
-fn interrupt(arguments: Str, interruption: concurrent fn()) -> CommandResult {
-  interrupt_within(200, arguments, interruption)
-}
-
-fn interrupt_within(
+// Calls `run`, and runs `interruption` before one of its file operations, or else after them all.
+// The test is repeated for each of them. `last_tried` has to be more than there are.
+fn interrupt_call<T>(
   last_tried: Int,
-  arguments: Str,
+  run: concurrent fn() -> T,
   interruption: concurrent fn(),
-) -> CommandResult {
+) -> T {
   operation = each(1..=last_tried)
-  (result, interrupted) =
-    sim.pause_at_file_operation(operation, 1m, () => run_command(arguments), _ => interruption())
-
+  (result, interrupted) = sim.pause_at_file_operation(operation, 1m, run, _ => interruption())
   if operation == last_tried { expect interrupted is none }  // So no operation was left out.
   if interrupted is none { interruption() }
   result
+}
+
+// Does that to a command.
+fn interrupt(
+  arguments: Str,
+  last_tried: Int = 200,
+  interruption: concurrent fn(),
+) -> CommandResult {
+  interrupt_call(last_tried, () => run_command(arguments), interruption)
 }
 
 test "a reader may rename every message at any point in an eviction" {
@@ -1633,7 +1636,7 @@ fn with_traveler(scene: fn(Text, Text)) {
 // printed.
 fn run_beside_mover(arguments: Str, from: Str, other: Str) -> Text {
   to = each("{other}", "Box/0", "Box/A/New")
-  result = interrupt_within(300, arguments, () => {
+  result = interrupt(arguments, last_tried: 300, () => {
     _ = mailtag("init {to}")
     _ = start_command("move {from} {to} m").wait_for_exit(1s)
   })
@@ -1963,7 +1966,7 @@ test "whatever fails in a gather, no message or tag is lost, and a second run fi
 test "a reader may rename every message at any point in a gather" {
   set_time_limit(120s)
   with_twins(() => {
-    result = interrupt_within(600, "gather Box Box/To --tag go", () => {
+    result = interrupt("gather Box Box/To --tag go", last_tried: 600, () => {
       for folder in ["A", "B", "C", "To"] { flag_every_message("Box/{folder}") }
     })
 
@@ -2363,7 +2366,7 @@ test "mail with tags arrives at any point in another command, and changes no oth
   })
 
   with_full_folders(() => {
-    result = interrupt_within(300, arguments, () => {
+    result = interrupt(arguments, last_tried: 300, () => {
       expect start_command(tagged_delivery, piped_input: "hello".bytes).wait_for_exit(3s) == 0
     })
 
@@ -2623,9 +2626,9 @@ test "init refuses a link that leads to another folder's cur/" {
 test "retag doesn't skip a folder in silence, whenever that's renamed" {
   on_new_machine(() => {
     for name in ["A", "B"] { write_folder("Mail/{name}", ["lead"], ["cur/{name}:2,a"]) }
-    result = interrupt_within(
-      300,
+    result = interrupt(
       "retag Mail --tag lead --remove lead --add prospect",
+      last_tried: 300,
       () => rename("Mail/A", "Mail/C"),
     )
 
@@ -2669,7 +2672,7 @@ test "however and whenever folders are renamed, a command deals with each just o
     write_folder("Box/P/A", ["lead"], ["cur/a:2,a"])
     write_folder("Box/Q/B", ["lead"], ["cur/b:2,a"])
     write_folder("Box/To", [], [])
-    result = interrupt_within(400, arguments, () => rearrange(way))
+    result = interrupt(arguments, last_tried: 400, () => rearrange(way))
     if result.exit_code != 1 {
       expect result.exit_code == 0 and ids_in(result.stdout) == ["a", "b"]
       expect ids_in(mailtag(done)) == ["a", "b"]
@@ -2697,24 +2700,11 @@ test "a search that can't watch a directory fails, and one whose events were los
   })
 }
 
-// Runs a command while In is replaced. The test is repeated at each of the command's file
-// operations. Returns none if the command hangs.
-fn run_beside_replacement(arguments: Str, replace: concurrent fn()) -> CommandResult? {
-  operation = each(1..=250)
-  (result, interrupted) = sim.pause_at_file_operation(
-    operation,
-    1m,
-    () => {
-      process = start_command(arguments, piped_input: "hello".bytes)
-      exit_code = process.wait_for_exit(5s) else return none
-      CommandResult { exit_code, stdout: process.stdout(), stderr: process.stderr() }
-    },
-    _ => replace(),
-  )
-
-  if operation == 250 { expect interrupted is none }  // So no operation was left out.
-  if interrupted is none { replace() }
-  result
+// Returns none if the command hangs.
+fn run_briefly(arguments: Str) -> CommandResult? {
+  process = start_command(arguments, piped_input: "hello".bytes)
+  exit_code = try process.wait_for_exit(5s)
+  CommandResult { exit_code, stdout: process.stdout(), stderr: process.stderr() }
 }
 
 fn replace_inbox() {
@@ -2725,7 +2715,8 @@ fn replace_inbox() {
 test "mail arrives in one of the two folders, with its tags, whenever its folder is replaced" {
   with_full_folders(() => {
     before = mailtag("find .").replace("./In", "./Old")
-    result = run_beside_replacement(tagged_delivery, replace_inbox) else panic("it hangs")
+    result =
+      interrupt_call(250, () => run_briefly(tagged_delivery), replace_inbox) else panic("it hangs")
     expect result.exit_code == 0 and mailtag("find . --without lead") == before
     expect mailtag("find . --tag lead").cut('\t').1 == with_delivered("", result.stdout)
   })
@@ -2737,12 +2728,16 @@ test "no command hangs or loses a tag, however and whenever its folder is replac
   is_whole = each(true, false)
   with_full_folders(() => {
     before = mailtag("list In i-all")
-    result = run_beside_replacement(arguments, () => if is_whole {
-      replace_inbox()
-    } else {
-      rename("In/tmp", "In/old-tmp")
-      write_file("In/tmp/.keep", "")
-    })
+    result = interrupt_call(
+      250,
+      () => run_briefly(arguments),
+      () => if is_whole {
+        replace_inbox()
+      } else {
+        rename("In/tmp", "In/old-tmp")
+        write_file("In/tmp/.keep", "")
+      },
+    )
 
     expect result is some(ended) and ended.exit_code <= 1
     expect mailtag("find . i-all").replace("\tx", "").ends_with(before)
