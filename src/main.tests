@@ -9,37 +9,22 @@ import server/scenarios {
   CommandResult, HostProcess, check_all_or_nothing, check_concurrent, main_host, power_loss,
   read_file, read_file_bytes, remove_file, run_command, set_disk_fault, start_command, write_file,
 }
+import ./tests/helpers/fixtures {
+  TagNumber, Writer, alphabet, fill, make_by_hand, numbered, reads, tagged_delivery, with_delivered,
+  with_folders, with_full_folders, with_sales_mailbox, with_traveler, write_folder, write_legend,
+  writer_commands,
+}
+import ./tests/helpers/machine {
+  LegendRow, contents_of, give_to_her, her, is_all_hers, legend_of, mailtag, make_symlink,
+  maybe_put_out_on_another_disk, names_in, notes_in, on_new_machine, owners_in,
+  put_out_on_another_disk, refusal, rename, start_waiting, tags_and_letters, tree_of,
+}
+import ./tests/helpers/neighbors {
+  Fields, flag_every_message, interrupt, interrupt_call, link_flagged_names, run_beside_mover,
+  run_beside_reader, set_fields, while_busy,
+}
 
 with scenarios
-
-// Runs a command that has to succeed, and returns what it printed.
-fn mailtag(arguments: Str, input: Str = "") -> Text {
-  result = run_command(arguments, input: input)
-  expect result.stderr == "" and result.exit_code == 0
-  result.stdout
-}
-
-fn refusal(reason: Str) -> CommandResult {
-  CommandResult { exit_code: 1, stderr: "mailtag: {reason}\n" }
-}
-
-fn names_in(folder: Path) -> List<Text> { main_host().run_function(() => io.list_names(folder)) }
-
-// Runs a scene on a machine that has no files, and returns what the scene does. To compare two
-// runs, give each a machine, and compare what they return.
-fn on_new_machine<T>(scene: fn() -> T) -> T {
-  var outcome: T? = none
-  scenarios.run(main, autostart: false, () => { outcome = scene() })
-  outcome else panic("the scene has run")
-}
-
-// Runs a scene on a machine that has the empty folders In and Out.
-fn with_folders<T>(scene: fn() -> T) -> T {
-  on_new_machine(() => {
-    for folder in ["In", "Out"] { _ = mailtag("init {folder}") }
-    scene()
-  })
-}
 
 test "a delivered message is in new/, under the id that was printed" {
   with_folders(() => {
@@ -124,24 +109,6 @@ test "a damaged legend or side file stops every change, and isn't overwritten" {
   })
 }
 
-// Fills a folder's legend with NAME0 to NAME25. NAME-all has all of those tags, and NAME-most lacks
-// NAME7, which is at the letter h and so is the rarest.
-fn fill(folder: Str, name: Str) {
-  write_legend(folder, numbered(name, 0, 25))
-  write_file("{folder}/cur/{name}-all:2,S{alphabet}", "all of {name}")
-  write_file("{folder}/cur/{name}-most:2,abcdefgijklmnopqrstuvwxyz", "most of {name}")
-  write_file("{folder}/new/{name}-plain", "plain {name}")
-}
-
-// Runs a scene in which neither folder has a letter to spare.
-fn with_full_folders<T>(scene: fn() -> T) -> T {
-  with_folders(() => {
-    fill("In", "i")
-    fill("Out", "o")
-    scene()
-  })
-}
-
 test "a tag becomes a letter in the file's name, and removing it keeps the flags" {
   with_folders(() => {
     for name in ["cur/one:2,S", "new/two"] { write_file("In/{name}", "") }
@@ -177,22 +144,6 @@ test "the 27th tag sends the rarest one to the side file" {
     expect read_file("In/mailtag-side.json") == `{"tags_by_message":{"i-all":["i7"]}}`
   })
 }
-
-// Commands that change the full folders, each in a different way.
-table Writer     | arguments: Str {
-  add_known      | "add In i3 i-plain"
-  add_fresh      | "add In fresh i-plain"
-  add_to_carrier | "add In other i-all"
-  add_rarest     | "add In i7 i-plain"
-  move_in        | "move Out In o-all"
-  move_out       | "move In Out i-all"
-  remove_rarest  | "remove In i7 i-all"
-}
-
-const writer_commands: List<Text> = Writer.all.map(writer => "{writer.arguments}")
-
-// What shows whether two runs have ended alike.
-const reads: List<Text> = ["list In", "list Out"]
 
 test "two commands at once act as if one ran after the other" (first: Writer, second: Writer) {
   set_time_limit(300s)
@@ -234,13 +185,6 @@ test "tidy and another command at once act as if one ran after the other" {
   })
 }
 
-// Starts a command, and checks that it's kept waiting.
-fn start_waiting(arguments: Str) -> HostProcess {
-  process = start_command(arguments)
-  expect process.wait_for_exit(10s) is none
-  process
-}
-
 test "readers share a folder, but one that comes after a waiting writer waits behind it" {
   with_folders(() => main_host().run_function(() => {
     write_file("In/new/one", "")
@@ -272,61 +216,6 @@ test "whatever fails, the tags are the old ones or the new ones" {
   with_full_folders(() => check_all_or_nothing(writer.arguments, reads: reads))
 }
 
-// Does what a mail reader would, with no lock: it moves every message to cur/ and flags it.
-fn flag_every_message(folder: Path) {
-  main_host().run_function(
-    () => for place in ["cur", "new"] {
-      for name in io.list_names("{folder}/{place}") {
-        (id, flags) = name.cut_text(":2,")
-        io.rename("{folder}/{place}/{name}", "{folder}/cur/{id}:2,F{flags else ""}", durable: false)
-      }
-    }
-  )
-}
-
-// What a syncer may put between a message's id and its flags.
-table Fields | text: Str {
-  dropped    | ""
-  uid        | ",U=5"
-  size_first | ",S=4,U=6"
-}
-
-// Does what a mail syncer would, with no lock: it gives every message these fields.
-fn set_fields(folder: Path, fields: Fields) {
-  main_host().run_function(
-    () => for place in ["cur", "new"] {
-      for name in io.list_names("{folder}/{place}") {
-        (stem, flags) = name.cut_text(":2,")
-        renamed = "{stem.cut(',').0}{fields.text}{flags.map(them => ":2,{them}") else ""}"
-        io.rename("{folder}/{place}/{name}", "{folder}/{place}/{renamed}", durable: false)
-      }
-    }
-  )
-}
-
-// Calls `run`, and runs `interruption` before one of its file operations, or else after them all.
-// The test is repeated for each of them. `last_tried` has to be more than there are.
-fn interrupt_call<T>(
-  last_tried: Int,
-  run: concurrent fn() -> T,
-  interruption: concurrent fn(),
-) -> T {
-  operation = each(1..=last_tried)
-  (result, interrupted) = sim.pause_at_file_operation(operation, 1m, run, _ => interruption())
-  if operation == last_tried { expect interrupted is none }  // So no operation was left out.
-  if interrupted is none { interruption() }
-  result
-}
-
-// Does that to a command.
-fn interrupt(
-  arguments: Str,
-  last_tried: Int = 200,
-  interruption: concurrent fn(),
-) -> CommandResult {
-  interrupt_call(last_tried, () => run_command(arguments), interruption)
-}
-
 test "a reader may rename every message at any point in an eviction" {
   with_full_folders(() => {
     expected = mailtag("list In").replace("i-plain", "i-plain\tfresh")
@@ -335,8 +224,6 @@ test "a reader may rename every message at any point in an eviction" {
     expect names_in("In/cur").count(name => name.contains(":2,F")) == 3
   })
 }
-
-fn rename(from: Path, to: Path) { main_host().run_function(() => io.rename(from, to)) }
 
 test "a tag in the side file stays with a message that a syncer gives a field" {
   with_full_folders(() => {
@@ -450,10 +337,6 @@ test "a move that would lose something is refused" {
   })
 }
 
-fn make_symlink(target: Path, at: Path) {
-  main_host().run_function(() => file_details.make_symlink(target, at))
-}
-
 test "a move doesn't leave a symbolic link that leads nowhere" {
   with_folders(() => {
     _ = mailtag("init deep/W")
@@ -477,18 +360,6 @@ test "a move to another disk doesn't stop halfway at a symbolic link" {
     expect run_command("move In Out one s")
       == refusal(`"s" is a symbolic link, so it can't be moved`)
     expect mailtag("list In") == "one\ns\n" and mailtag("list Out") == ""
-  })
-}
-
-// Every name below a folder, with its owner, its mode and any contents.
-fn tree_of(top: Path) -> List<Text> {
-  main_host().run_function(() => {
-    folder = io.Folder.open_to_read(top)
-    folder.walk(enter: _ => true).map(entry => {
-      details = file_details.metadata_in(folder, entry.name) else panic("it was just listed")
-      contents = if details.kind is :file { folder.read_text(entry.name) } else { "" }
-      "{entry.name} {details.user} {details.mode} {contents}"
-    })
   })
 }
 
@@ -599,14 +470,6 @@ test "a copy that another program hasn't synced is made durable before the origi
     power_loss()
     expect read_file("Out/new/one") == "precious"
   })
-}
-
-fn contents_of(folder: Str) -> List<Text> {
-  ["new", "cur"]
-    .flat_map(place => names_in("./{folder}/{place}").map(name => {
-      read_file("{folder}/{place}/{name}") else panic("it was just listed")
-    }))
-    .sorted()
 }
 
 // Gives In two different files that share the id `one`, and so count as one message.
@@ -910,42 +773,6 @@ test "two links to one file both keep its tags, and move as one" {
   })
 }
 
-// Some readers flag a message by a link and then an unlink. This is the first half, and returns the
-// old names.
-fn link_flagged_names(folder: Path) -> List<Text> {
-  main_host().run_function(() => ["cur", "new"].flat_map(place => {
-    io.list_names("{folder}/{place}").map(name => {
-      (id, flags) = name.cut_text(":2,")
-      file_details.make_hard_link("{folder}/{place}/{name}", "{folder}/cur/{id}:2,F{flags else ""}")
-      "{place}/{name}"
-    })
-  }))
-}
-
-fn unlink_names(folder: Path, paths: [Text]) {
-  main_host().run_function(() => for path in paths { io.Folder.open_to_edit(folder).remove(path) })
-}
-
-// How a reader flags every message, and which part of that falls inside a command.
-type Flagging = rename | link | unlink
-
-// Runs a command while a reader flags every message of In. The test is repeated for each way that
-// it can do so, at each of the command's file operations.
-fn run_beside_reader(arguments: Str) -> CommandResult {
-  match each(Flagging.all) {
-    :rename => interrupt(arguments, () => flag_every_message("In"))
-    :link => interrupt(arguments, () => _ = link_flagged_names("In"))
-    :unlink => {
-      old_names = link_flagged_names("In")
-      interrupt(arguments, () => unlink_names("In", old_names))
-    }
-  }
-}
-
-fn tags_and_letters() -> List<Text> {
-  ["list In", "list Out", "legend In", "legend Out"].map(command => mailtag(command))
-}
-
 test "whenever and however a reader flags messages, a command does what it would have alone" {
   set_time_limit(300s)
   writer = each(Writer.all)
@@ -1109,13 +936,6 @@ test "a move that's killed has happened or hasn't" {
   })
 }
 
-fn put_out_on_another_disk() { main_host().edit_disk(disk => disk.mount("Out")) }
-
-// The test is repeated with and without that.
-fn maybe_put_out_on_another_disk() {
-  if each(false, true) { put_out_on_another_disk() }
-}
-
 // A copy can be interrupted, and a power cut can keep both names of a rename. So the message may be
 // in both folders for now.
 test "whatever fails in a move, the message keeps its tags, and a second run finishes it" {
@@ -1173,8 +993,6 @@ test "whatever fails, tidying changes no tag" {
 }
 
 type Message = Int where 0 <= it < 4
-type TagNumber = Int where 0 <= it < 32
-
 type Named = List<Message> where 1 <= it.size <= 4  // in any order, and maybe more than once
 
 type Step =
@@ -1294,15 +1112,6 @@ fn redeliver(edit belief: Belief, tags: [Text], is_busy: Bool) {
   })
 }
 
-data LegendRow { has_letter: Bool, count: Int, tag: Text }
-
-fn legend_of(folder: Str) -> List<LegendRow> {
-  mailtag("legend {folder}").lines().map(line => {
-    [letter, count, tag] = line.split('\t').list() else panic("a row has three cells")
-    LegendRow { has_letter: letter != "-", count: count.to_int() else panic("no count"), tag }
-  })
-}
-
 // Every letter is in use, and a tag goes without only if 26 others are at least as common.
 fn is_tidy(rows: [LegendRow]) -> Bool {
   rows.all(row => {
@@ -1379,27 +1188,6 @@ test "three tools that add different tags to one message all succeed" {
       simulate(only: [], () => tasks.map_index(3, n => run_command("add In new{n} i-plain")))
     expect results.all(result => result == CommandResult {})
     expect mailtag("list In i-plain") == "i-plain\tnew0\tnew1\tnew2\n"
-  })
-}
-
-const her = 1001
-
-// Gives a folder, and all that's in it, to her. The commands run as root.
-fn give_to_her(path: Path) {
-  main_host().run_function(() => {
-    folder = io.Folder.open_to_edit(path)
-    for name in [""] + folder.walk(enter: _ => true).map(entry => entry.name) {
-      file_details.set_metadata(folder, name, user: her, group: her)
-    }
-
-    io.sync_tree(path)
-  })
-}
-
-fn owners_in(path: Path) -> List<Int> {
-  main_host().run_function(() => {
-    folder = io.Folder.open_to_read(path)
-    folder.list_names().filter_map(name => file_details.metadata_in(folder, name)?.user)
   })
 }
 
@@ -1486,45 +1274,6 @@ test "a delivery that can't be made hers stores nothing" {
     result = run_command("deliver In", input: "hello")
     expect result.exit_code == 1 and result.stderr.contains("can't give") and result.stdout == ""
     expect tree_of("In") == before
-  })
-}
-
-// Gives the letters to these tags, from a on.
-fn write_legend(folder: Str, tags: [Text]) {
-  lines = List.filled_by(tags.size, at => "{at} {tags[at]}\n")
-  write_file("{folder}/dovecot-keywords", lines.join(""))
-}
-
-// Makes a mail folder with these tags in its legend, and these files, which all say `contents`.
-fn write_folder(folder: Str, tags: [Text], files: [Text], contents: Str = "") {
-  _ = mailtag("init {folder}")
-  if not tags.is_empty() { write_legend(folder, tags) }
-  for file in files { write_file("{folder}/{file}", contents) }
-}
-
-// Returns tags such as t1, t2 and t3.
-fn numbered(name: Str, first: Int, last: Int) -> List<Text> {
-  List.filled_by(last - first + 1, at => "{name}{first + at}")
-}
-
-const alphabet = "abcdefghijklmnopqrstuvwxyz"
-
-// Runs a scene on the mailbox Mail, which is a folder itself. Below it are a hidden folder, a full
-// one, an empty one, and one in tmp/ that isn't part of the mailbox.
-fn with_sales_mailbox(scene: fn()) {
-  on_new_machine(() => {
-    write_folder("Mail", ["call back", "lead"], ["cur/m2,U=5:2,Sab", "cur/m1:2,b", "new/m9"])
-    write_folder("Mail/.Sent", ["done", "call back"], ["cur/m3:2,Sb", "cur/m4:2,Sab"])
-    write_folder("Mail/Deals/Won", ["lead"] + numbered("t", 1, 25), [
-      "cur/m5:2,Sa",
-      "cur/m6:2,{alphabet}",
-    ])
-
-    write_file("Mail/Deals/Won/mailtag-side.json", `{"tags_by_message": {"m5": ["call back"]}}`)
-    write_folder("Mail/Calls", [], [])
-    write_file("Mail/Deals/notes.txt", "not mail\n")
-    write_folder("Mail/tmp/Old", ["call back"], ["cur/m7:2,a"])
-    scene()
   })
 }
 
@@ -1619,30 +1368,6 @@ test "a directory that can't be read stops a command on the whole mailbox" {
     main_host().run_function(() => file_details.chmod(unreadable, 0o700))
     expect result == refusal("\"{unreadable}\": access is denied") and tree_of("Mail") == before
   })
-}
-
-// Runs a scene on a mailbox in which the message m has the tag todo, and starts in either folder.
-fn with_traveler(scene: fn(Text, Text)) {
-  on_new_machine(() => {
-    for folder in ["Box/A", "Box/B"] { write_folder(folder, ["todo"], []) }
-    (home, other): (Text, Text) = each(("Box/A", "Box/B"), ("Box/B", "Box/A"))
-    write_folder(home, ["todo"], ["cur/m:2,a"])
-    scene(home, other)
-  })
-}
-
-// Runs a command while the message m is moved, to an old folder or a new one. The test is repeated
-// with the move starting at each of the command's file operations. Returns what the command
-// printed.
-fn run_beside_mover(arguments: Str, from: Str, other: Str) -> Text {
-  to = each("{other}", "Box/0", "Box/A/New")
-  result = interrupt(arguments, last_tried: 300, () => {
-    _ = mailtag("init {to}")
-    _ = start_command("move {from} {to} m").wait_for_exit(1s)
-  })
-
-  expect result.exit_code == 0
-  result.stdout
 }
 
 test "find meets a message just once, whenever and wherever it's moved" {
@@ -2000,23 +1725,11 @@ test "commands on mailboxes inside each other don't deadlock, even if a tmp is a
   }))
 }
 
-// Runs a scene while another tool has the lock of In.
-fn while_busy(scene: fn()) {
-  main_host().run_function(() => {
-    _lock = io.lock("In/")
-    scene()
-  })
-}
-
 // Delivers "hello" to In while it's locked, and returns the id.
 fn deliver_while_busy(options: Str) -> Text {
   var id = ""
   while_busy(() => { id = mailtag("deliver In {options}", input: "hello").trim() })
   id
-}
-
-fn notes_in(folder: Path) -> List<Text> {
-  names_in(folder).filter(name => name.starts_with("mailtag-note-"))
 }
 
 test "mail with tags arrives while the folder is locked, and every command sees them" {
@@ -2255,11 +1968,6 @@ test "a delivery doesn't take its letters from a folder that has replaced its ow
   }))
 }
 
-const tagged_delivery = "deliver In --tag i3 --tag lead --tag urgent"
-
-// Returns what `list In` should print, if that delivery has added this message.
-fn with_delivered(listing: Str, id: Str) -> Text { "{id.trim()}\ti3\tlead\turgent\n{listing}" }
-
 // Checks that In has what it had before, and either the whole message with its tags, or none.
 fn check_delivery(before: Str, result: CommandResult) {
   // The simulation may cut the power after a command, and take an unreported message with it.
@@ -2298,12 +2006,6 @@ test "whatever fails while a delivery waits for the lock, it has all of its tags
     power_loss()
     check_delivery(before, result)
   }))
-}
-
-fn is_all_hers(folder: Path) -> Bool {
-  ["", "/new", "/cur"].all(
-    below => owners_in(system.any_path("{folder}{below}")).all(user => user == her)
-  )
 }
 
 fn mode_of(path: Path) -> Int? {
@@ -2492,11 +2194,6 @@ test "a directory that's made at any point in a command isn't taken for a messag
     expect read_file("In/cur/Old:2,h/inside") == "not mail"
     expect (result, tags_and_letters()) == alone
   })
-}
-
-// Makes a mail folder as another program would, with no checks.
-fn make_by_hand(folder: Str) {
-  for name in ["tmp", "new", "cur"] { write_file("{folder}/{name}/.keep", "") }
 }
 
 fn nesting_refusal(directory: Str) -> CommandResult {
