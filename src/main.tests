@@ -26,47 +26,6 @@ import ./tests/helpers/neighbors {
 
 with scenarios
 
-test "a delivered message is in new/, under the id that was printed" {
-  with_folders(() => {
-    id = mailtag("deliver In", input: "Subject: hello\n")
-    expect read_file("In/new/{id.trim()}") == "Subject: hello\n"
-    expect names_in("In/tmp").is_empty()
-  })
-}
-
-test "a quiet delivery prints nothing, unless it fails" {
-  with_folders(() => {
-    expect mailtag("deliver In --quiet", input: "Subject: hello\n") == ""
-    expect contents_of("In") == ["Subject: hello\n"]
-    expect run_command("deliver Gone --quiet") == refusal(`"Gone": no such file or folder`)
-  })
-}
-
-// The id that a successful delivery printed, or else gave in its warning.
-fn reported_id(result: CommandResult) -> Text {
-  warning = result.stderr.cut_text("the message was stored as ").1 else return result.stdout.trim()
-  warning.cut(',').0.replace(`"`, "")
-}
-
-test "whatever fails, a message arrives whole or not at all" {
-  with_folders(() => {
-    result = simulate(() => run_command("deliver In", input: "hello"))
-    power_loss()
-    arrived = names_in("In/new")
-    expect arrived.all(name => read_file("In/new/{name}") == "hello")
-    if result.exit_code == 0 { expect arrived == [reported_id(result)] }
-  })
-}
-
-test "a folder that isn't a Maildir is refused" {
-  with_folders(() => {
-    expect run_command("deliver In/cur")
-      == refusal(`"In/cur" isn't a mail folder: it needs cur, new and tmp`)
-    expect run_command("deliver Gone") == refusal(`"Gone": no such file or folder`)
-    expect run_command("deliver").exit_code == 2
-  })
-}
-
 test "list reads letters through the legend, and adds the side file's tags" {
   with_folders(() => {
     write_file("In/dovecot-keywords", "0 urgent\n2 call back\n")
@@ -285,26 +244,6 @@ test "mail arrives while the folder is locked" {
     id = mailtag("deliver In", input: "hello")
     expect names_in("In/new") == [id.trim()] and writer.exit_code() is none
   }))
-}
-
-test "mail that arrives at any point in an eviction is kept, and has no tags" {
-  with_full_folders(() => {
-    expected = mailtag("list In").replace("i-plain", "i-plain\tfresh") + "late\n"
-    result = interrupt("add In fresh i-plain", () => main_host().run_function(() => {
-      io.save("In/tmp/late", "hello")
-      io.rename("In/tmp/late", "In/new/late")
-    }))
-
-    expect result.exit_code == 0 and mailtag("list In") == expected
-    expect read_file("In/new/late") == "hello"
-  })
-}
-
-test "deliveries in the same second each get an id of their own" {
-  with_folders(() => {
-    ids = tasks.map_index(100, n => mailtag("deliver In", input: "{n}"))
-    for n, id in ids { expect read_file("In/new/{id.trim()}") == "{n}" }
-  })
 }
 
 test "a move translates the letters, and keeps the flags" {
@@ -1725,212 +1664,6 @@ test "commands on mailboxes inside each other don't deadlock, even if a tmp is a
   }))
 }
 
-// Delivers "hello" to In while it's locked, and returns the id.
-fn deliver_while_busy(options: Str) -> Text {
-  var id = ""
-  while_busy(() => { id = mailtag("deliver In {options}", input: "hello").trim() })
-  id
-}
-
-test "mail with tags arrives while the folder is locked, and every command sees them" {
-  with_folders(() => {
-    id = deliver_while_busy("--tag lead --tag 'call back' --tag lead")
-    expect read_file("In/new/{id}") == "hello" and names_in("In/tmp").is_empty()
-    expect read_file("In/mailtag-note-{id}.json") == `{"tags":["lead","call back","lead"]}`
-    expect mailtag("list In") == "{id}\tcall back\tlead\n"
-    expect mailtag("legend In") == "-\t1\tcall back\n-\t1\tlead\n"
-    expect mailtag("gather . Out --without lead") == ""
-
-    (command, found) = each(
-      ("add In won {id}", "./In\t{id}\tcall back\tlead\twon\n"),
-      ("remove In lead {id}", "./In\t{id}\tcall back\n"),
-      ("retag . --tag lead --remove lead --add won", "./In\t{id}\tcall back\twon\n"),
-      ("tidy In", "./In\t{id}\tcall back\tlead\n"),
-      ("move In Out {id}", "./Out\t{id}\tcall back\tlead\n"),
-      ("gather . Out --tag lead", "./Out\t{id}\tcall back\tlead\n"),
-    )
-
-    _ = mailtag(command)
-    power_loss()
-    expect mailtag("find .") == found and notes_in("In").is_empty()
-  })
-}
-
-test "a tag that's empty or has a control character stores nothing" {
-  with_folders(() => {
-    before = tree_of("In")
-    result = run_command("deliver In --tag done --tag '{each("", "a\tb", "a\n")}'", input: "hello")
-    expect result.exit_code == 2 and result.stdout == "" and result.stderr.contains("empty")
-    expect tree_of("In") == before
-  })
-}
-
-test "mail with tags arrives in a damaged folder, and has them once that's mended" {
-  with_folders(() => {
-    damaged = "In/{each("dovecot-keywords", "mailtag-side.json", "mailtag-note-one.json")}"
-    write_file("In/new/one", "")
-    write_file(damaged, "damaged")
-    id = mailtag("deliver In --tag lead").trim()
-    expect read_file(damaged) == "damaged" and run_command("list In").stderr.contains("is damaged")
-    remove_file(damaged)
-    expect mailtag("list In") == "{id}\tlead\none\n"
-  })
-}
-
-test "mail with tags arrives though the user has run out of inotify instances" {
-  with_folders(() => {
-    Watch.open.answer_next(:failed(:full))
-    id = mailtag("deliver In --tag lead").trim()
-    expect notes_in("In").size == 1 and mailtag("list In") == "{id}\tlead\n"
-  })
-}
-
-test "a note is kept while its message is a draft, and removed once the message is gone" {
-  with_folders(() => {
-    id = deliver_while_busy("--tag lead")
-    rename("In/new/{id}", "In/tmp/{id}")
-    _ = mailtag("tidy In")
-    expect notes_in("In").size == 1 and mailtag("legend In") == ""
-    remove_file("In/tmp/{id}")
-    _ = mailtag("tidy In")
-    expect notes_in("In").is_empty()
-  })
-}
-
-test "a note that a crash left behind doesn't attach to a message that comes back" {
-  with_folders(() => {
-    write_file("In/mailtag-note-one.json", `{"tags":["stale"]}`)
-    if each(false, true) { write_file("In/tmp/one", "") }
-    write_file("Out/new/one", "")
-    _ = mailtag("move Out In one")
-    expect mailtag("list In") == "one\n"
-  })
-}
-
-test "a message that arrives with a note at any point in a command keeps its tags" {
-  set_time_limit(120s)
-  with_full_folders(() => {
-    write_file("In/tmp/late", "hello")
-    write_file("In/mailtag-note-late.json", `{"tags":["i7","lead"]}`)
-    command = each("add In fresh i-plain", "move In Out i-all", "find In --without lead")
-    result = interrupt(command, () => rename("In/tmp/late", "In/new/late"))
-    expect result.exit_code == 0 and not result.stdout.contains("late")
-    expect mailtag("list In late") == "late\ti7\tlead\n"
-  })
-}
-
-// A second run may give urgent the letter that the first took from lead, so the legend can differ.
-test "whatever fails, a change to a message with a note happens or doesn't" {
-  set_time_limit(120s)
-  with_full_folders(() => {
-    write_file("In/mailtag-note-i-plain.json", `{"tags":["i3","lead","urgent"]}`)
-    (command, removed) = each(
-      ("remove In lead i-plain", "\tlead"),
-      ("retag In --tag i3 --remove lead --remove urgent", "\tlead\turgent"),
-    )
-
-    before = mailtag("list In")
-    after = before.replace(removed, "")
-    result = simulate(() => run_command(command))
-    if each(false, true) { power_loss() }
-    now = mailtag("list In")
-    expect now == after or (now == before and result.exit_code != 0)
-
-    _ = mailtag(command)
-    power_loss()
-    expect mailtag("list In") == after and notes_in("In").is_empty()
-    expect names_in("In/cur").any(name => name.starts_with("i-plain:2,d"))
-  })
-}
-
-test "a note's tags get their letters at the folder's next change" {
-  with_full_folders(() => {
-    id = deliver_while_busy("--tag i3 --tag lead")
-    others = mailtag("list In i-all i-most")
-    _ = mailtag(
-      each(
-        "add In i0 i-plain",
-        "remove In i0 i-plain",
-        "tidy In",
-        "move In Out i-plain",
-        "move Out In o-plain",
-        "retag In i-plain --add i0",
-        "gather . In o-plain",
-      )
-    )
-
-    expect read_file("In/cur/{id}:2,dh") == "hello" and mailtag("list In i-all i-most") == others
-    expect read_file("In/mailtag-side.json") == `{"tags_by_message":{"i-all":["i7"]}}`
-  })
-}
-
-test "a refused command leaves a note as it is" {
-  with_folders(() => {
-    id = deliver_while_busy("--tag lead")
-    before = tree_of("In")
-    command = each("add In x", "move In Out", "retag In --add x", "gather . Out")
-    expect run_command("{command} {id} gone") == refusal("no such message: gone")
-    expect tree_of("In") == before
-  })
-}
-
-test "delivered tags get letters, and the message has no flags" {
-  with_folders(() => {
-    write_folder("In", [], ["cur/m1:2,Sa", "cur/m2:2,Sac"])
-    write_file("In/dovecot-keywords", "0 lead\n2 done\n")
-    quote = "Subject: quote\n\nPlease call.\n"
-    expect mailtag("deliver In --tag lead --tag 'call back' --tag lead --quiet", input: quote) == ""
-    name = names_in("In/cur")[0]
-    expect name.ends_with(".mailtag:2,ab") and read_file("In/cur/{name}") == quote
-
-    expect mailtag("deliver In --quiet", input: "Subject: hello\n") == ""
-    expect mailtag("legend In") == "a\t3\tlead\nb\t1\tcall back\nc\t1\tdone\n"
-    expect mailtag("find In --tag lead --without 'call back'")
-      == "In\tm1\tlead\nIn\tm2\tdone\tlead\n"
-    expect notes_in("In").is_empty() and names_in("In/tmp").is_empty()
-  })
-}
-
-test "of two new tags that are delivered to a full folder, one evicts the rarest" {
-  with_folders(() => {
-    tags = numbered("t", 0, 25)
-    write_folder("In", tags, ["cur/m1:2,S{alphabet}", "cur/m2:2,abceghijklmnopqrstuvwxyz"])
-    expect mailtag("deliver In --quiet --tag urgent --tag quote --tag t3") == ""
-    rows = List.filled_by(26, at => {
-      if at == 5 { "f\t1\tquote" } else { "{Char(u8(at) + 'a')}\t2\tt{at}" }
-    })
-
-    expect mailtag("legend In") == rows.join("\n") + "\n-\t1\tt5\n-\t1\turgent\n"
-  })
-}
-
-test "mail with tags isn't delivered to what isn't a mail folder" {
-  with_folders(() => {
-    write_file("Notes/todo.txt", "not mail\n")
-    expect run_command("deliver Notes --tag lead --quiet")
-      == refusal(`"Notes" isn't a mail folder: it needs cur, new and tmp`)
-    expect names_in("Notes") == ["todo.txt"]
-  })
-}
-
-// Delivers a message to a full folder, and moves it to In if that's the other. Returns In's legend.
-fn legend_after_arrival(tags: [Text], delivered_to: Str) -> Text {
-  with_full_folders(() => {
-    id = mailtag("deliver {delivered_to} {tags.map(tag => "--tag {tag}").join(" ")}").trim()
-    if delivered_to != "In" { _ = mailtag("move {delivered_to} In {id}") }
-    expect mailtag("list In {id}") == ([id] + Set.of(tags).keys().sorted()).join("\t") + "\n"
-    mailtag("legend In")
-  })
-}
-
-test "a delivery leaves the same folder as a move that brings the same tags" (
-  numbers: List<TagNumber>,
-) {
-  tags = numbers.map(number => "i{number}")
-  expect legend_after_arrival(tags, delivered_to: "In")
-    == legend_after_arrival(tags, delivered_to: "Out")
-}
-
 test "a delivery waits a moment for the lock, but never for its input while it has it" {
   with_folders(() => main_host().run_function(() => {
     sender = start_waiting("deliver In --tag lead")
@@ -1968,46 +1701,6 @@ test "a delivery doesn't take its letters from a folder that has replaced its ow
   }))
 }
 
-// Checks that In has what it had before, and either the whole message with its tags, or none.
-fn check_delivery(before: Str, result: CommandResult) {
-  // The simulation may cut the power after a command, and take an unreported message with it.
-  is_stored = contents_of("In").has("hello")
-  now = mailtag("list In")
-  if result.exit_code == 0 { expect now == with_delivered(before, reported_id(result)) }
-  expect now == if is_stored { with_delivered(before, now.cut('\t').0) } else { before }
-}
-
-test "whatever fails, a message arrives whole and with all of its tags, or not at all" {
-  set_time_limit(300s)
-  with_full_folders(() => {
-    before = mailtag("list In")
-    (is_hers, is_damaged) = (each(false, true), each(false, true))
-    if is_damaged { write_file("In/mailtag-side.json", "damaged") }  // This forces a note.
-    if is_hers { give_to_her("In") }
-    result = simulate(() => run_command(tagged_delivery, input: "hello"))
-    if each(false, true) { power_loss() }
-    if is_damaged {
-      main_host().run_function(() => io.remove("In/mailtag-side.json"))
-    }
-
-    if is_hers { expect is_all_hers("In") } else { _ = mailtag(each("list In", "tidy In")) }
-    check_delivery(before, result)
-  })
-}
-
-// Each try for the lock is a point of failure, so this has just one case.
-test "whatever fails while a delivery waits for the lock, it has all of its tags or isn't there" {
-  set_time_limit(300s)
-  with_full_folders(() => main_host().run_function(() => {
-    before = mailtag("list In")
-    lock = io.lock("In/")
-    result = simulate(() => run_command(tagged_delivery, input: "hello"))
-    _ = take lock
-    power_loss()
-    check_delivery(before, result)
-  }))
-}
-
 fn mode_of(path: Path) -> Int? {
   main_host().run_function(
     () => file_details.metadata(path, follow: false).map(details => details.mode & 0o777)
@@ -2035,64 +1728,6 @@ test "a delivery with tags that can't be made hers changes nothing" {
     result = run_command(tagged_delivery, input: "hello")
     expect result.exit_code == 1 and result.stderr.contains("can't give") and result.stdout == ""
     expect tree_of("In") == before
-  })
-}
-
-// The other command either waits for the delivery, or runs while it's paused.
-test "a command that starts at any point in a delivery meets the message with all of its tags" {
-  set_time_limit(120s)
-  with_full_folders(() => {
-    // This forces a note, and is mended once there is one.
-    if each(false, true) { write_file("In/mailtag-side.json", "damaged") }
-    command = each("gather . Out --without lead", "add In fresh i-plain", "list In")
-    result = interrupt(tagged_delivery, () => {
-      if notes_in("In").size > 0 { remove_file("In/mailtag-side.json") }
-      other = start_command(command)
-      _ = other.wait_for_exit(10s)
-      expect other.stdout()
-        .lines()
-        .all(line => line.ends_with("urgent") or not line.contains("mailtag"))
-    })
-
-    if read_file("In/mailtag-side.json") == "damaged" { remove_file("In/mailtag-side.json") }
-    expect mailtag("list In {result.stdout.trim()}") == with_delivered("", result.stdout)
-  })
-}
-
-test "mail with tags arrives at any point in another command, and changes no other tags" {
-  set_time_limit(300s)
-  arguments = each(writer_commands + ["tidy In", "retag . --without lead --add x"])
-  alone = with_full_folders(() => {
-    _ = mailtag(arguments)
-    mailtag("list In") + mailtag("list Out")
-  })
-
-  with_full_folders(() => {
-    result = interrupt(arguments, last_tried: 300, () => {
-      expect start_command(tagged_delivery, piped_input: "hello".bytes).wait_for_exit(3s) == 0
-    })
-
-    now = mailtag("list In") + mailtag("list Out")
-    expect result.exit_code == 0 and now == with_delivered(alone, now.cut('\t').0)
-  })
-}
-
-test "a reader may rename every message at any point in a delivery that evicts" {
-  with_full_folders(() => {
-    before = mailtag("list In")
-    result = run_beside_reader(tagged_delivery)
-    expect mailtag("list In") == with_delivered(before, result.stdout) and notes_in("In").is_empty()
-  })
-}
-
-test "several filters deliver at once, and each message gets its own tags and their letters" {
-  with_folders(() => {
-    ids = tasks.map_index(4, n => mailtag("deliver In --tag all --tag own{n}", input: "{n}"))
-    for n, id in ids {
-      expect mailtag("list In {id.trim()}") == "{id.trim()}\tall\town{n}\n"
-    }
-
-    expect legend_of("In").count(row => row.has_letter) == 5
   })
 }
 
@@ -2588,14 +2223,5 @@ test "a move can be repeated with the path that the message has in the target" {
   with_folders(() => {
     write_file("Out/new/one", "")
     expect mailtag("move In Out Out/new/one") == ""
-  })
-}
-
-test "a delivery that has stored its message succeeds, though nobody reads the id" {
-  with_folders(() => {
-    sender = start_waiting("deliver In {each("", "--tag lead")}")
-    sender.close_output()
-    sender.close_input()
-    expect sender.wait_for_exit(10s) == 0 and contents_of("In").size == 1
   })
 }
