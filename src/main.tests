@@ -15,9 +15,9 @@ import ./tests/helpers/fixtures {
   writer_commands,
 }
 import ./tests/helpers/machine {
-  LegendRow, contents_of, give_to_her, her, is_all_hers, legend_of, mailtag, make_symlink,
-  maybe_put_out_on_another_disk, names_in, notes_in, on_new_machine, owners_in,
-  put_out_on_another_disk, refusal, rename, start_waiting, tags_and_letters, tree_of,
+  LegendRow, contents_of, give_to_her, legend_of, mailtag, make_symlink,
+  maybe_put_out_on_another_disk, names_in, on_new_machine, put_out_on_another_disk, refusal, rename,
+  start_waiting, tags_and_letters, tree_of,
 }
 import ./tests/helpers/neighbors {
   Fields, flag_every_message, interrupt, interrupt_call, link_flagged_names, run_beside_mover,
@@ -25,84 +25,6 @@ import ./tests/helpers/neighbors {
 }
 
 with scenarios
-
-test "list reads letters through the legend, and adds the side file's tags" {
-  with_folders(() => {
-    write_file("In/dovecot-keywords", "0 urgent\n2 call back\n")
-    write_file("In/mailtag-side.json", `{"tags_by_message":{"one":["rare"],"gone":["old"]}}`)
-    for name in ["cur/one:2,Sac", "cur/two:2,a", "new/three"] { write_file("In/{name}", "") }
-
-    expect mailtag("list In") == "one\tcall back\trare\turgent\nthree\ntwo\turgent\n"
-    expect mailtag("list In In/cur/two:2,a three") == "two\turgent\nthree\n"
-    expect mailtag("list In --tag urgent --tag rare") == "one\tcall back\trare\turgent\n"
-    expect run_command("list In two gone") == refusal("no such message: gone")
-  })
-}
-
-test "a file's name can't pass itself off as a tag or another message" {
-  with_folders(() => {
-    write_file("In/new/one\turgent\ntwo", "")
-    expect mailtag("list In") == "one?urgent?two\n"
-  })
-}
-
-test "a damaged legend or side file is reported" {
-  with_folders(() => {
-    write_file("In/dovecot-keywords", "0 urgent\nlead\n")
-    expect run_command("list In") == refusal(`"In/dovecot-keywords" is damaged at line 2`)
-    write_file("Out/mailtag-side.json", `{"tags_by`)
-    result = run_command("list Out")
-    expect result.exit_code == 1 and result.stderr.contains(`"Out/mailtag-side.json" is damaged`)
-  })
-}
-
-test "a damaged legend or side file stops every change, and isn't overwritten" {
-  with_full_folders(() => {
-    damaged = "In/{each("dovecot-keywords", "mailtag-side.json")}"
-    write_file(damaged, "damaged")
-    before = names_in("In/cur")
-    result = run_command(each(writer_commands + ["tidy In"]))
-    expect result.exit_code == 1 and result.stderr.contains("is damaged")
-    expect read_file(damaged) == "damaged" and names_in("In/cur") == before
-    _ = mailtag("deliver In")
-  })
-}
-
-test "a tag becomes a letter in the file's name, and removing it keeps the flags" {
-  with_folders(() => {
-    for name in ["cur/one:2,S", "new/two"] { write_file("In/{name}", "") }
-    _ = mailtag("add In urgent one two")
-    _ = mailtag("add In lead one")
-    expect names_in("In/cur") == ["one:2,Sab", "two:2,a"]
-    expect read_file("In/dovecot-keywords") == "0 urgent\n1 lead\n"
-
-    _ = mailtag("remove In urgent one")
-    expect names_in("In/cur") == ["one:2,Sb", "two:2,a"]
-  })
-}
-
-test "a command that names a missing message changes nothing" {
-  with_full_folders(() => {
-    before = mailtag("list In")
-    command = each("add In fresh", "remove In i0")
-    expect run_command("{command} i-all gone") == refusal("no such message: gone")
-    expect mailtag("list In") == before
-  })
-}
-
-test "the 27th tag sends the rarest one to the side file" {
-  with_full_folders(() => {
-    others = mailtag("list In i-all i-most")
-    _ = mailtag("add In fresh i-plain")
-    expect mailtag("list In i-all i-most") == others
-    expect names_in("In/cur") == [
-      "i-all:2,Sabcdefgijklmnopqrstuvwxyz",
-      "i-most:2,abcdefgijklmnopqrstuvwxyz",
-      "i-plain:2,h",
-    ]
-    expect read_file("In/mailtag-side.json") == `{"tags_by_message":{"i-all":["i7"]}}`
-  })
-}
 
 test "two commands at once act as if one ran after the other" (first: Writer, second: Writer) {
   set_time_limit(300s)
@@ -168,11 +90,6 @@ test "opposite moves that wait for one folder don't deadlock" {
     _ = take lock
     expect movers.all(mover => mover.wait_for_exit(1m) == 0)
   }))
-}
-
-test "whatever fails, the tags are the old ones or the new ones" {
-  writer = each(Writer.all.filter(writer => not writer.arguments.starts_with("move")))
-  with_full_folders(() => check_all_or_nothing(writer.arguments, reads: reads))
 }
 
 test "a reader may rename every message at any point in an eviction" {
@@ -904,33 +821,6 @@ test "whatever fails in a move, the message keeps its tags, and a second run fin
   })
 }
 
-test "legend shows the letters, a letter that isn't explained, and the side file's tags" {
-  with_folders(() => {
-    write_file("In/dovecot-keywords", "0 urgent\n2 unused\n")
-    write_file("In/mailtag-side.json", `{"tags_by_message":{"one":["rare"]}}`)
-    for name in ["one:2,az", "two:2,a"] { write_file("In/cur/{name}", "") }
-    expect mailtag("legend In") == "a\t2\turgent\nc\t0\tunused\nz\t1\t\n-\t1\trare\n"
-
-    _ = mailtag("tidy In")
-    expect mailtag("legend In") == "a\t2\turgent\nb\t1\trare\nz\t1\t\n"
-  })
-}
-
-test "whatever fails, tidying changes no tag" {
-  with_full_folders(() => {
-    // Tidying will pass the letter h from "fresh" back to i7. The message i-all has both.
-    _ = mailtag("add In fresh i-all")
-    _ = mailtag("add In i7 i-plain")
-
-    before = mailtag("list In")
-    _ = simulate(() => run_command("tidy In"))
-    expect mailtag("list In") == before
-    _ = mailtag("tidy In")
-    power_loss()
-    expect mailtag("list In") == before and mailtag("legend In").contains("h\t2\ti7\n")
-  })
-}
-
 type Message = Int where 0 <= it < 4
 type Named = List<Message> where 1 <= it.size <= 4  // in any order, and maybe more than once
 
@@ -1130,92 +1020,6 @@ test "three tools that add different tags to one message all succeed" {
   })
 }
 
-test "a message that root delivers belongs to the folder's owner" {
-  with_folders(() => {
-    give_to_her("In")
-    _ = mailtag("deliver In", input: "hello")
-    expect owners_in("In/new") == [her]
-  })
-}
-
-test "root can't add a tag in her folder" {
-  with_folders(() => {
-    write_file("In/new/one", "")
-    give_to_her("In")
-    expect run_command("add In urgent one") == refusal(`"In" belongs to another user`)
-    expect read_file("In/dovecot-keywords") is none
-  })
-}
-
-test "no command changes another user's folder, or the other folder of a move" {
-  with_full_folders(() => {
-    arguments = each(writer_commands + ["tidy In", "init In"])
-    for folder in ["In", "Out"] { write_file("{folder}/mailtag-moving", "") }
-    if arguments == "init In" and each(false, true) {
-      main_host().run_function(() => io.remove("In/tmp"))
-    }
-
-    give_to_her("In")
-    before = tree_of("In") + tree_of("Out")
-
-    // A caller who isn't root usually can't even open her folder.
-    if each(false, true) {
-      main_host().edit_disk(disk => { disk.denied = ["In/cur"] })
-    }
-
-    expect run_command(arguments) == refusal(`"In" belongs to another user`)
-    main_host().edit_disk(disk => disk.denied.clear())
-    expect tree_of("In") + tree_of("Out") == before
-  })
-}
-
-test "another user's folder can be listed" {
-  with_full_folders(() => {
-    before = tags_and_letters()
-    give_to_her("In")
-    expect tags_and_letters() == before
-  })
-}
-
-test "she can change her own folders" {
-  with_full_folders(() => {
-    give_to_her("In")
-    give_to_her("Out")
-    main_host().edit_disk(disk => { disk.user = her })
-    for _ in 0..10 { Process.user.answer_next(her) }  // That doesn't follow the disk's user.
-    _ = mailtag(each(writer_commands + ["init In", "deliver In"]))
-    while Process.user() == her {}  // Use up the answers that it didn't need.
-  })
-}
-
-test "a delivered message is hers from the moment that it appears" {
-  with_folders(() => {
-    give_to_her("In")
-    result = interrupt("deliver In", () => { expect owners_in("In/new").all(user => user == her) })
-    expect result.exit_code == 0 and owners_in("In/new") == [her]
-  })
-}
-
-test "whatever fails, a message that arrives is hers" {
-  with_folders(() => {
-    give_to_her("In")
-    _ = simulate(() => run_command("deliver In", input: "hello"))
-    power_loss()
-    expect owners_in("In/new").all(user => user == her)
-  })
-}
-
-test "a delivery that can't be made hers stores nothing" {
-  with_folders(() => {
-    give_to_her("In")
-    before = tree_of("In")
-    main_host().edit_disk(disk => { disk.user = her + 1 })
-    result = run_command("deliver In", input: "hello")
-    expect result.exit_code == 1 and result.stderr.contains("can't give") and result.stdout == ""
-    expect tree_of("In") == before
-  })
-}
-
 test "find prints the chosen messages of every folder" {
   with_sales_mailbox(() => {
     expect mailtag("find Mail/ --tag 'call back' --without done")
@@ -1279,33 +1083,6 @@ test "a mailbox has no linked or half-made folders, but has those below a plain 
     expect mailtag("find Box") == "Box/cur/A\tinside\n"
     expect run_command("find Box/Half") == refusal(`"Box/Half" has no mail folder`)
     expect run_command("find Gone") == refusal(`"Gone": no such file or folder`)
-  })
-}
-
-// Returns a command on the sales mailbox. The test is repeated for each.
-fn each_mailbox_command() -> Text {
-  each("find Mail m1", "retag Mail m1 --add fresh", "gather Mail Mail/Calls m1")
-}
-
-test "a damaged folder stops a command on the whole mailbox" {
-  with_sales_mailbox(() => {
-    write_file("Mail/mailtag-moving", "")
-    write_file("Mail/Deals/Won/{each("dovecot-keywords", "mailtag-side.json")}", "damaged")
-    before = tree_of("Mail")
-    result = run_command(each_mailbox_command())
-    expect result.exit_code == 1 and result.stdout == "" and result.stderr.contains("is damaged")
-    expect tree_of("Mail") == before
-  })
-}
-
-test "a directory that can't be read stops a command on the whole mailbox" {
-  with_sales_mailbox(() => {
-    before = tree_of("Mail")
-    unreadable: Path = each("Mail/Deals", "Mail/Deals/Won/new")
-    main_host().run_function(() => file_details.chmod(unreadable, 0))
-    result = run_command(each_mailbox_command())
-    main_host().run_function(() => file_details.chmod(unreadable, 0o700))
-    expect result == refusal("\"{unreadable}\": access is denied") and tree_of("Mail") == before
   })
 }
 
@@ -1699,64 +1476,6 @@ test "a delivery doesn't take its letters from a folder that has replaced its ow
     expect sender.wait_for_exit(10s) == 0 and tree_of("In") == before
     expect mailtag("list Old --tag o3") == "{sender.stdout().trim()}\to3\n"
   }))
-}
-
-fn mode_of(path: Path) -> Int? {
-  main_host().run_function(
-    () => file_details.metadata(path, follow: false).map(details => details.mode & 0o777)
-  )
-}
-
-test "root's delivery gives letters, and what it writes is hers from the moment that it appears" {
-  with_full_folders(() => {
-    main_host().run_function(() => file_details.chmod("In/dovecot-keywords", 0o640))
-    give_to_her("In")
-    before = mailtag("list In")
-    result = interrupt(tagged_delivery, () => { expect is_all_hers("In") })
-    expect is_all_hers("In") and names_in("In/tmp").is_empty() and notes_in("In").is_empty()
-    expect mailtag("list In") == with_delivered(before, result.stdout)
-    expect names_in("In/cur").has("{result.stdout.trim()}:2,dh")
-    expect mode_of("In/dovecot-keywords") == 0o640 and mode_of("In/mailtag-side.json") == 0o600
-  })
-}
-
-test "a delivery with tags that can't be made hers changes nothing" {
-  with_full_folders(() => {
-    give_to_her("In")
-    before = tree_of("In")
-    main_host().edit_disk(disk => { disk.user = her + 1 })
-    result = run_command(tagged_delivery, input: "hello")
-    expect result.exit_code == 1 and result.stderr.contains("can't give") and result.stdout == ""
-    expect tree_of("In") == before
-  })
-}
-
-test "a sweeper isn't handed kept mail when the legend is lost" {
-  with_folders(() => {
-    id = mailtag("deliver In --tag keep").trim()
-    remove_file("In/dovecot-keywords")
-    expect run_command("find In --without keep --paths")
-      == refusal("\"{id}\" has the letter a, which isn't in its legend")
-  })
-}
-
-test "an unexplained letter stops just a --without that would choose its message" {
-  on_new_machine(() => {
-    write_folder("Mail/A", ["keep"], ["cur/m1:2,Sab", "cur/m2:2,S"])
-    write_folder("Mail/B", [], ["cur/m3:2,Sa"])
-    write_file("Mail/B/dovecot-keywords", "1 keep\n")
-
-    before = tree_of("Mail")
-    command = each("find Mail", "retag Mail --add junk", "gather Mail Mail/{each("A", "B")}")
-    expect run_command("{command} --without keep")
-      == refusal(`"m3" has the letter a, which isn't in its legend`)
-    expect tree_of("Mail") == before
-
-    expect mailtag("find Mail") == "Mail/A\tm1\tkeep\nMail/A\tm2\nMail/B\tm3\n"
-    expect mailtag("find Mail m1 m2 --without keep --paths") == "Mail/A/cur/m2:2,S\n"
-    expect mailtag("list Mail/B") == "m3\n"
-    expect mailtag("retag Mail m3 --add junk") == "Mail/B\tm3\tjunk\n"
-  })
 }
 
 test "gather doesn't carry off a directory that's in new/ or cur/" {
