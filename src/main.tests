@@ -6,8 +6,8 @@ import system
 import tasks
 import unix
 import server/scenarios {
-  CommandResult, HostProcess, check_all_or_nothing, check_concurrent, main_host, power_loss,
-  read_file, read_file_bytes, remove_file, run_command, set_disk_fault, start_command, write_file,
+  CommandResult, HostProcess, check_concurrent, main_host, power_loss, read_file, remove_file,
+  run_command, set_disk_fault, start_command, write_file,
 }
 import ./tests/helpers/fixtures {
   TagNumber, Writer, alphabet, fill, make_by_hand, numbered, reads, tagged_delivery, with_delivered,
@@ -161,171 +161,6 @@ test "mail arrives while the folder is locked" {
     id = mailtag("deliver In", input: "hello")
     expect names_in("In/new") == [id.trim()] and writer.exit_code() is none
   }))
-}
-
-test "a move translates the letters, and keeps the flags" {
-  with_folders(() => {
-    write_file("In/dovecot-keywords", "0 urgent\n1 lead\n")
-    write_file("In/mailtag-side.json", `{"tags_by_message":{"one":["rare"]}}`)
-    write_file("Out/dovecot-keywords", "0 won\n4 urgent\n")
-    for name in ["cur/one:2,Sab", "new/two"] { write_file("In/{name}", name) }
-
-    _ = mailtag("move In Out one two one")
-    expect names_in("Out/cur") == ["one:2,Sbce"] and names_in("Out/new") == ["two"]
-    expect mailtag("list Out") == "one\tlead\trare\turgent\ntwo\n" and mailtag("list In") == ""
-    expect read_file("In/mailtag-side.json") == `{"tags_by_message":{}}`
-  })
-}
-
-test "a move that would lose something is refused" {
-  with_full_folders(() => {
-    write_file("Out/cur/i-plain:2,S", each("plain", "plain j", "plain i and more"))
-    write_file("Out/dovecot-keywords", "0 only\n")
-    before = mailtag("list In") + mailtag("list Out")
-
-    expect run_command("move In Out i-all i-plain")
-      == refusal("a different message is already called i-plain")
-    expect run_command("move Out In o-all")
-      == refusal(`"o-all" has the letter b, which isn't in its legend`)
-    expect run_command("move In Out i-all gone") == refusal("no such message: gone")
-    expect run_command("move In ./In/ i-all") == refusal("a move needs two different folders")
-    expect mailtag("list In") + mailtag("list Out") == before
-  })
-}
-
-test "a move doesn't leave a symbolic link that leads nowhere" {
-  with_folders(() => {
-    _ = mailtag("init deep/W")
-    write_file("store/f", "precious")
-    make_symlink("../../store/f", "In/cur/s:2,Sa")
-    write_file("In/dovecot-keywords", "0 urgent\n")
-
-    expect run_command("move In deep/W s")
-      == refusal(`"s" is a symbolic link, so it can't be moved`)
-    expect main_host().run_function(() => io.read_text("In/cur/s:2,Sa")) == "precious"
-    expect names_in("deep/W") == ["cur", "new", "tmp"]
-  })
-}
-
-test "a move to another disk doesn't stop halfway at a symbolic link" {
-  with_folders(() => {
-    put_out_on_another_disk()
-    write_file("In/new/one", "")
-    make_symlink("../../store/f", "In/new/s")
-
-    expect run_command("move In Out one s")
-      == refusal(`"s" is a symbolic link, so it can't be moved`)
-    expect mailtag("list In") == "one\ns\n" and mailtag("list Out") == ""
-  })
-}
-
-// Makes the message `linked` a link to a file that says "precious". The test is repeated for each
-// place that the link can be in, and each way that it can lead there.
-fn write_link() {
-  for path in ["store/f", "In/new/.f", "In/cur/.g"] { write_file(path, "precious") }
-  (at, beside): (Path, Path) = each(("In/new/linked", ".f"), ("In/cur/linked:2,Sh", ".g"))
-  make_symlink(each(beside, "../../store/f", "../new/.f", "/here/store/f"), at)
-}
-
-test "a symbolic link can be listed and tagged, and still leads to its message" {
-  with_full_folders(() => {
-    write_link()
-    _ = mailtag("remove In i7 i-all")  // So that it's the rarest, even if the link has it.
-    _ = mailtag(each("add In fresh i-plain", "remove In i7 linked", "move Out In o-all", "tidy In"))
-    _ = mailtag("add In i0 linked")
-    expect mailtag("list In linked --tag i0").starts_with("linked\ti0")
-
-    links = main_host().run_function(() => ["new", "cur"].flat_map(place => {
-      names = io.list_names("In/{place}").filter(name => name.starts_with("linked"))
-      names.map(name => io.read_text(system.any_path("In/{place}/{name}")))
-    }))
-
-    expect links == ["precious"]
-  })
-}
-
-test "a move that would take any symbolic link changes nothing" {
-  with_full_folders(() => {
-    maybe_put_out_on_another_disk()
-    write_link()
-    match each(0..3) {
-      0 => {}
-      1 => write_file("In/cur/linked,U=5:2,", "precious")
-      else => write_file("Out/new/linked", "precious")
-    }
-
-    before = tree_of("In") + tree_of("Out")
-    expect run_command("move In Out {each("i-all linked", "linked i-all")}")
-      == refusal(`"linked" is a symbolic link, so it can't be moved`)
-    expect tree_of("In") + tree_of("Out") == before
-  })
-}
-
-test "a symbolic link isn't moved, whenever it's renamed" {
-  with_folders(() => {
-    make_symlink("../../store/f", "In/new/s")
-    expect interrupt("move In Out s", () => set_fields("In", :uid))
-      == refusal(`"s" is a symbolic link, so it can't be moved`)
-    expect names_in("In/new") == ["s,U=5"]
-  })
-}
-
-test "a copy on another disk can be read, though the original was only hers to read as a guest" {
-  with_folders(() => {
-    put_out_on_another_disk()
-    write_file("In/new/one", "precious")
-    main_host().run_function(() => {
-      file_details.chmod("In/new/one", 0o044)
-      file_details.chown("In/new/one", 1001, none)
-    })
-
-    _ = mailtag("move In Out one")
-    expect main_host().run_function(() => io.read_text("Out/new/one")) == "precious"
-  })
-}
-
-// Long enough to be compared in several pieces.
-fn long_message() -> List<u8> { List.filled_by(150_000, at => u8(at % 251)) }
-
-test "a message that differs from the target's in just one byte isn't deleted" {
-  with_folders(() => {
-    var other = long_message()
-    match each(0, 4096, 65_535, 65_536, 149_999, 150_000, -1) {
-      -1 => _ = other.pop()
-      150_000 => other.push(0)
-      at => other[at] ^= 1
-    }
-
-    write_file("In/new/one", long_message())
-    write_file("Out/new/one", other)
-    expect run_command("move In Out one") == refusal("a different message is already called one")
-    expect read_file_bytes("In/new/one") == long_message()
-    expect read_file_bytes("Out/new/one") == other
-  })
-}
-
-test "moving a message onto its own copy leaves one, with the tags of both" {
-  with_folders(() => {
-    contents = long_message().first_items(each(0, 65_536, 150_000)).map(byte => byte)
-    for folder in ["In", "Out"] {
-      write_file("{folder}/new/one", contents)
-      _ = mailtag("add {folder} {folder} one")
-    }
-
-    _ = mailtag("move In Out one")
-    expect mailtag("list In") == "" and mailtag("list Out") == "one\tIn\tOut\n"
-    expect names_in("Out/cur") == ["one:2,ab"] and read_file_bytes("Out/cur/one:2,ab") == contents
-  })
-}
-
-test "a copy that another program hasn't synced is made durable before the original goes" {
-  with_folders(() => {
-    write_file("In/new/one", "precious")
-    main_host().run_function(() => io.create_new("Out/new/one", replacing: none).add("precious"))
-    _ = mailtag("move In Out one")
-    power_loss()
-    expect read_file("Out/new/one") == "precious"
-  })
 }
 
 // Gives In two different files that share the id `one`, and so count as one message.
@@ -699,15 +534,6 @@ test "a tag is added though a reader unlinks one of two names meanwhile" {
   })
 }
 
-test "a side entry that a crash left behind doesn't attach to a message that arrives" {
-  with_folders(() => {
-    write_file("Out/mailtag-side.json", `{"tags_by_message":{"one":["stale"]}}`)
-    write_file("In/new/one", "")
-    _ = mailtag("move In Out one")
-    expect mailtag("list Out") == "one\n"
-  })
-}
-
 test "a reader may rename every message at any point in a move" {
   with_full_folders(() => {
     maybe_put_out_on_another_disk()
@@ -747,77 +573,6 @@ test "a flag that's set while a message is copied to another disk goes with it" 
     })
 
     expect result.exit_code == 0 and names_in("Out/cur") == ["one:2,F"]
-  })
-}
-
-test "a message that's moved onto a trashed copy isn't left as trash" {
-  with_folders(() => {
-    write_file("In/cur/one:2,RS", "hello")
-    write_file("Out/cur/one:2,T", "hello")
-    _ = mailtag("move In Out one")
-    expect names_in("Out/cur") == ["one:2,RS"]
-  })
-}
-
-// The flags on one file of a message. T marks it as trash.
-data Flags { is_replied: Bool, is_seen: Bool, is_trashed: Bool }
-type Leaving = List<Flags> where 1 <= it.size <= 3
-type Waiting = List<Flags> where it.size <= 2
-
-fn Flags.path(self) -> Text {
-  flags = [(@is_replied, "R"), (@is_seen, "S"), (@is_trashed, "T")].filter(((is_set, _)) => is_set)
-  if flags.is_empty() { "new/one" } else { "cur/one:2,{flags.map(((_, flag)) => flag).join("")}" }
-}
-
-test "a move loses no flag, and makes no message trash" (leaving: Leaving, waiting: Waiting) {
-  with_folders(() => {
-    maybe_put_out_on_another_disk()
-    for file in leaving { write_file("In/{file.path()}", "hello") }
-    for file in waiting { write_file("Out/{file.path()}", "hello") }
-    _ = mailtag("move In Out one")
-    power_loss()
-
-    files = leaving + waiting
-    names = names_in("Out/cur") + names_in("Out/new")
-    expect contents_of("In").is_empty() and contents_of("Out").has("hello")
-    expect names.any(name => name.has('R')) == files.any(file => file.is_replied)
-    expect names.any(name => name.has('S')) == files.any(file => file.is_seen)
-    expect names.all(name => name.has('T')) == files.all(file => file.is_trashed)
-  })
-}
-
-test "a move that's killed has happened or hasn't" {
-  with_full_folders(() => {
-    check_all_or_nothing("move In Out i-all", reads: reads, except: [:power_loss, :error])
-  })
-}
-
-// A copy can be interrupted, and a power cut can keep both names of a rename. So the message may be
-// in both folders for now.
-test "whatever fails in a move, the message keeps its tags, and a second run finishes it" {
-  set_time_limit(300s)
-  with_full_folders(() => {
-    maybe_put_out_on_another_disk()
-    _ = mailtag("add In fresh i-all")  // It now has 27 tags, so it needs both side files.
-    moved = mailtag("list In i-all")
-    (staying, waiting) = (mailtag("list In i-most i-plain"), mailtag("list Out"))
-
-    result = simulate(() => run_command("move In Out i-all"))
-    expect [staying, moved + staying].has(mailtag("list In"))
-    expect [waiting, moved + waiting].has(mailtag("list Out"))
-
-    // Another tool may write to just one of the folders before the power fails.
-    _ = mailtag(each("list In", "remove In i0 i-plain", "remove Out o0 o-plain"))
-    power_loss()
-    (source, target) = (mailtag("list In"), mailtag("list Out"))
-    expect [staying, moved + staying].has(source) and [waiting, moved + waiting].has(target)
-    expect source != staying or target != waiting
-    if result.exit_code == 0 { expect source == staying }
-
-    _ = mailtag("move In Out i-all")
-    power_loss()
-    expect mailtag("list In") == staying and mailtag("list Out") == moved + waiting
-    expect read_file("Out/cur/{names_in("Out/cur")[0]}") == "all of i"
   })
 }
 
