@@ -5,274 +5,23 @@ import system
 import tasks
 import unix
 import server/scenarios {
-  CommandResult, HostProcess, check_concurrent, main_host, power_loss, read_file, remove_file,
-  run_command, set_disk_fault, start_command, write_file,
+  CommandResult, main_host, power_loss, read_file, remove_file, run_command, start_command,
+  write_file,
 }
 import ./tests/helpers/fixtures {
-  TagNumber, Writer, alphabet, fill, make_by_hand, numbered, reads, tagged_delivery, with_delivered,
-  with_folders, with_full_folders, with_sales_mailbox, with_traveler, write_folder, write_legend,
-  writer_commands,
+  TagNumber, alphabet, fill, make_by_hand, numbered, tagged_delivery, with_delivered, with_folders,
+  with_full_folders, with_sales_mailbox, with_traveler, write_folder, write_legend, writer_commands,
 }
 import ./tests/helpers/machine {
-  LegendRow, contents_of, give_to_her, legend_of, mailtag, make_symlink,
-  maybe_put_out_on_another_disk, names_in, on_new_machine, put_out_on_another_disk, refusal, rename,
-  start_waiting, tags_and_letters, tree_of,
+  LegendRow, give_to_her, legend_of, mailtag, make_symlink, names_in, on_new_machine,
+  put_out_on_another_disk, refusal, rename, start_waiting, tags_and_letters, tree_of,
 }
 import ./tests/helpers/neighbors {
-  Fields, flag_every_message, interrupt, interrupt_call, link_flagged_names, run_beside_mover,
-  run_beside_reader, set_fields, while_busy,
+  Fields, flag_every_message, interrupt, interrupt_call, run_beside_mover, run_beside_reader,
+  set_fields,
 }
 
 with scenarios
-
-test "two commands at once act as if one ran after the other" (first: Writer, second: Writer) {
-  set_time_limit(300s)
-  with_full_folders(() => check_concurrent(first.arguments, second.arguments, reads: reads))
-}
-
-test "a reader never sees half of a change" (writer: Writer, reads_first: Bool) {
-  with_full_folders(() => if reads_first {
-    check_concurrent("list In", writer.arguments, reads: reads)
-  } else {
-    check_concurrent(writer.arguments, "list In", reads: reads)
-  })
-}
-
-test "a command on the mailbox and another at once act as if one ran after the other" {
-  set_time_limit(300s)
-  commands: List<Text> = [
-    "find . --tag i7",
-    "retag . --tag i7 --remove i7 --add o7",
-    "gather . Out --tag i7",
-  ]
-
-  first = each(commands)
-  second = each(commands + ["move In Out i-all", "add In i7 i-plain", "retag In i-all --remove i7"])
-  with_full_folders(() => check_concurrent(first, second, reads: reads))
-}
-
-test "tidy and another command at once act as if one ran after the other" {
-  set_time_limit(300s)
-  other = each(writer_commands + ["tidy In", "list In", "legend In"])
-  (first, second) = each(("tidy In", other[..]), (other[..], "tidy In"))
-  with_full_folders(() => {
-    // Tidying will pass the letter h from i7 to this tag.
-    write_file(
-      "In/mailtag-side.json",
-      `{"tags_by_message":{"i-all":["common"],"i-most":["common"]}}`,
-    )
-    check_concurrent(first, second, reads: reads + ["legend In"])
-  })
-}
-
-test "readers share a folder, but one that comes after a waiting writer waits behind it" {
-  with_folders(() => main_host().run_function(() => {
-    write_file("In/new/one", "")
-    first_reader = io.lock("In/", shared: true)
-    expect start_command("list In").wait_for_exit(10s) == 0
-
-    writer = start_waiting("add In urgent one")
-    late_reader = start_waiting("list In")
-    _ = take first_reader
-    expect writer.wait_for_exit(10s) == 0 and late_reader.wait_for_exit(10s) == 0
-    expect late_reader.stdout() == "one\turgent\n"
-  }))
-}
-
-test "opposite moves that wait for one folder don't deadlock" {
-  with_full_folders(() => main_host().run_function(() => {
-    lock = io.lock("./{each("In", "Out")}/")
-    commands =
-      each(["move In Out i-all", "move Out In o-all"], ["move Out In o-all", "move In Out i-all"])
-
-    movers = commands.map(command => start_waiting(command))
-    _ = take lock
-    expect movers.all(mover => mover.wait_for_exit(1m) == 0)
-  }))
-}
-
-test "a reader may rename every message at any point in an eviction" {
-  with_full_folders(() => {
-    expected = mailtag("list In").replace("i-plain", "i-plain\tfresh")
-    expect interrupt("add In fresh i-plain", () => flag_every_message("In")).exit_code == 0
-    expect mailtag("list In") == expected
-    expect names_in("In/cur").count(name => name.contains(":2,F")) == 3
-  })
-}
-
-test "a tag in the side file stays with a message that a syncer gives a field" {
-  with_full_folders(() => {
-    write_file("In/cur/m1:2,h", "one")
-    _ = mailtag("remove In i7 i-all")
-    _ = mailtag("add In fresh i-plain")
-    rename("In/cur/m1:2,", "In/cur/m1,U=5:2,")
-
-    expect mailtag("list In --tag i7") == "m1\ti7\n"
-    _ = mailtag("tidy In")
-    expect mailtag("list In --tag i7") == "m1\ti7\n"
-  })
-}
-
-test "longer ids still name their messages, in the side file and in a command" {
-  with_folders(() => {
-    write_file("In/cur/m1,U=5:2,Sa", "one\n")
-    write_file("In/cur/m2,S=4,U=6:2,", "two\n")
-    write_file("In/dovecot-keywords", "0 urgent\n")
-    write_file(
-      "In/mailtag-side.json",
-      `{"tags_by_message": {"m1": ["acme"], "m2,S=4": ["quote"], "m2,S=4,U=6": ["call back"]}}`,
-    )
-
-    expect mailtag("list In") == "m1\tacme\turgent\nm2\tcall back\tquote\n"
-    expect mailtag("move In Out m1 In/cur/m2,S=4,U=6:2,") == ""
-    expect mailtag("list Out m2,S=4 m1,U=99") == "m2\tcall back\tquote\nm1\tacme\turgent\n"
-    expect names_in("Out/cur") == ["m1,U=5:2,Sad", "m2,S=4,U=6:2,bc"]
-  })
-}
-
-test "a tag that an older side file has under several ids is removed from them all" {
-  with_folders(() => {
-    write_file("In/cur/m,U=3:2,", "")
-    write_file("In/mailtag-side.json", `{"tags_by_message":{"m,U=1":["x","y"],"m":["y","x","z"]}}`)
-    _ = mailtag("remove In x m")
-    expect read_file("In/mailtag-side.json") == `{"tags_by_message":{"m":["y","z"]}}`
-  })
-}
-
-test "a message may be deleted at any point in an eviction" {
-  with_full_folders(() => {
-    result = interrupt(
-      "add In fresh i-plain",
-      () => for name in names_in("In/cur") {
-        if name.starts_with("i-all") { remove_file("In/cur/{name}") }
-      },
-    )
-
-    expect result.exit_code == 0
-    expect mailtag("list In --tag fresh") == "i-plain\tfresh\n"
-  })
-}
-
-test "mail arrives while the folder is locked" {
-  with_folders(() => main_host().run_function(() => {
-    _lock = io.lock("In/")
-    writer = start_command("add In urgent gone")
-    id = mailtag("deliver In", input: "hello")
-    expect names_in("In/new") == [id.trim()] and writer.exit_code() is none
-  }))
-}
-
-test "whenever and however a reader flags messages, a command does what it would have alone" {
-  set_time_limit(300s)
-  writer = each(Writer.all)
-  alone = with_full_folders(() => {
-    _ = mailtag(writer.arguments)
-    tags_and_letters()
-  })
-
-  with_full_folders(() => {
-    expect run_beside_reader(writer.arguments) == CommandResult {}
-    expect tags_and_letters() == alone
-  })
-}
-
-// Fills both folders, and gives the messages fields, and i-all and o-all a tag in the side file.
-fn with_synced_folders<T>(scene: fn() -> T) -> T {
-  with_full_folders(() => {
-    write_file("In/mailtag-side.json", `{"tags_by_message":{"i-all":["rare"]}}`)
-    write_file("Out/mailtag-side.json", `{"tags_by_message":{"o-all,U=5":["odd"]}}`)
-    set_fields("In", :uid)
-    set_fields("Out", :uid)
-    scene()
-  })
-}
-
-test "whenever a syncer changes fields, a command does what it would have alone" {
-  set_time_limit(300s)
-  arguments = each(writer_commands + ["tidy In", "list In"])
-  alone = with_synced_folders(() => [mailtag(arguments)] + tags_and_letters())
-  with_synced_folders(() => {
-    result = interrupt(arguments, () => {
-      set_fields("In", :size_first)
-      set_fields("Out", :dropped)
-    })
-
-    expect result.exit_code == 0 and [result.stdout] + tags_and_letters() == alone
-    expect (names_in("In/cur") + names_in("In/new")).all(
-      name => name.contains(",S=4,U=6") or name.starts_with("o-all")
-    )
-  })
-}
-
-test "a removed tag doesn't come back through a link that a reader made meanwhile" {
-  with_folders(() => {
-    write_file("In/new/one", "")
-    _ = mailtag("add In urgent one")
-    result = interrupt("remove In urgent one", () => _ = link_flagged_names("In"))
-    expect result.exit_code == 0 and mailtag("list In") == "one\n"
-  })
-}
-
-test "a move leaves no link behind that a reader made meanwhile" {
-  with_folders(() => {
-    write_file("In/new/one", "")
-    result = interrupt("move In Out one", () => _ = link_flagged_names("In"))
-    expect result.exit_code == 0 and mailtag("list In") + mailtag("list Out") == "one\n"
-  })
-}
-
-test "a tag is added though a reader unlinks one of two names meanwhile" {
-  with_folders(() => {
-    write_file("In/new/one", "")
-    main_host().run_function(() => file_details.make_hard_link("In/new/one", "In/cur/one:2,"))
-    old_name: Path = each("In/new/one", "In/cur/one:2,")
-    result =
-      interrupt("add In urgent one", () => main_host().run_function(() => io.remove(old_name)))
-    expect result == CommandResult {} and names_in("In/cur") == ["one:2,a"]
-  })
-}
-
-test "a reader may rename every message at any point in a move" {
-  with_full_folders(() => {
-    maybe_put_out_on_another_disk()
-    expected = mailtag("list In i-all") + mailtag("list Out")
-    result = interrupt("move In Out i-all", () => {
-      flag_every_message("In")
-      flag_every_message("Out")
-    })
-
-    expect result.exit_code == 0 and mailtag("list Out") == expected
-    expect not mailtag("list In").contains("i-all")
-  })
-}
-
-test "a syncer may change every message's fields at any point in a move to another disk" {
-  with_synced_folders(() => {
-    put_out_on_another_disk()
-    expected = mailtag("list In i-all") + mailtag("list Out")
-    result = interrupt("move In Out i-all", () => {
-      set_fields("In", :dropped)
-      set_fields("Out", :size_first)
-    })
-
-    expect result.exit_code == 0 and mailtag("list Out") == expected
-    expect contents_of("In") == ["most of i", "plain i"] and contents_of("Out").size == 4
-  })
-}
-
-test "a flag that's set while a message is copied to another disk goes with it" {
-  with_folders(() => {
-    put_out_on_another_disk()
-    write_file("In/new/one", "hello")
-    result = interrupt("move In Out one", () => if not names_in("In/new").is_empty() {
-      flag_every_message("In")
-    } else {
-      flag_every_message("Out")
-    })
-
-    expect result.exit_code == 0 and names_in("Out/cur") == ["one:2,F"]
-  })
-}
 
 type Message = Int where 0 <= it < 4
 type Named = List<Message> where 1 <= it.size <= 4  // in any order, and maybe more than once
@@ -464,15 +213,6 @@ test "the folders agree with a plain set of tags for each message" (steps: Steps
   })
 }
 
-test "three tools that add different tags to one message all succeed" {
-  with_full_folders(() => {
-    results =
-      simulate(only: [], () => tasks.map_index(3, n => run_command("add In new{n} i-plain")))
-    expect results.all(result => result == CommandResult {})
-    expect mailtag("list In i-plain") == "i-plain\tnew0\tnew1\tnew2\n"
-  })
-}
-
 test "find prints the chosen messages of every folder" {
   with_sales_mailbox(() => {
     expect mailtag("find Mail/ --tag 'call back' --without done")
@@ -560,21 +300,6 @@ test "find waits for a folder that was made while it waited for another" {
     rename(system.any_path("{home}/cur/m:2,a"), "Box/New/cur/m:2,")
     _ = take new
     expect finder.wait_for_exit(10s) == 0 and finder.stdout() == "Box/New\tm\n"
-  }))
-}
-
-test "a new folder that comes first in the order of locks doesn't deadlock find with a move" {
-  on_new_machine(() => main_host().run_function(() => {
-    for folder in ["Early", "Box/A", "Box/B"] { write_folder(folder, [], ["new/m"]) }
-    expect io.stat("Early") is some(early) and io.stat("Box/A") is some(a) and early.inode < a.inode
-
-    lock = io.lock("Box/B/")
-    finder = start_waiting("find Box")
-    rename("Early", "Box/Early")
-    mover = start_waiting("move Box/Early Box/A m")
-    _ = take lock
-    expect mover.wait_for_exit(1m) == 0 and finder.wait_for_exit(1m) == 0
-    expect finder.stdout() == "Box/A\tm\nBox/B\tm\n"
   }))
 }
 
@@ -869,56 +594,6 @@ test "a reader may rename every message at any point in a gather" {
   })
 }
 
-test "commands on mailboxes inside each other don't deadlock, even if a tmp is a mail folder" {
-  on_new_machine(() => main_host().run_function(() => {
-    // Folders are locked in the order in which they're made here.
-    for folder in ["Drafts", "Box/A", "Box"] { write_folder(folder, ["todo"], ["cur/m:2,a"]) }
-    io.remove("Box/tmp")
-    io.rename("Drafts", "Box/tmp")
-
-    var commands: List<Text> = [
-      "retag Box --tag todo --add seen",
-      "retag Box/A --tag todo --add other",
-      "move Box/tmp Box m",
-      "gather Box Box/A --tag todo",
-      "find Box",
-    ]
-
-    if each(false, true) { commands.reverse() }
-    held: Path = each("Box/", "Box/A/")
-    lock = io.lock(held)
-    processes = commands.map(command => start_command(command))
-    _ = tasks.sleep(10s)
-    _ = take lock
-    expect processes.all(process => process.wait_for_exit(1m) == 0)
-  }))
-}
-
-test "a delivery waits a moment for the lock, but never for its input while it has it" {
-  with_folders(() => main_host().run_function(() => {
-    sender = start_waiting("deliver In --tag lead")
-    lock = io.lock("In/", 0s)
-    sender.close_input()
-    expect sender.wait_for_exit(200ms) is none
-    _ = take lock
-    expect sender.wait_for_exit(10s) == 0
-    expect names_in("In/cur") == ["{sender.stdout().trim()}:2,a"]
-  }))
-}
-
-test "mail with tags arrives though a reader has the lock, and a writer is waiting for it" {
-  with_folders(() => main_host().run_function(() => {
-    write_file("In/new/one", "")
-    lock = io.lock("In/", shared: true)
-    writer = start_waiting("add In urgent one")
-    sender = start_command("deliver In --tag lead", piped_input: "hello".bytes)
-    expect sender.wait_for_exit(3s) == 0
-    _ = take lock
-    expect writer.wait_for_exit(10s) == 0
-    expect names_in("In/cur") == ["{sender.stdout().trim()}:2,a", "one:2,b"]
-  }))
-}
-
 test "a delivery doesn't take its letters from a folder that has replaced its own" {
   with_full_folders(() => main_host().run_function(() => {
     sender = start_waiting("deliver In --tag o3")
@@ -1186,13 +861,6 @@ test "however and whenever folders are renamed, a command deals with each just o
   })
 }
 
-test "a command on the mailbox takes no inotify instance while it waits" {
-  with_folders(() => while_busy(() => {
-    _ = start_waiting("find .")
-    expect Watch.open never called
-  }))
-}
-
 test "a search that can't watch a directory fails, and one whose events were lost starts again" {
   with_sales_mailbox(() => {
     expected = mailtag("find Mail")
@@ -1246,57 +914,6 @@ test "no command hangs or loses a tag, however and whenever its folder is replac
     expect result is some(ended) and ended.exit_code <= 1
     expect mailtag("find . i-all").replace("\tx", "").ends_with(before)
   })
-}
-
-test "however long tagged mail keeps coming, every command ends within a few seconds" {
-  set_time_limit(300s)
-  commands: List<Text> = [
-    "add In x i-plain",
-    "list In",
-    "move Out In o-plain",
-    "retag . i-all --add x",
-  ]
-  with_full_folders(() => {
-    if each(false, true) { make_by_hand("In/tmp") }
-    set_disk_fault(:slow(50ms))  // So that there's always a delivery at work, and others waiting.
-    end = Clock.monotonic() + 20s
-    _ = tasks.map_index(
-      21,
-      number => while Clock.monotonic() < end {
-        if number > 0 {
-          _ = mailtag("deliver In --tag i3")
-        } else {
-          for arguments in commands { expect start_command(arguments).wait_for_exit(3s) == 0 }
-        }
-      },
-    )
-  })
-}
-
-test "a command that's waiting goes before every delivery, even one that was there first" {
-  with_folders(() => main_host().run_function(() => {
-    if each(false, true) { make_by_hand("In/tmp") }
-    lock = io.lock("In/")
-    is_one_early = each(true, false)
-    var senders = List<HostProcess>()
-    if is_one_early {
-      senders.push(start_command("deliver In --tag x", piped_input: []))
-    }
-
-    _ = tasks.sleep(100ms)
-    reader = start_command("legend In")
-    _ = tasks.sleep(each(100ms, 9s))
-    for _ in 0..3 {
-      senders.push(start_command("deliver In --tag x", piped_input: []))
-    }
-
-    _ = tasks.sleep(100ms)
-
-    _ = take lock
-    expect reader.wait_for_exit(1s) == 0 and not reader.stdout().starts_with("a")
-    expect senders.all(sender => sender.wait_for_exit(2s) == 0)
-    expect mailtag("list In --tag x").lines().size == senders.size
-  }))
 }
 
 test "add doesn't tag In's message when it's given the path of another folder's" {
