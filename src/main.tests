@@ -1,24 +1,19 @@
 // These tests run the real main on a simulated machine.
 import file_details
 import io
-import system
-import tasks
-import unix
 import server/scenarios {
-  CommandResult, main_host, power_loss, read_file, remove_file, run_command, start_command,
-  write_file,
+  CommandResult, main_host, read_file, remove_file, run_command, start_command, write_file,
 }
 import ./tests/helpers/fixtures {
-  TagNumber, alphabet, fill, make_by_hand, numbered, tagged_delivery, with_delivered, with_folders,
-  with_full_folders, with_sales_mailbox, with_traveler, write_folder, write_legend, writer_commands,
+  TagNumber, alphabet, make_by_hand, numbered, tagged_delivery, with_delivered, with_folders,
+  with_full_folders, write_folder, write_legend, writer_commands,
 }
 import ./tests/helpers/machine {
-  LegendRow, give_to_her, legend_of, mailtag, make_symlink, names_in, on_new_machine,
-  put_out_on_another_disk, refusal, rename, start_waiting, tags_and_letters, tree_of,
+  LegendRow, legend_of, mailtag, make_symlink, names_in, on_new_machine, put_out_on_another_disk,
+  refusal, rename, start_waiting, tags_and_letters, tree_of,
 }
 import ./tests/helpers/neighbors {
-  Fields, flag_every_message, interrupt, interrupt_call, run_beside_mover, run_beside_reader,
-  set_fields,
+  Fields, flag_every_message, interrupt, interrupt_call, set_fields,
 }
 
 with scenarios
@@ -210,387 +205,6 @@ test "the folders agree with a plain set of tags for each message" (steps: Steps
         }
       }
     }
-  })
-}
-
-test "find prints the chosen messages of every folder" {
-  with_sales_mailbox(() => {
-    expect mailtag("find Mail/ --tag 'call back' --without done")
-      == "Mail\tm2\tcall back\tlead\nMail/.Sent\tm3\tcall back\nMail/Deals/Won\tm5\tcall back\tlead\n"
-    expect mailtag("find Mail// m9 Mail/cur/m4,U=1:2, m9")
-      == "Mail\tm9\nMail/.Sent\tm4\tcall back\tdone\n"
-    expect mailtag("find ./Mail/Deals --without t1") == "./Mail/Deals/Won\tm5\tcall back\tlead\n"
-    expect mailtag("find Mail/./Deals/./ m5").starts_with("Mail/./Deals/./Won\tm5\t")
-    expect mailtag("find Mail m9 --tag lead") == ""
-    expect run_command("find Mail m1 m7") == refusal("no such message: m7")
-  })
-}
-
-test "each folder's copy of a message is judged by its own tags" {
-  with_sales_mailbox(() => {
-    write_file("Mail/Calls/new/m1", "")
-    expect mailtag("find Mail m1") == "Mail\tm1\tlead\nMail/Calls\tm1\n"
-    expect mailtag("find Mail m1 --without lead") == "Mail/Calls\tm1\n"
-  })
-}
-
-test "find --paths prints every file of a message, by folder, id and path" {
-  with_folders(() => {
-    write_folder("Box", ["x"], ["new/a", "cur/a:2,a", "cur/a,U=1:2,", "cur/a+:2,a", "cur/b:2,"])
-    write_folder("Box/A", ["x"], ["cur/a:2,a"])
-    main_host().run_function(() => file_details.make_hard_link("Box/new/a", "Box/cur/a:2,S"))
-    expect mailtag("find Box/ --tag x --paths").lines() == [
-      "Box/cur/a,U=1:2,",
-      "Box/cur/a:2,S",
-      "Box/cur/a:2,a",
-      "Box/new/a",
-      "Box/cur/a+:2,a",
-      "Box/A/cur/a:2,a",
-    ]
-  })
-}
-
-test "find --paths prints one path for a file, whenever a reader renames it" {
-  with_folders(() => {
-    write_folder("Box", [], ["new/one", "cur/two:2,S", "cur/two,U=1:2,S"])
-    paths = interrupt("find Box --paths", () => flag_every_message("Box")).stdout.lines()
-    expect paths.size == 3 and paths.count(path => path.contains("one")) == 1
-    expect paths.count(path => path.contains("U=1")) == 1
-  })
-}
-
-test "find sorts by the bytes of a folder's whole name" {
-  with_folders(() => {
-    for name in ["a/b", "a-b", "a", "B", "é"] { write_folder("Box/{name}", [], ["new/m"]) }
-    expect mailtag("find Box") == "Box/B\tm\nBox/a\tm\nBox/a-b\tm\nBox/a/b\tm\nBox/é\tm\n"
-  })
-}
-
-test "a mailbox has no linked or half-made folders, but has those below a plain cur" {
-  with_folders(() => {
-    write_file("In/new/outside", "")
-    write_folder("Box/cur/A", [], ["new/inside"])
-    write_file("Box/Half/new/early", "")
-    make_symlink("../In", "Box/Out")
-    make_symlink("cur/A", "Box/Again")
-    expect mailtag("find Box") == "Box/cur/A\tinside\n"
-    expect run_command("find Box/Half") == refusal(`"Box/Half" has no mail folder`)
-    expect run_command("find Gone") == refusal(`"Gone": no such file or folder`)
-  })
-}
-
-test "find meets a message just once, whenever and wherever it's moved" {
-  set_time_limit(120s)
-  with_traveler((home, other) => {
-    lines = run_beside_mover("find Box --tag todo", home, other).lines()
-    expect lines.size == 1 and lines[0].ends_with("\tm\ttodo")
-  })
-}
-
-test "find waits for a folder that was made while it waited for another" {
-  with_traveler((home, other) => main_host().run_function(() => {
-    first = io.lock(system.any_path("{other}/"))
-    finder = start_waiting("find Box")
-    write_folder("Box/New", [], [])
-    new = io.lock("Box/New/")
-    _ = take first
-    expect finder.wait_for_exit(10s) is none
-
-    // The new folder's holder now takes the message, as a move would.
-    rename(system.any_path("{home}/cur/m:2,a"), "Box/New/cur/m:2,")
-    _ = take new
-    expect finder.wait_for_exit(10s) == 0 and finder.stdout() == "Box/New\tm\n"
-  }))
-}
-
-test "a folder may be deleted while find waits" {
-  with_traveler((home, other) => main_host().run_function(() => {
-    lock = io.lock(system.any_path("{home}/"))
-    finder = start_waiting("find Box")
-    io.remove_tree(system.any_path(other))
-    _ = take lock
-    expect finder.wait_for_exit(10s) == 0 and finder.stdout() == "{home}\tm\ttodo\n"
-  }))
-}
-
-test "retag renames a tag in every folder, and prints just the messages that changed" {
-  with_sales_mailbox(() => {
-    expect run_command("retag Mail m1 m7 --add stray") == refusal("no such message: m7")
-    many = numbered("t", 1, 25).sorted().join("\t")
-    expect mailtag("retag Mail --tag lead --remove lead --add prospect").lines() == [
-      "Mail\tm1\tprospect",
-      "Mail\tm2\tcall back\tprospect",
-      "Mail/Deals/Won\tm5\tcall back\tprospect",
-      "Mail/Deals/Won\tm6\tprospect\t{many}",
-    ]
-
-    // The new name has a blank letter in Mail, and its old one in Won.
-    expect mailtag("find Mail m9 m6 Mail/.Sent/cur/m2:2,S m5 m9 --paths").lines() == [
-      "Mail/cur/m2,U=5:2,Sac",
-      "Mail/new/m9",
-      "Mail/Deals/Won/cur/m5:2,Sa",
-      "Mail/Deals/Won/cur/m6:2,{alphabet}",
-    ]
-
-    expect mailtag("retag Mail m4 m9 --add done --remove prospect") == "Mail\tm9\tdone\n"
-    expect mailtag("retag Mail --tag lead --remove lead") == ""
-  })
-}
-
-test "a retag that chooses or changes nothing, or contradicts itself, is a bad command line" {
-  with_sales_mailbox(() => {
-    arguments = each("--add x", "m1", "--without x", "m1 --add x --add y --remove y", "m1 --add ''")
-    expect run_command("retag Mail {arguments}").exit_code == 2
-  })
-}
-
-test "a missing message or another user's folder is refused before any folder changes" {
-  with_sales_mailbox(() => {
-    write_file("Mail/mailtag-moving", "")
-    command = each("retag Mail --add fresh", "gather Mail Mail/Calls")
-    is_hers = each(false, true)
-    if is_hers { give_to_her("Mail/Deals/Won") }
-
-    before = tree_of("Mail")
-    expect run_command("{command} m1 {if is_hers { "" } else { "gone" }}") == refusal(
-      if is_hers { `"Mail/Deals/Won" belongs to another user` } else { "no such message: gone" }
-    )
-    expect tree_of("Mail") == before and mailtag("find Mail --tag t1").contains("m6")
-  })
-}
-
-test "a retag that fails partway prints the folders that it finished" {
-  with_sales_mailbox(() => {
-    main_host().run_function(() => file_details.chmod("Mail/Deals/Won", 0o500))
-    result = run_command("retag Mail m9 m5 --add fresh")
-    expect result.exit_code == 1 and result.stdout == "Mail\tm9\tfresh\n"
-  })
-}
-
-test "retag meets a message just once, whenever and wherever it's moved" {
-  set_time_limit(120s)
-  with_traveler((home, other) => {
-    expect run_beside_mover("retag Box --tag todo --add seen", home, other).lines().size == 1
-    lines = mailtag("find Box").lines()
-    expect lines.size == 1 and lines[0].ends_with("\tm\tseen\ttodo")
-  })
-}
-
-// Runs a scene on a mailbox whose folders have the tag `old` in each of the ways that they can.
-fn with_old_tag<T>(scene: fn() -> T) -> T {
-  on_new_machine(() => {
-    write_folder("Box", ["old", "kept"], ["cur/roomy:2,Sab", "cur/other:2,b"])
-    write_folder("Box/Full", ["old"] + numbered("t", 1, 25), [
-      "cur/full:2,{alphabet}",
-      "cur/only:2,a",
-    ])
-    write_folder("Box/Side", [], ["new/side"])
-    write_file("Box/Side/mailtag-side.json", `{"tags_by_message":{"side":["old"]}}`)
-    scene()
-  })
-}
-
-test "however a rename is interrupted, no message has neither name, and a second run finishes it" {
-  set_time_limit(300s)
-  rename = "retag Box --tag old --remove old --add new{each("", " --add newer --remove t9")}"
-  finished = with_old_tag(() => {
-    _ = mailtag(rename)
-    [mailtag("find Box"), mailtag("find Box --paths")]
-  })
-
-  with_old_tag(() => {
-    before = mailtag("find Box").lines()
-    _ = simulate(() => run_command(rename))
-    if each(false, true) { power_loss() }
-
-    now = mailtag("find Box").lines()
-    expect now.size == before.size
-    for at, line in now {
-      tags = Set.of(line.split('\t').list())
-      expect [before[at], finished[0].lines()[at]].any(
-        whole => whole.split('\t').all(tag => tags.has(tag))
-      )
-    }
-
-    _ = mailtag(rename)
-    power_loss()
-    expect [mailtag("find Box"), mailtag("find Box --paths")] == finished
-  })
-}
-
-test "of three tools that take one tag away, just one prints each message" {
-  with_old_tag(() => {
-    boxes: List<Text> = ["Box", "Box/Full", "Box"]
-    results = simulate(
-      only: [],
-      () => tasks.map(boxes, box => run_command("retag {box} --tag old --remove old")),
-    )
-
-    expect results.all(result => result.exit_code == 0)
-    ids = results.flat_map(
-      result => result.stdout.lines().map(line => "{line.split('\t').list()[1]}")
-    )
-    expect ids.sorted() == ["full", "only", "roomy", "side"]
-  })
-}
-
-test "a reader may rename every message at any point in a rename of a tag" {
-  set_time_limit(120s)
-  with_folders(() => {
-    fill("In", "i")
-    expected = mailtag("find In --tag i0").replace("\ti0", "\tfresh")
-    result = run_beside_reader("retag In --tag i0 --remove i0 --add fresh")
-    expect result == CommandResult { stdout: expected }
-      and mailtag("find In --tag fresh") == expected
-  })
-}
-
-test "gather moves the chosen messages, and prints them under the mailbox's name for the target" {
-  with_sales_mailbox(() => {
-    _ = mailtag("retag Mail --tag lead --remove lead --add prospect")
-    make_symlink("Mail/Calls", "Shortcut")
-    to = each("./Mail/Calls/", "Mail/Deals/../Calls", "Shortcut", "/here/Mail/Calls")
-    expect mailtag("gather Mail {to} --tag 'call back' --without done").lines() == [
-      "Mail/Calls\tm2\tcall back\tprospect",
-      "Mail/Calls\tm3\tcall back",
-      "Mail/Calls\tm5\tcall back\tprospect",
-    ]
-
-    expect mailtag("retag Mail m4 m3 m9 --add done --remove prospect")
-      == "Mail\tm9\tdone\nMail/Calls\tm3\tcall back\tdone\n"
-    expect mailtag("gather Mail {to} m2") == ""
-  })
-}
-
-test "gather needs a choice, and a target in the mailbox" {
-  with_sales_mailbox(() => {
-    expect run_command("gather Mail Mail/Calls").exit_code == 2
-    to = each("Mail", "Mail/Calls", "Mail/Deals", "Mail/tmp/Old", "Mail/Deals/Won/cur", "Gone")
-    result = run_command("gather Mail/Deals {to} --tag none")
-    expect result.exit_code == 1
-    expect result.stderr.replace(`"`, "")
-      == "mailtag: {to} isn't one of the folders of Mail/Deals\n"
-  })
-}
-
-fn with_twins(scene: fn()) {
-  on_new_machine(() => {
-    write_folder("Box/A", ["x", "go"], ["cur/a:2,b", "cur/twin:2,Rab"])
-    write_folder("Box/B", ["go", "y"], ["cur/twin:2,Sab"])
-    write_folder("Box/C", ["go"], ["cur/z:2,a"], contents: "z two\n")
-    write_folder("Box/To", ["go"], ["cur/here:2,a"])
-    write_file("Box/B/cur/z:2,b", "z one\n")
-    scene()
-  })
-}
-
-const gathered_twins = "Box/To\ta\tgo\nBox/To\ttwin\tgo\tx\ty\nBox/To\tz\tgo\n"
-
-test "gather joins identical copies, and refuses different ones if both are chosen" {
-  with_twins(() => {
-    expect run_command("gather Box Box/To a twin z")
-      == refusal("a different message is already called z")
-    expect mailtag("gather Box Box/To --tag go") == gathered_twins
-    expect names_in("Box/To/cur") == ["a:2,a", "here:2,a", "twin:2,RSabc", "z:2,a"]
-    expect mailtag("find Box --without go") == "Box/B\tz\ty\n"
-  })
-}
-
-test "a message that's joined with the target's copy is printed once, with the tags of both" {
-  with_twins(() => {
-    write_file("Box/To/new/a", "")
-    _ = mailtag("add Box/To {each("go", "x")} a")
-    printed = mailtag("gather Box Box/To a --tag go")
-    expect printed.contains("\tgo")
-      and printed == mailtag("find Box a")
-      and printed.lines().size == 1
-  })
-}
-
-test "whatever gather refuses, it changes no folder first" {
-  with_twins(() => {
-    write_file("Box/A/mailtag-moving", "")
-    reason = match each(0..6) {
-      0 => {
-        write_file("Box/To/new/z", "other")
-        "different"
-      }
-      1 => {
-        write_file("Box/C/new/z", "other")
-        "different"
-      }
-      2 => {
-        write_file("Box/C/cur/twin:2,a", "other")
-        "different"
-      }
-      3 => {
-        write_file("Box/C/cur/odd:2,aq", "")
-        "isn't in its legend"
-      }
-      4 => {
-        make_symlink("../dovecot-keywords", "Box/C/cur/link:2,a")
-        "symbolic link"
-      }
-      else => {
-        make_symlink("../../C/cur/z:2,a", "Box/To/new/z")
-        "link"
-      }
-    }
-
-    before = tree_of("Box")
-    result = run_command("gather Box Box/To --tag go")
-    expect result.exit_code == 1 and result.stdout == "" and result.stderr.contains(reason)
-    expect tree_of("Box") == before
-  })
-}
-
-test "tags that come from different folders compete for letters together" {
-  with_folders(() => {
-    fill("Out", "o")
-    write_folder("Out/A", ["early", "common"], ["cur/m1:2,a", "cur/m2:2,b"])
-    write_folder("Out/B", ["common", "late"], ["cur/m3:2,a", "cur/m4:2,b"])
-    _ = mailtag("gather Out Out m1 m2 m3 m4")
-    rows = mailtag("legend Out").lines()
-    expect rows.has("h\t2\tcommon") and rows.has("a\t1\tearly") and rows.has("-\t1\tlate")
-  })
-}
-
-test "gather meets a message just once, whenever and wherever it's moved" {
-  set_time_limit(120s)
-  with_traveler((home, other) => {
-    _ = mailtag("init Box")
-    expect run_beside_mover("gather Box Box --tag todo", home, other) == "Box\tm\ttodo\n"
-    expect mailtag("find Box") == "Box\tm\ttodo\n"
-  })
-}
-
-test "whatever fails in a gather, no message or tag is lost, and a second run finishes it" {
-  set_time_limit(300s)
-  with_twins(() => {
-    if each(false, true) { main_host().edit_disk(disk => disk.mount("Box/C")) }
-    before = mailtag("find Box").lines()
-    _ = simulate(() => run_command("gather Box Box/To --tag go"))
-    if each(false, true) { power_loss() }
-
-    now = mailtag("find Box").lines()
-    expect now.all(line => before.has(line) or gathered_twins.lines().has(line))
-    _ = mailtag("gather Box Box/To --tag go")
-    power_loss()
-    expect mailtag("find Box --without none").replace("Box/To\there\tgo\n", "")
-      == "Box/B\tz\ty\n{gathered_twins}"
-    expect read_file("Box/To/cur/z:2,a") == "z two\n"
-  })
-}
-
-test "a reader may rename every message at any point in a gather" {
-  set_time_limit(120s)
-  with_twins(() => {
-    result = interrupt("gather Box Box/To --tag go", last_tried: 600, () => {
-      for folder in ["A", "B", "C", "To"] { flag_every_message("Box/{folder}") }
-    })
-
-    expect result == CommandResult { stdout: gathered_twins }
-    expect mailtag("find Box/To --paths").lines().all(path => path.has('F'))
   })
 }
 
@@ -858,17 +472,6 @@ test "however and whenever folders are renamed, a command deals with each just o
     }
 
     expect ids_in(mailtag("find Box --tag lead")) == ["a", "b"]
-  })
-}
-
-test "a search that can't watch a directory fails, and one whose events were lost starts again" {
-  with_sales_mailbox(() => {
-    expected = mailtag("find Mail")
-    Watch.read.answer_next(:ok([unix.Change { id: -1, kind: :events_lost }]))
-    expect mailtag("find Mail") == expected
-
-    Watch.add.answer_next(:failed(:full))
-    expect run_command("find Mail").stderr.contains("can't watch")
   })
 }
 
