@@ -1,26 +1,21 @@
 #!/usr/bin/env python3
 """Times commands on a large folder while filters deliver tagged mail to it as fast as they can."""
 import os
-import subprocess
 import threading
 import time
 from concurrent.futures import ThreadPoolExecutor
 
-PROGRAM = os.environ["PROGRAM"]
+from harness import mailtag
+
 COUNT = int(os.environ.get("MESSAGES", 100_000))
 FILTERS = int(os.environ.get("FILTERS", 20))
 COMMANDS = ["add F y m1", "list F m1", "find F m1", "retag F m1 --remove y"]
 stop = threading.Event()
 
 
-def mailtag(command, timeout=None):
-    arguments = [PROGRAM, *command.split()]
-    return subprocess.run(arguments, check=True, input=b"", stdout=subprocess.PIPE, timeout=timeout).stdout
-
-
 def timed(command, timeout=None):
     start = time.monotonic()
-    mailtag(command, timeout)
+    mailtag(*command.split(), timeout=timeout)
     return time.monotonic() - start
 
 
@@ -31,7 +26,7 @@ def deliver_until_stopped():
     return times
 
 
-mailtag("init F")
+mailtag("init", "F")
 for number in range(COUNT):
     os.close(os.open(f"F/cur/m{number}:2,S", os.O_CREAT))
 
@@ -49,4 +44,4 @@ with ThreadPoolExecutor(FILTERS) as pool:
     times = [seconds for each in filters for seconds in each.result()]
 
 print(f"{max(times):6.2f} s  the slowest of {len(times)} deliveries")
-assert len(mailtag("list F --tag lead").splitlines()) == len(times)
+assert len(mailtag("list", "F", "--tag", "lead").splitlines()) == len(times)

@@ -8,18 +8,12 @@ import fcntl
 import glob
 import os
 import random
-import subprocess
 import time
-from concurrent.futures import ThreadPoolExecutor
 
-PROGRAM = os.environ["PROGRAM"]
+from harness import kill_within, mailtag, repeat, rows_of
+
 SECONDS = 8
 reported, seen_notes = set(), set()
-
-
-def mailtag(*arguments, **options):
-    command = [PROGRAM, *arguments]
-    return subprocess.run(command, check=True, stdout=subprocess.PIPE, text=True, **options).stdout
 
 
 def deliver(round_number):
@@ -27,14 +21,8 @@ def deliver(round_number):
     arguments = ["deliver", "Mail/In", *(f"--tag={tag}" for tag in tags)]
     if round_number % 3:
         reported.add(mailtag(*arguments, input=" ".join(tags)).strip())
-        return
-
-    process = subprocess.Popen([PROGRAM, *arguments, "--quiet"], stdin=subprocess.PIPE, text=True)
-    process.stdin.write(" ".join(tags))
-    process.stdin.close()
-    time.sleep(random.uniform(0, 0.05))
-    process.kill()
-    assert process.wait() in (0, -9)
+    else:
+        kill_within(0.05, *arguments, "--quiet", input=" ".join(tags))
 
 
 def sweep(_round):
@@ -63,21 +51,11 @@ def hold_the_lock(_round):
     os.close(descriptor)
 
 
-def repeat(action, deadline):
-    rounds = 0
-    while time.monotonic() < deadline:
-        action(rounds)
-        rounds += 1
-
-
 def main():
     for folder in ["In", "Kept", "Swept"]:
         mailtag("init", f"Mail/{folder}")
 
-    actors = [*[deliver] * 4, sweep, file_away, read_mail, hold_the_lock]
-    deadline = time.monotonic() + SECONDS
-    with ThreadPoolExecutor(len(actors)) as pool:
-        list(pool.map(lambda action: repeat(action, deadline), actors))
+    repeat(SECONDS, [*[deliver] * 4, sweep, file_away, read_mail, hold_the_lock])
 
     # A killed delivery's note goes once its draft has.
     for draft in glob.glob("Mail/In/tmp/*"):
@@ -85,7 +63,7 @@ def main():
     mailtag("tidy", "Mail/In")
     assert glob.glob("Mail/In/mailtag-note-*") == []
 
-    rows = [line.split("\t") for line in mailtag("find", "Mail").splitlines()]
+    rows = rows_of(mailtag("find", "Mail"))
     for folder, message, *tags in rows:
         [path] = glob.glob(f"{folder}/*/{message}*")
         assert sorted(open(path).read().split()) == tags, (path, tags)

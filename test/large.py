@@ -2,31 +2,26 @@
 """Runs each command on a large folder, and prints its time. MESSAGES sets the size."""
 import os
 import string
-import subprocess
-import time
 
-PROGRAM = os.environ["PROGRAM"]
+from harness import mailtag, printing_time, tags_by_id
+
 COUNT = int(os.environ.get("MESSAGES", 100_000))
 
 # Moving this many overflows inotify's queue, and still fits on a command line.
 BATCH = min(COUNT, 20_000)
 
 
-def mailtag(*arguments):
-    start = time.monotonic()
-    command = [PROGRAM, *arguments]
-    output = subprocess.run(command, check=True, input="", stdout=subprocess.PIPE, text=True)
-    print(f"{time.monotonic() - start:6.2f} s  {' '.join(arguments[:3])}")
-    return output.stdout
+def timed(*arguments):
+    with printing_time(arguments[:3]):
+        return mailtag(*arguments)
 
 
 def listed(folder):
-    rows = [line.split("\t") for line in mailtag("list", folder).splitlines()]
-    return {row[0]: set(row[1:]) for row in rows}
+    return tags_by_id(timed("list", folder))
 
 
-mailtag("init", "A")
-mailtag("init", "B")
+timed("init", "A")
+timed("init", "B")
 with open("A/dovecot-keywords", "w") as legend:
     legend.writelines(f"{letter} tag{letter}\n" for letter in range(26))
 
@@ -40,19 +35,19 @@ for number in range(COUNT):
     expected[message] = {f"tag{letter}" for letter in letters}
 
 batch = list(expected)[:BATCH]
-mailtag("add", "A", "tag3", batch[0])
+timed("add", "A", "tag3", batch[0])
 expected[batch[0]].add("tag3")
-mailtag("add", "A", "fresh", *batch)
-mailtag("remove", "A", "tag4", *batch)
+timed("add", "A", "fresh", *batch)
+timed("remove", "A", "tag4", *batch)
 for message in batch:
     expected[message] = (expected[message] | {"fresh"}) - {"tag4"}
 for tags in [["tag5"], ["lead", "tag5"], [f"many{number}" for number in range(1000)]]:
-    message = mailtag("deliver", "A", *(f"--tag={tag}" for tag in tags)).strip()
+    message = timed("deliver", "A", *(f"--tag={tag}" for tag in tags)).strip()
     expected[message] = set(tags)
 assert listed("A") == expected
 
-mailtag("move", "A", "B", *batch)
-mailtag("tidy", "A")
-assert "fresh" not in mailtag("legend", "A")
+timed("move", "A", "B", *batch)
+timed("tidy", "A")
+assert "fresh" not in timed("legend", "A")
 assert listed("B") == {message: expected.pop(message) for message in batch}
 assert listed("A") == expected

@@ -5,7 +5,8 @@ import resource
 import subprocess
 import time
 
-PROGRAM = os.environ["PROGRAM"]
+from harness import PROGRAM, printing_time
+
 COUNT = int(os.environ.get("MESSAGES", 100_000))
 FOLDERS = [f"Mail/{number % 20}/.{number}" for number in range(300)]
 
@@ -20,15 +21,14 @@ def inotify_instances(pid):
     return sum("inotify" in link for link in links)
 
 
-def mailtag(*arguments):
-    start = time.monotonic()
-    with open("output", "w+") as output:
+def monitored(*arguments):
+    """Times a command that has to succeed with few inotify instances, and returns its lines."""
+    with printing_time(arguments), open("output", "w+") as output:
         process = subprocess.Popen([PROGRAM, *arguments], stdout=output)
         while process.poll() is None:
             assert inotify_instances(process.pid) <= 128
             time.sleep(0.02)
         assert process.returncode == 0
-        print(f"{time.monotonic() - start:6.2f} s  {' '.join(arguments)}")
         output.seek(0)
         return output.read().splitlines()
 
@@ -50,14 +50,14 @@ for at, folder in enumerate(FOLDERS):
         os.close(os.open(f"{folder}/cur/{message}:2,Sa{chr(ord('a') + letter)}", os.O_CREAT))
         messages.append((folder, message, {"lead", legend[letter]}))
 
-assert mailtag("find", "Mail") == lines(messages)
-assert len(mailtag("find", "Mail", "--paths")) == COUNT
+assert monitored("find", "Mail") == lines(messages)
+assert len(monitored("find", "Mail", "--paths")) == COUNT
 
 messages = [(folder, message, tags ^ {"lead", "prospect"}) for folder, message, tags in messages]
 rename = ["retag", "Mail", "--tag", "lead", "--remove", "lead", "--add", "prospect"]
-assert mailtag(*rename) == lines(messages)
-assert mailtag(*rename) == []
+assert monitored(*rename) == lines(messages)
+assert monitored(*rename) == []
 
 moved = [(FOLDERS[0], message, tags) for folder, message, tags in messages if folder != FOLDERS[0]]
-assert mailtag("gather", "Mail", FOLDERS[0], "--tag", "prospect") == lines(moved)
-assert mailtag("find", "Mail") == lines((FOLDERS[0], message, tags) for _, message, tags in messages)
+assert monitored("gather", "Mail", FOLDERS[0], "--tag", "prospect") == lines(moved)
+assert monitored("find", "Mail") == lines((FOLDERS[0], message, tags) for _, message, tags in messages)

@@ -4,11 +4,11 @@ import contextlib
 import glob
 import os
 import random
-import subprocess
 import time
 from concurrent.futures import ThreadPoolExecutor
 
-PROGRAM = os.environ["PROGRAM"]
+from harness import kill_within, mailtag, repeat, rows_of
+
 SECONDS = 10
 FOLDERS = ["Mail", "Mail/In", "Mail/In/Deep", "Mail/.Hidden"]
 TRAVELERS = ["t0", "t1"]
@@ -16,20 +16,15 @@ GATHERED = [f"g{n}" for n in range(10)]
 MESSAGES = sorted(TRAVELERS + GATHERED + [f"m{n}" for n in range(200)])
 
 
-def mailtag(*arguments):
-    output = subprocess.run([PROGRAM, *arguments], check=True, stdout=subprocess.PIPE, text=True)
-    return [line.split("\t") for line in output.stdout.splitlines()]
-
-
-def ids(rows):
-    return sorted(row[1] for row in rows)
+def ids(output):
+    return sorted(row[1] for row in rows_of(output))
 
 
 def find(_round):
-    rows = mailtag("find", "Mail")
-    assert ids(rows) == MESSAGES
-    assert all("kept" in row and ("even" in row or "odd" in row) for row in rows)
-    paths = mailtag("find", "Mail", "--paths")
+    output = mailtag("find", "Mail")
+    assert ids(output) == MESSAGES
+    assert all("kept" in row and ("even" in row or "odd" in row) for row in rows_of(output))
+    paths = rows_of(mailtag("find", "Mail", "--paths"))
     assert sorted(os.path.basename(path).partition(":")[0] for [path] in paths) == MESSAGES
 
 
@@ -52,10 +47,7 @@ def gather(_round):
 def rename(round_number):
     old, new = ["even", "odd"][round_number % 2], ["odd", "even"][round_number % 2]
     command = ["retag", "Mail", "--tag", old, "--remove", old, "--add", new]
-    process = subprocess.Popen([PROGRAM, *command], stdout=subprocess.DEVNULL)
-    time.sleep(random.uniform(0, 0.3))
-    process.kill()
-    assert process.wait() in (0, -9)
+    kill_within(0.3, *command)
     mailtag(*command)
     assert ids(mailtag("find", "Mail", "--tag", new, "--without", old)) == MESSAGES
 
@@ -64,7 +56,7 @@ def compete(_round):
     assert ids(mailtag("retag", "Mail", "--tag", "kept", "--add", "todo")) == MESSAGES
     with ThreadPoolExecutor(3) as pool:
         take = lambda box: mailtag("retag", box, "--tag", "todo", "--remove", "todo")
-        assert ids(sum(pool.map(take, ["Mail/In", "Mail", "Mail"]), [])) == MESSAGES
+        assert ids("".join(pool.map(take, ["Mail/In", "Mail", "Mail"]))) == MESSAGES
 
 
 def toggle_seen_flags(_round):
@@ -75,14 +67,6 @@ def toggle_seen_flags(_round):
             os.rename(path, toggled)
 
 
-def repeat(action, deadline):
-    rounds = 0
-    while time.monotonic() < deadline:
-        action(rounds)
-        rounds += 1
-    return rounds
-
-
 def main():
     for folder in FOLDERS:
         mailtag("init", folder)
@@ -91,9 +75,7 @@ def main():
     mailtag("retag", "Mail", "--without", "kept", "--add", "kept", "--add", "even")
 
     actors = [find, gather, rename, compete, toggle_seen_flags, *map(mover_of, TRAVELERS)]
-    deadline = time.monotonic() + SECONDS
-    with ThreadPoolExecutor(len(actors)) as pool:
-        print(list(pool.map(lambda action: repeat(action, deadline), actors)))
+    print([len(rounds) for rounds in repeat(SECONDS, actors)])
     find(0)
 
 

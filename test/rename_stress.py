@@ -4,30 +4,19 @@ import os
 import random
 import subprocess
 import time
-from concurrent.futures import ThreadPoolExecutor
 
-PROGRAM = os.environ["PROGRAM"]
+from harness import mailtag, repeat, rows_of
+
 SECONDS = 4
 
 
-def mailtag(*arguments):
+def attempt(*arguments):
     """Returns what the command printed, or None if it failed. It mustn't hang."""
-    result = subprocess.run([PROGRAM, *arguments], input="", capture_output=True, text=True, timeout=60)
-    assert result.returncode in (0, 1), result
-    return result.stdout if result.returncode == 0 else None
-
-
-def repeat(*actions):
-    deadline = time.monotonic() + SECONDS
-
-    def run(action):
-        results = []
-        while time.monotonic() < deadline:
-            results.append(action())
-        return results
-
-    with ThreadPoolExecutor(len(actions)) as pool:
-        return list(pool.map(run, actions))
+    try:
+        return mailtag(*arguments, stderr=subprocess.PIPE, timeout=60)
+    except subprocess.CalledProcessError as failure:
+        assert failure.returncode == 1, failure.stderr
+        return None
 
 
 def rename_within_a_mailbox():
@@ -36,7 +25,7 @@ def rename_within_a_mailbox():
         mailtag("init", place)
         open(f"{place}/new/m{number:02}", "w").close()
 
-    def rename():
+    def rename(_round):
         # A burst can hide a folder from several searches in a row.
         for _ in range(random.choice([1, 300])):
             place = f"Mail/{random.randrange(4)}/F0"
@@ -44,16 +33,16 @@ def rename_within_a_mailbox():
             places[0] = place
         time.sleep(random.uniform(0, 0.1))
 
-    def find():
-        output = mailtag("find", "Mail")
+    def find(_round):
+        output = attempt("find", "Mail")
         if output is not None:
-            ids = sorted(line.split("\t")[1] for line in output.splitlines())
+            ids = sorted(row[1] for row in rows_of(output))
             assert ids == [f"m{number:02}" for number in range(len(places))], ids
         return output is not None
 
-    _, successes = repeat(rename, find)
+    _, successes = repeat(SECONDS, [rename, find])
     print(f"{sum(successes)} of {len(successes)} finds succeeded")
-    assert find()
+    assert find(0)
 
 
 def replace_during_deliveries():
@@ -61,16 +50,19 @@ def replace_during_deliveries():
         mailtag("init", folder)
     os.symlink("Years/A", "In")
 
-    def replace():
+    def replace(_round):
         os.symlink(random.choice(["Years/A", "Years/B"]), "Next")
         os.rename("Next", "In")
         time.sleep(random.uniform(0, 0.004))
 
-    def deliver():
-        return mailtag("deliver", "In", "--tag", "x")
+    def tidy(_round):
+        attempt("tidy", "In")
 
-    _, _, ids = repeat(replace, lambda: mailtag("tidy", "In"), deliver)
-    rows = [line.split("\t")[1:] for line in mailtag("find", "Years").splitlines()]
+    def deliver(_round):
+        return attempt("deliver", "In", "--tag", "x")
+
+    _, _, ids = repeat(SECONDS, [replace, tidy, deliver])
+    rows = [row[1:] for row in rows_of(mailtag("find", "Years", timeout=60))]
     print(f"{len(rows)} of {len(ids)} deliveries succeeded")
     assert rows and sorted(rows) == sorted([message.strip(), "x"] for message in ids if message)
 

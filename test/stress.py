@@ -8,13 +8,13 @@ import fcntl
 import json
 import os
 import random
-import subprocess
 import time
-from concurrent.futures import ThreadPoolExecutor
 
-PROGRAM = os.environ["PROGRAM"]
+from harness import kill_within, mailtag, repeat, tags_by_id
+
 FOLDERS = ["A", "B"]
 SECONDS = 10
+MAX_KILL_DELAY = 0.15
 
 # Many more tags than letters, each on one message, which a listing can easily miss.
 PLAIN = [f"plain{n}" for n in range(4000)]
@@ -23,21 +23,8 @@ TRAVELERS = [f"tagged{n}" for n in range(6)]
 SHARED = "shared"
 
 
-def mailtag(*arguments, **options):
-    command = [PROGRAM, *arguments]
-    return subprocess.run(command, check=True, stdout=subprocess.PIPE, text=True, **options).stdout
-
-
-def mailtag_killed_early(*arguments):
-    process = subprocess.Popen([PROGRAM, *arguments])
-    time.sleep(random.uniform(0, 0.15))
-    process.kill()
-    assert process.wait() in (0, -9)
-
-
 def listed(folder):
-    rows = [line.split("\t") for line in mailtag("list", folder).splitlines()]
-    return {row[0]: set(row[1:]) for row in rows}
+    return tags_by_id(mailtag("list", folder))
 
 
 @contextlib.contextmanager
@@ -101,7 +88,7 @@ def change_fields(round_number):
 
 def filter_named(name):
     def add_a_tag(round_number):
-        mailtag_killed_early("add", "A", f"{name}{round_number}", SHARED)
+        kill_within(MAX_KILL_DELAY, "add", "A", f"{name}{round_number}", SHARED)
         mailtag("add", "A", f"{name}{round_number}", SHARED)
 
     return add_a_tag
@@ -110,28 +97,20 @@ def filter_named(name):
 def mover_of(messages):
     def move_there_and_back(_round):
         for source, target in [FOLDERS, reversed(FOLDERS)]:
-            mailtag_killed_early("move", source, target, *messages)
+            kill_within(MAX_KILL_DELAY, "move", source, target, *messages)
             mailtag("move", source, target, *messages)
 
     return move_there_and_back
 
 
 def tidy(_round):
-    mailtag_killed_early("tidy", random.choice(FOLDERS))
+    kill_within(MAX_KILL_DELAY, "tidy", random.choice(FOLDERS))
     time.sleep(0.1)
 
 
 def deliver(_round):
     mailtag("deliver", "A", input="Subject: more\n")
     time.sleep(0.01)
-
-
-def repeat(action, deadline):
-    rounds = 0
-    while time.monotonic() < deadline:
-        action(rounds)
-        rounds += 1
-    return rounds
 
 
 def main():
@@ -155,9 +134,7 @@ def main():
         "observer": observe,
     }
 
-    deadline = time.monotonic() + SECONDS
-    with ThreadPoolExecutor(len(actors)) as pool:
-        rounds = dict(zip(actors, pool.map(lambda action: repeat(action, deadline), actors.values())))
+    rounds = dict(zip(actors, map(len, repeat(SECONDS, actors.values()))))
     print(rounds)
 
     messages = listed("A")
