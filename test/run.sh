@@ -70,6 +70,9 @@ touch "Box/$odd/new/$odd" "Box/$odd/new/caf가" Box/caf가/new/one
 same "$(mailtag find Box/ --paths | xargs)" "Box/$odd/new/$odd Box/$odd/new/caf가 Box/caf가/new/one"
 same "$(mailtag retag "Box/$odd" "$odd" --add go)" "Box/$odd${tab}$odd${tab}go"
 
+# `list` sorts them as text, which puts these two the other way around.
+same "$(mailtag list "Box/$odd" | cut -f 1 | xargs)" "caf가 $odd"
+
 # The target may be spelled in any way.
 ln -s .To Box/Near
 ln -s "$PWD/Box/.To" Box/Far

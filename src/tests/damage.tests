@@ -18,6 +18,16 @@ test "a damaged legend or side file is reported" {
   })
 }
 
+test "a note that's cut short is reported" {
+  with_folders(() => {
+    write_file("In/new/m1", "one\n")
+    write_file("In/mailtag-note-m1.json", `{"tags":["lea`)
+    result = run_command("list In")
+    expect result.exit_code == 1 and result.stdout == ""
+    expect result.stderr.contains(`"In/mailtag-note-m1.json" is damaged`)
+  })
+}
+
 test "a damaged legend or side file stops every change, and isn't overwritten" {
   with_full_folders(() => {
     damaged = "In/{each("dovecot-keywords", "mailtag-side.json")}"

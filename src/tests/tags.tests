@@ -1,7 +1,7 @@
 // Listing, adding and removing a folder's tags, and `legend` and `tidy`.
 import server/scenarios { check_all_or_nothing, power_loss, read_file, run_command, write_file }
-import ./helpers/fixtures { Writer, reads, with_folders, with_full_folders }
-import ./helpers/machine { mailtag, names_in, refusal }
+import ./helpers/fixtures { Writer, reads, with_folders, with_full_folders, write_folder }
+import ./helpers/machine { mailtag, names_in, on_new_machine, refusal }
 
 with scenarios
 
@@ -90,5 +90,24 @@ test "whatever fails, tidying changes no tag" {
     _ = mailtag("tidy In")
     power_loss()
     expect mailtag("list In") == before and mailtag("legend In").contains("h\t2\ti7\n")
+  })
+}
+
+test "legend, tidy and the other commands agree on a folder that has tags of every kind" {
+  on_new_machine(() => {
+    write_folder("In", [], ["cur/m1:2,Saz", "cur/m2:2,a", "new/m3"])
+    write_file("In/dovecot-keywords", "0 urgent\n2 unused\n")
+    write_file("In/mailtag-side.json", `{"tags_by_message":{"m1":["rare"]}}`)
+    write_file("In/mailtag-note-m3.json", `{"tags":["lead","urgent"]}`)
+    expect mailtag("legend In") == "a\t3\turgent\nc\t0\tunused\nz\t1\t\n-\t1\tlead\n-\t1\trare\n"
+
+    expect mailtag("tidy In") == ""
+    expect mailtag("find In --paths") == "In/cur/m1:2,Sacz\nIn/cur/m2:2,a\nIn/cur/m3:2,ab\n"
+
+    expect mailtag("init Deals/Won") == ""
+    expect run_command("move In Deals/Won m2 m1")
+      == refusal(`"m1" has the letter z, which isn't in its legend`)
+    expect mailtag("gather . Deals/Won --tag lead") == "./Deals/Won\tm3\tlead\turgent\n"
+    expect mailtag("list In Gone/cur/m2:2,S m1 --tag urgent") == "m2\turgent\nm1\trare\turgent\n"
   })
 }
