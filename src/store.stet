@@ -1,51 +1,22 @@
 // A locked mail folder, and the files that hold its tags.
 import io
-import json { Json }
+import json
 import unix
 import ./index { Index }
 import ./legend as legends { Legend, Tag }
 import ./letters { union }
 import ./maildir { Identity, Maildir, identity }
 import ./marks { Marks }
-import ./names
 import ./notes { Notes }
 import ./owners
 import ./problems { Problem }
 import ./recycling
 import ./rewrite { Rewrite }
+import ./side_file { SideFile }
 import ./tagging { Tagging }
 
 const legend_name = "dovecot-keywords"
-const side_name = "mailtag-side.json"
 const private_mode = 0o600  // Tags say who her customers are. An existing file keeps its mode.
-
-// The tags that aren't written as letters.
-data SideFile { tags_by_message: Map<Text, List<Tag>> = Map() }
-SideFile is Json { is_saved = true }
-
-fn SideFile.tags_of(self, id: Str) -> List<Tag> { @tags_by_message.get(id) else [] }
-
-// An older side file has fields in its ids, and so may have several entries for one message.
-fn SideFile.joined(self) -> SideFile {
-  claim every id: Text, tag: Tag {
-    result.tags_of(id).has(tag)
-      == any key, tags in @tags_by_message { names.id_in(key) == id and tags.has(tag) }
-  }
-
-  var joined = SideFile {}
-  for key, tags in @tags_by_message {
-    invariant every id: Text, tag: Tag {
-      joined.tags_of(id).has(tag) == any done, its_tags in @tags_by_message {
-        not _rest.has(done) and names.id_in(done) == id and its_tags.has(tag)
-      }
-    }
-
-    edit entry = joined.tags_by_message.get_or_insert(names.id_in(key), [])
-    entry.append(tags.filter(tag => not entry.has(tag)))
-  }
-
-  joined
-}
 
 // Returns the folder's tags as they were at one moment.
 pub fn snapshot(path: Path) -> Tagging {
@@ -66,7 +37,8 @@ fn View.of(take maildir: Maildir, take spare: unix.Watcher?) -> View {
 
   var index = Index.of(maildir, spare)
   index.try_to_catch_up(maildir)
-  tagging = tagging_of(index, load_legend(maildir), load_side(maildir), Notes.read(maildir, index))
+  tagging =
+    tagging_of(index, load_legend(maildir), SideFile.load(maildir), Notes.read(maildir, index))
   View { maildir, index, tagging }
 }
 
@@ -145,7 +117,7 @@ fn Store.load(take maildir: Maildir, take lock: io.Lock, take spare: unix.Watche
   // Nothing is read before it's durable, or trusted before the listing has caught up.
   claim before Index.of(_, _) { Maildir.settle returned _ }
   claim before load_legend(_) { Maildir.settle returned _ }
-  claim before load_side(_) { Maildir.settle returned _ }
+  claim before SideFile.load(_) { Maildir.settle returned _ }
   claim before Index.merge_twins(_, _) { Index.catch_up returned _ }
   claim before tagging_of(_, _, _, _) { Index.merge_twins returned _ }
 
@@ -153,7 +125,7 @@ fn Store.load(take maildir: Maildir, take lock: io.Lock, take spare: unix.Watche
   var index = Index.of(maildir, spare)
   index.catch_up(maildir)
   index.merge_twins(maildir)
-  side = load_side(maildir)
+  side = SideFile.load(maildir)
   notes = Notes.read(maildir, index)
   tagging = tagging_of(index, load_legend(maildir), side, notes)
   Store { lock, maildir, index, tagging, side, notes }
@@ -209,7 +181,7 @@ pub fn Store.commit(edit self, take goal: Tagging) {
   }
 
   rewrite = Rewrite.new(@tagging.legend, goal.legend)
-  @save_side(side_file(goal, (id, marks) => rewrite.bridge(@marks_of(id), marks)))
+  @save_side(SideFile.of(goal, (id, marks) => rewrite.bridge(@marks_of(id), marks)))
 
   if goal.legend != @tagging.legend {
     while @strip_carriers(rewrite) {}
@@ -224,7 +196,7 @@ pub fn Store.commit(edit self, take goal: Tagging) {
 
   // The bridges have the notes' tags. A note that stayed would bring back one that's being removed.
   @notes.remove(@maildir, edit @index, id => goal.messages.has(id))
-  @save_side(side_file(goal, (_, marks) => marks.side))
+  @save_side(SideFile.of(goal, (_, marks) => marks.side))
   @tagging = goal
 }
 
@@ -265,22 +237,6 @@ fn Store.write_letters(edit self, messages: Map<Text, Marks>) -> Bool {
   not wrong.is_empty()
 }
 
-fn side_file(tagging: Tagging, entry: fn(Str, Marks) -> List<Tag>) -> SideFile {
-  claim every id, marks in tagging.messages { result.tags_of(id) == entry(id, marks) }
-
-  var side = SideFile {}
-  for id, marks in tagging.messages {
-    invariant every each, its_marks in tagging.messages {
-      side.tags_of(each) == if _rest.has(each) { [] } else { entry(each, its_marks) }
-    }
-
-    tags = entry(id, marks)
-    if not tags.is_empty() { side.tags_by_message[id] = tags }
-  }
-
-  side
-}
-
 fn Store.save_legend(self, legend: Legend) {
   claim before save(_, _, _) { Maildir.sync returned _ }
   claim if succeeds { save(_, legend_name) returned _ }
@@ -290,11 +246,11 @@ fn Store.save_legend(self, legend: Legend) {
 }
 
 fn Store.save_side(edit self, take side: SideFile) {
-  claim before save(_, name, _) { name == side_name }
+  claim before save(_, name, _) { name == side_file.file_name }
   claim if succeeds and old side != old @side { save returned _ }
 
   if side == @side { return }
-  save(@maildir, side_name, json.encode(side))
+  save(@maildir, side_file.file_name, json.encode(side))
   @side = side
 }
 
@@ -366,12 +322,5 @@ fn load_legend(maildir: Maildir) -> Legend {
   text = maildir.top.read_text(legend_name) catch io.Error { reason: :missing, .. } { "" }
   legends.parse(text) catch e {
     fail Problem.damaged_legend(maildir.top.name_of(legend_name), e.number)
-  }
-}
-
-fn load_side(maildir: Maildir) -> SideFile {
-  saved = maildir.top.read(side_name) catch io.Error { reason: :missing, .. } { return SideFile {} }
-  json.decode_saved<SideFile>(saved) catch e {
-    fail Problem.damaged_side_file(maildir.top.name_of(side_name), e)
   }
 }
