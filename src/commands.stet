@@ -8,7 +8,7 @@ import ./moves
 import ./names
 import ./problems { Problem }
 import ./recycling
-import ./store { Store }
+import ./store { FolderLock, Store }
 import ./tagging { Tagging }
 
 // Prints a line for each message, with its id and its tags, separated by tabs.
@@ -87,7 +87,8 @@ pub fn tidy(folder: Path) {
 
 // The lock is held from the read to the last write, so no other tool's change can be lost.
 fn change<E>(folder: Path, plan: fn(edit Tagging) fails E) {
-  var locked = Store.open(Maildir.open_own(folder))
+  maildir = Maildir.open_own(folder)
+  var locked = Store.open(FolderLock.of(maildir, shared: false), maildir)
   var goal = locked.baseline()
   plan(edit goal)
   locked.commit(goal)

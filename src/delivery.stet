@@ -58,7 +58,9 @@ fn try_admit(maildir: Maildir, id: Text, tags: [Tag]) -> Store? {
   }
 
   {
-    var locked = FolderLock.giving_way(maildir, max_lock_wait).into_store(maildir.path, none)
+    lock = FolderLock.giving_way(maildir, max_lock_wait)
+    reopened = lock.reopen(maildir.path)  // The caller keeps its own, in case it needs a note.
+    var locked = Store.open(lock, reopened)
     var goal = locked.baseline()
     recycling.add_tags(edit goal, Map.of([id], each => (each, tags)))
     locked.commit(goal)

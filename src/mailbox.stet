@@ -83,7 +83,8 @@ pub fn Mailbox.folder_at(self, path: Path) -> Folder? {
 
 // Lets `look` read a folder. Nothing in the folder is changed.
 pub fn Mailbox.read<E>(edit self, folder: Folder, look: fn(edit View) fails E) {
-  var view = @locks[folder.identity].view(folder.path, @spare_watcher.take())
+  lock = @locks[folder.identity]
+  var view = View.of(lock, lock.reopen(folder.path), @spare_watcher.take())
   look(edit view)
   @spare_watcher = view.into_watcher()
 }
@@ -93,7 +94,8 @@ pub fn Mailbox.read<E>(edit self, folder: Folder, look: fn(edit View) fails E) {
 // none.
 pub fn Mailbox.open(edit self, folder: Folder) -> Store {
   lock = @locks.swap_remove(folder.identity) else panic("a folder is opened just once")
-  lock.into_store(folder.path, @spare_watcher.take())
+  maildir = lock.reopen(folder.path)
+  Store.open(lock, maildir, @spare_watcher.take())
 }
 
 pub fn Mailbox.close(edit self, take folder: Store) { @spare_watcher = folder.into_watcher() }

@@ -113,10 +113,6 @@ claim never uses Store.save_side except [Store.commit]
 claim never uses Notes.remove except [Store.commit]
 
 // Only its owner locks a folder to change it, except to deliver a message that's been made hers.
-claim before Store.open(folder) {
-  any Maildir.open_own(_) returned own { identical(own, folder) }
-}
-
 claim before FolderLock.of(folder, shared, _) {
   shared or any Maildir.open_own(_) returned own { identical(own, folder) }
 }
@@ -125,8 +121,15 @@ claim before FolderLock.giving_way(folder, _) {
   any Maildir.receive(receiver) returned _ { identical(receiver, folder) }
 }
 
-// A folder is opened for a change only under one of those locks.
-claim never uses Store.load except [Store.open, FolderLock.into_store]
+// A folder is opened for a change only under its own lock. `reopen` checks that each time.
+claim before Store.open(lock, folder, _) {
+  (any FolderLock.of(locked, shared, _) returned taken {
+    identical(taken, lock) and identical(locked, folder) and not shared
+  })
+    or any FolderLock.reopen(held, _) returned reopened {
+      identical(held, lock) and identical(reopened, folder)
+    }
+}
 
 // An event may never come, so they're read only where there's a time limit.
 claim never uses unix.Watch.read except [watching.next_changes]
@@ -170,7 +173,7 @@ fn run(command: Command) {
   }
 
   // Nor does mail hold them up. A delivery has the folder's lock only by giving way to them.
-  claim if command is :deliver(_, _) { FolderLock.of never called and Store.open never called }
+  claim if command is :deliver(_, _) { FolderLock.of never called }
 
   match command {
     :init(folder) => maildir.create(folder.setting())

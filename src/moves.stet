@@ -13,7 +13,7 @@ import ./names { FileName, Place }
 import ./namesakes { Namesakes }
 import ./problems { Problem }
 import ./recycling
-import ./store { Store }
+import ./store { FolderLock, Store }
 import ./tagging { Tagging }
 
 pub fn move(take from: Maildir, take to: Maildir, ids: [Text]) {
@@ -83,11 +83,11 @@ pub fn hand_over(edit source: Store, edit target: Store, ids: [Text]) {
 fn lock_both(take from: Maildir, take to: Maildir) -> (Store, Store) {
   check_apart(from, to)
   if identity(from.top) < identity(to.top) {
-    source = Store.open(from)
-    (source, Store.open(to))
+    source = Store.open(FolderLock.of(from, shared: false), from)
+    (source, Store.open(FolderLock.of(to, shared: false), to))
   } else {
-    target = Store.open(to)
-    (Store.open(from), target)
+    target = Store.open(FolderLock.of(to, shared: false), to)
+    (Store.open(FolderLock.of(from, shared: false), from), target)
   }
 }
 

@@ -19,12 +19,12 @@ const legend_name = "dovecot-keywords"
 const private_mode = 0o600  // Tags say who her customers are. An existing file keeps its mode.
 
 // Returns the folder's tags as they were at one moment.
-pub fn snapshot(path: Path) -> Tagging {
-  claim before View.of(_, _) { lock_folder returned _ }
+pub fn snapshot(folder: Path) -> Tagging {
+  claim before View.of(_, _, _) { FolderLock.of returned _ }
 
-  maildir = Maildir.open(path)
-  lock = lock_folder(maildir, shared: true)
-  View { tagging, index: _watching, .. } = View.of(maildir, none)
+  maildir = Maildir.open(folder)
+  lock = FolderLock.of(maildir, shared: true)
+  View { tagging, index: _watching, .. } = View.of(lock, maildir)
   _ = take lock  // Closing the watch is slow, and nobody should wait for that.
   tagging
 }
@@ -32,7 +32,8 @@ pub fn snapshot(path: Path) -> Tagging {
 // A locked folder that has been read, and not changed.
 pub type View { pub readonly maildir: Maildir, pub index: Index, pub readonly tagging: Tagging }
 
-fn View.of(take maildir: Maildir, take spare: unix.Watcher?) -> View {
+// The lock has to be this folder's, and may be shared.
+pub fn View.of(_lock: FolderLock, take maildir: Maildir, take spare: unix.Watcher? = none) -> View {
   claim before tagging_of(_, _, _, _) { Index.catch_up called }
 
   var index = Index.of(maildir, spare)
@@ -44,13 +45,22 @@ fn View.of(take maildir: Maildir, take spare: unix.Watcher?) -> View {
 
 pub fn View.into_watcher(take self) -> unix.Watcher? { (take @index).into_watcher() }
 
-// The lock on a folder that isn't being kept open.
+// The lock on a mail folder. It lasts until this is dropped, whether or not the folder's Maildir is
+// kept. The kernel releases it however this process ends, so it's never left stale.
 pub type FolderLock { lock: io.Lock, is_shared: Bool, folder: Identity }
 
-pub fn FolderLock.of(maildir: Maildir, shared: Bool, wait: Duration) -> FolderLock {
-  claim if succeeds { lock_folder(shared: result.is_shared) returned _ }
+pub fn FolderLock.of(maildir: Maildir, shared: Bool, wait: Duration = forever) -> FolderLock {
+  claim if succeeds {
+    result.is_shared == shared
+      and last io.Folder.lock(folder, _, is_shared) returned _
+      and identical(folder, maildir.top)
+      and is_shared == shared
+  }
 
-  lock = lock_folder(maildir, shared, wait)
+  maildir.check_not_nested()
+  turn = turnstile(maildir).lock(wait)
+  lock = maildir.top.lock(wait, shared)
+  _ = take turn
   FolderLock { lock, is_shared: shared, folder: identity(maildir.top) }
 }
 
@@ -72,25 +82,14 @@ pub fn FolderLock.giving_way(maildir: Maildir, wait: Duration) -> FolderLock {
   FolderLock { lock, is_shared: false, folder: identity(maildir.top) }
 }
 
-pub fn FolderLock.view(self, path: Path, take spare: unix.Watcher?) -> View {
-  View.of(@reopen(path), spare)
-}
-
-// The Store takes the lock over.
-pub fn FolderLock.into_store(take self, path: Path, take spare: unix.Watcher?) -> Store {
-  require not @is_shared
-
-  maildir = @reopen(path)
-  Store.load(maildir, take @lock, spare)
-}
-
 pub fn FolderLock.settle(self, path: Path) {
   require not @is_shared
 
   @reopen(path).settle()
 }
 
-fn FolderLock.reopen(self, path: Path) -> Maildir {
+// Opens the locked folder again. Fails if the path now leads to another.
+pub fn FolderLock.reopen(self, path: Path) -> Maildir {
   maildir = Maildir.open(path)
   if identity(maildir.top) != @folder { fail maildir.top.error("", :changed) }
   maildir
@@ -98,7 +97,7 @@ fn FolderLock.reopen(self, path: Path) -> Maildir {
 
 // A folder that no other mailtag can read or change until this is dropped.
 pub type Store {
-  lock: io.Lock,
+  lock: FolderLock,
   pub readonly maildir: Maildir,
   pub index: Index,
   pub readonly tagging: Tagging,  // as it is on the disk
@@ -106,14 +105,14 @@ pub type Store {
   notes: Notes,
 }
 
-pub fn Store.open(take maildir: Maildir) -> Store {
-  claim before Store.load(_, _, _) { lock_folder(shared: false) returned _ }
+// The Store takes the lock over, which has to be this folder's.
+pub fn Store.open(
+  take lock: FolderLock,
+  take maildir: Maildir,
+  take spare: unix.Watcher? = none,
+) -> Store {
+  require not lock.is_shared
 
-  lock = lock_folder(maildir, shared: false)
-  Store.load(maildir, lock, none)
-}
-
-fn Store.load(take maildir: Maildir, take lock: io.Lock, take spare: unix.Watcher?) -> Store {
   // Nothing is read before it's durable, or trusted before the listing has caught up.
   claim before Index.of(_, _) { Maildir.settle returned _ }
   claim before load_legend(_) { Maildir.settle returned _ }
@@ -270,19 +269,6 @@ fn save(maildir: Maildir, name: Str, contents: [u8]) {
   } else {
     maildir.save_for_owner(name, contents)
   }
-}
-
-// The kernel releases the lock however this process ends, so it's never left stale.
-fn lock_folder(maildir: Maildir, shared: Bool, wait: Duration = forever) -> io.Lock {
-  claim if succeeds {
-    last io.Folder.lock(folder, _, is_shared) returned _
-      and identical(folder, maildir.top)
-      and is_shared == shared
-  }
-
-  maildir.check_not_nested()
-  _turn = turnstile(maildir).lock(wait)
-  maildir.top.lock(wait, shared)
 }
 
 // Locks aren't given in turn. So a command holds this one while it waits for the folder's, and

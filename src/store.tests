@@ -4,10 +4,15 @@ import ./maildir as maildirs
 
 with Fs, Disk, Disks, FileInfo, FileControl = FakeDisk.new(), Watch = FakeWatch.new()
 
+fn open_inbox() -> Store {
+  maildir = Maildir.open("In")
+  Store.open(FolderLock.of(maildir, shared: false), maildir)
+}
+
 test "a letter keeps its meaning if a file turns up with it during the change" {
   maildirs.create("In")
   io.save("In/dovecot-keywords", "0 lead\n")
-  var locked = Store.open(Maildir.open("In"))
+  var locked = open_inbox()
   var goal = copy locked.tagging
   goal.reassign(0, "quote")
   io.save("In/cur/restored:2,a", "")
@@ -25,7 +30,7 @@ test "what a killed tool left unsynced is made durable before the next one build
   io.save("In/draft", "0 quote\n")
   io.rename("In/draft", "In/dovecot-keywords", durable: false)
 
-  _ = Store.open(Maildir.open("In"))
+  _ = open_inbox()
   Disk.restart(0)
   expect io.read_text("In/dovecot-keywords") == "0 quote\n"
   expect io.list_names("In/cur") == ["one:2,"]
