@@ -3,12 +3,13 @@ import io
 import system
 import ./legend { Tag }
 import ./letters { letter_char, letter_count }
+import ./locks { FolderLock }
 import ./maildir { Maildir }
 import ./moves
 import ./names
 import ./problems { Problem }
 import ./recycling
-import ./store { FolderLock, Store }
+import ./store { Store }
 import ./tagging { Tagging }
 
 // Prints a line for each message, with its id and its tags, separated by tabs.

@@ -1,10 +1,11 @@
 // Stores a new message, with its tags. They're on the disk before the message appears.
 import ./legend { Tag }
+import ./locks { FolderLock }
 import ./maildir { Maildir }
 import ./names { FileName }
 import ./notes
 import ./recycling
-import ./store { FolderLock, Store }
+import ./store { Store }
 
 // Long enough for the usual change, or a few other deliveries, to finish.
 const max_lock_wait = 1s

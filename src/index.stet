@@ -29,6 +29,8 @@ pub type Index {
 
 // `spare` is a watcher that an earlier Index has finished with.
 pub fn Index.of(maildir: Maildir, take spare: unix.Watcher? = none) -> Index {
+  // A nested folder's legend would be listed as a message. Locking checks too, but one may have
+  // been made during the wait, and a delivery's lock doesn't check.
   maildir.check_not_nested()
   var index = Index { watcher: spare else watching.open(maildir.top.name) }
   for place in Place.all {

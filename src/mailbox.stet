@@ -5,9 +5,10 @@ import cli
 import io
 import system
 import unix
+import ./locks { FolderLock, rank }
 import ./maildir { Identity, Maildir, identity, subfolders }
 import ./problems { Problem }
-import ./store { FolderLock, Store, View }
+import ./store { Store, View }
 import ./watching
 
 pub data Folder {
@@ -34,11 +35,10 @@ pub fn Mailbox.lock(top: cli.File, shared: Bool) -> Mailbox {
 
   var locks = Map<Identity, FolderLock>(), folders = walk(top, _ => {})
   loop {
-    // Every tool waits for folders in one order, so that none can deadlock. A folder that's found
-    // later is out of order, so if it's busy, we let go of everything and start again.
+    // A folder that's found later is out of order, so waiting for it could deadlock (locks.stet).
     wait = if locks.is_empty() { forever } else { 0s }
     unlocked = folders.filter(folder => not locks.has(folder.identity))
-    for folder in unlocked.sorted_by(each => each.identity) {
+    for folder in unlocked.sorted_by(each => rank(each.identity)) {
       lock = try_lock(folder, shared, wait) else {
         locks.clear()
         break

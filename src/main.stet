@@ -7,13 +7,14 @@ import ./commands
 import ./delivery
 import ./index { Index }
 import ./legend { Tag }
+import ./locks { FolderLock }
 import ./mailbox_commands
 import ./maildir { Maildir }
 import ./moves
 import ./notes { Notes }
 import ./operands
 import ./retagging { Retagging }
-import ./store { FolderLock, Store }
+import ./store { Store }
 import ./watching
 
 // Tags the messages in Maildir folders, safely beside other mail tools.

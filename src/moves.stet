@@ -8,12 +8,13 @@ import ./copies { is_safe_copy }
 import ./index { Index }
 import ./legend { Tag }
 import ./letters { letter_char }
+import ./locks { FolderLock, rank }
 import ./maildir { Maildir, identity }
 import ./names { FileName, Place }
 import ./namesakes { Namesakes }
 import ./problems { Problem }
 import ./recycling
-import ./store { FolderLock, Store }
+import ./store { Store }
 import ./tagging { Tagging }
 
 pub fn move(take from: Maildir, take to: Maildir, ids: [Text]) {
@@ -79,10 +80,10 @@ pub fn hand_over(edit source: Store, edit target: Store, ids: [Text]) {
   source.commit(remaining)
 }
 
-// Every tool locks two folders in the same order, so that opposite moves can't deadlock.
+// Locks them in order of rank, so that opposite moves can't deadlock.
 fn lock_both(take from: Maildir, take to: Maildir) -> (Store, Store) {
   check_apart(from, to)
-  if identity(from.top) < identity(to.top) {
+  if rank(identity(from.top)) < rank(identity(to.top)) {
     source = Store.open(FolderLock.of(from, shared: false), from)
     (source, Store.open(FolderLock.of(to, shared: false), to))
   } else {

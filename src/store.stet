@@ -5,7 +5,8 @@ import unix
 import ./index { Index }
 import ./legend as legends { Legend, Tag }
 import ./letters { union }
-import ./maildir { Identity, Maildir, identity }
+import ./locks { FolderLock }
+import ./maildir { Maildir }
 import ./marks { Marks }
 import ./notes { Notes }
 import ./owners
@@ -44,56 +45,6 @@ pub fn View.of(_lock: FolderLock, take maildir: Maildir, take spare: unix.Watche
 }
 
 pub fn View.into_watcher(take self) -> unix.Watcher? { (take @index).into_watcher() }
-
-// The lock on a mail folder. It lasts until this is dropped, whether or not the folder's Maildir is
-// kept. The kernel releases it however this process ends, so it's never left stale.
-pub type FolderLock { lock: io.Lock, is_shared: Bool, folder: Identity }
-
-pub fn FolderLock.of(maildir: Maildir, shared: Bool, wait: Duration = forever) -> FolderLock {
-  claim if succeeds {
-    result.is_shared == shared
-      and last io.Folder.lock(folder, _, is_shared) returned _
-      and identical(folder, maildir.top)
-      and is_shared == shared
-  }
-
-  maildir.check_not_nested()
-  turn = turnstile(maildir).lock(wait)
-  lock = maildir.top.lock(wait, shared)
-  _ = take turn
-  FolderLock { lock, is_shared: shared, folder: identity(maildir.top) }
-}
-
-// Like `of`, but fails with :busy rather than go ahead of a command that's waiting. It only passes
-// through the turnstile, so however many do this, a command can always take that.
-pub fn FolderLock.giving_way(maildir: Maildir, wait: Duration) -> FolderLock {
-  claim if succeeds {
-    not result.is_shared
-      and (any io.Folder.lock(folder, _, is_shared) returned _ {
-        identical(folder, maildir.top) and not is_shared
-      })
-      and last io.Folder.lock(passed, _, _) returned _
-      and identical(passed, turnstile(maildir))
-  }
-
-  pass_turnstile(maildir, wait)
-  lock = maildir.top.lock(wait)
-  pass_turnstile(maildir, 0s)  // A command may have come meanwhile.
-  FolderLock { lock, is_shared: false, folder: identity(maildir.top) }
-}
-
-pub fn FolderLock.settle(self, path: Path) {
-  require not @is_shared
-
-  @reopen(path).settle()
-}
-
-// Opens the locked folder again. Fails if the path now leads to another.
-pub fn FolderLock.reopen(self, path: Path) -> Maildir {
-  maildir = Maildir.open(path)
-  if identity(maildir.top) != @folder { fail maildir.top.error("", :changed) }
-  maildir
-}
 
 // A folder that no other mailtag can read or change until this is dropped.
 pub type Store {
@@ -269,17 +220,6 @@ fn save(maildir: Maildir, name: Str, contents: [u8]) {
   } else {
     maildir.save_for_owner(name, contents)
   }
-}
-
-// Locks aren't given in turn. So a command holds this one while it waits for the folder's, and
-// neither overlapping readers nor deliveries can keep it out. It mustn't be a mail folder's own
-// lock, which has another place in the order, and could deadlock here.
-fn turnstile(maildir: Maildir) -> read io.Folder { maildir.folder(:new) }
-
-// Fails with :busy if a command has the turnstile for all that time.
-fn pass_turnstile(maildir: Maildir, wait: Duration) {
-  turn = turnstile(maildir).lock(wait, shared: true)
-  _ = take turn
 }
 
 fn tagging_of(index: Index, legend: Legend, side: SideFile, notes: Notes) -> Tagging {
