@@ -8,13 +8,14 @@ import ./maildir { Maildir }
 import ./moves
 import ./names
 import ./problems { Problem }
+import ./reading
 import ./recycling
 import ./store { Store }
 import ./tagging { Tagging }
 
 // Prints a line for each message, with its id and its tags, separated by tabs.
 pub fn list(folder: Path, messages: [Text], required: [Tag]) {
-  tagging = store.snapshot(folder)
+  tagging = reading.snapshot(folder)
   ids = if messages.is_empty() { tagging.messages.keys().sorted() } else { ids_of(messages) }
   require_messages(tagging, ids)
   io.with_stdout(
@@ -27,7 +28,7 @@ pub fn list(folder: Path, messages: [Text], required: [Tag]) {
 
 // Prints a line for each letter and each tag that has none: the letter, its count and its tag.
 pub fn legend(folder: Path) {
-  tagging = store.snapshot(folder)
+  tagging = reading.snapshot(folder)
   var output = List<u8>()
   for letter in 0..letter_count {
     (meaning, count) = (tagging.legend[letter], recycling.use_count(tagging, letter))

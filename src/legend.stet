@@ -1,6 +1,8 @@
 // Tags, and the legend that says what each letter means in one folder.
 import ./letters { Letter, letter_count }
 
+pub const file_name = "dovecot-keywords"
+
 // Tabs and line breaks separate tags, in the legend and in what the tool prints.
 pub type Tag = Text where is_tag(it), "can't be empty or have control characters"
 

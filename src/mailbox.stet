@@ -8,7 +8,8 @@ import unix
 import ./locks { FolderLock, rank }
 import ./maildir { Identity, Maildir, identity, subfolders }
 import ./problems { Problem }
-import ./store { Store, View }
+import ./reading { View }
+import ./store { Store }
 import ./watching
 
 pub data Folder {

@@ -10,8 +10,8 @@ import ./legend { Tag }
 import ./mailbox { Folder, Mailbox }
 import ./maildir { Identity }
 import ./problems { Problem }
+import ./reading { View }
 import ./retagging { Retagging }
-import ./store { View }
 
 pub fn find(top: cli.File, choice: Choice, prints_paths: Bool) {
   var mailbox = Mailbox.lock(top, shared: true), output = List<u8>()

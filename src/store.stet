@@ -1,4 +1,4 @@
-// A locked mail folder, and the files that hold its tags.
+// Commits a change to a locked folder's tags.
 import io
 import json
 import unix
@@ -11,40 +11,13 @@ import ./marks { Marks }
 import ./notes { Notes }
 import ./owners
 import ./problems { Problem }
+import ./reading { load_legend, tagging_of }
 import ./recycling
 import ./rewrite { Rewrite }
 import ./side_file { SideFile }
 import ./tagging { Tagging }
 
-const legend_name = "dovecot-keywords"
 const private_mode = 0o600  // Tags say who her customers are. An existing file keeps its mode.
-
-// Returns the folder's tags as they were at one moment.
-pub fn snapshot(folder: Path) -> Tagging {
-  claim before View.of(_, _, _) { FolderLock.of returned _ }
-
-  maildir = Maildir.open(folder)
-  lock = FolderLock.of(maildir, shared: true)
-  View { tagging, index: _watching, .. } = View.of(lock, maildir)
-  _ = take lock  // Closing the watch is slow, and nobody should wait for that.
-  tagging
-}
-
-// A locked folder that has been read, and not changed.
-pub type View { pub readonly maildir: Maildir, pub index: Index, pub readonly tagging: Tagging }
-
-// The lock has to be this folder's, and may be shared.
-pub fn View.of(_lock: FolderLock, take maildir: Maildir, take spare: unix.Watcher? = none) -> View {
-  claim before tagging_of(_, _, _, _) { Index.catch_up called }
-
-  var index = Index.of(maildir, spare)
-  index.try_to_catch_up(maildir)
-  tagging =
-    tagging_of(index, load_legend(maildir), SideFile.load(maildir), Notes.read(maildir, index))
-  View { maildir, index, tagging }
-}
-
-pub fn View.into_watcher(take self) -> unix.Watcher? { (take @index).into_watcher() }
 
 // A folder that no other mailtag can read or change until this is dropped.
 pub type Store {
@@ -189,10 +162,10 @@ fn Store.write_letters(edit self, messages: Map<Text, Marks>) -> Bool {
 
 fn Store.save_legend(self, legend: Legend) {
   claim before save(_, _, _) { Maildir.sync returned _ }
-  claim if succeeds { save(_, legend_name) returned _ }
+  claim if succeeds { save(_, legends.file_name) returned _ }
 
   @maildir.sync()  // Otherwise a power cut could bring back a name that has an old letter.
-  save(@maildir, legend_name, legends.format(legend))
+  save(@maildir, legends.file_name, legends.format(legend))
 }
 
 fn Store.save_side(edit self, take side: SideFile) {
@@ -219,34 +192,5 @@ fn save(maildir: Maildir, name: Str, contents: [u8]) {
     maildir.top.save(name, contents, mode: private_mode)
   } else {
     maildir.save_for_owner(name, contents)
-  }
-}
-
-fn tagging_of(index: Index, legend: Legend, side: SideFile, notes: Notes) -> Tagging {
-  // A message has all of the tags in its note.
-  claim every id, tags in notes.tags {
-    every tag in tags { result.has(id, tag) }
-  }
-
-  by_id = side.joined()
-  var messages = Map<Text, Marks>()
-  for (id, letters) in index.letters() { messages[id] = Marks { letters, side: by_id.tags_of(id) } }
-  for id, tags in notes.tags {
-    invariant every done, its_tags in notes.tags {
-      _rest.has(done)
-        or every tag in its_tags { messages.get(done) is some(marks) and marks.side.has(tag) }
-    }
-
-    edit side_tags = messages[id].side
-    side_tags.append(tags.filter(tag => not side_tags.has(tag)))
-  }
-
-  Tagging { legend, messages }
-}
-
-fn load_legend(maildir: Maildir) -> Legend {
-  text = maildir.top.read_text(legend_name) catch io.Error { reason: :missing, .. } { "" }
-  legends.parse(text) catch e {
-    fail Problem.damaged_legend(maildir.top.name_of(legend_name), e.number)
   }
 }

@@ -35,13 +35,3 @@ test "what a killed tool left unsynced is made durable before the next one build
   expect io.read_text("In/dovecot-keywords") == "0 quote\n"
   expect io.list_names("In/cur") == ["one:2,"]
 }
-
-test "a folder that's on a read-only disk, or someone else's, can still be listed" {
-  reason: system.FsError = each(:read_only, :denied)
-  maildirs.create("In")
-  io.save("In/dovecot-keywords", "0 lead\n")
-  io.save("In/cur/one:2,a", "")
-  FileControl.set_times_in.answer_next(:failed(reason))
-  expect snapshot("In").tags_of("one") == ["lead"]
-  expect FileControl.set_times_in.calls[0].result == :failed(reason)
-}
