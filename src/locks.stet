@@ -15,10 +15,11 @@
 // - A turnstile is held only while waiting for its own folder, so it has that folder's rank.
 // - A delivery locks just one folder, and its waits have a time limit.
 import io
-import ./maildir { Identity, Maildir, identity }
+import ./locations { Identity, identity }
+import ./maildir { Maildir }
 
 // A folder's place in the order of locks. It's the same in every process.
-pub fn rank(folder: Identity) -> (Int, Int) { folder }
+pub fn rank(folder: Identity) -> (Int, Int) { (folder.device, folder.inode) }
 
 // The lock on a mail folder. It lasts until this is dropped, whether or not the folder's Maildir is
 // kept. The kernel releases it however this process ends, so it's never left stale.

@@ -5,8 +5,9 @@ import cli
 import io
 import system
 import unix
+import ./locations { Identity, identity, identity_at }
 import ./locks { FolderLock, rank }
-import ./maildir { Identity, Maildir, identity, subfolders }
+import ./maildir { Maildir, subfolders }
 import ./problems { Problem }
 import ./reading { View }
 import ./store { Store }
@@ -78,8 +79,8 @@ fn try_lock(folder: Folder, shared: Bool, wait: Duration) -> FolderLock? {
 
 // Returns the folder that a path leads to, however it's spelled.
 pub fn Mailbox.folder_at(self, path: Path) -> Folder? {
-  stat = try io.stat(path)
-  @folders.first_where(folder => folder.identity == (stat.device, stat.inode))
+  found = try identity_at(path)
+  @folders.first_where(folder => folder.identity == found)
 }
 
 // Lets `look` read a folder. Nothing in the folder is changed.
@@ -166,7 +167,7 @@ fn walk(top: cli.File, enter: fn(Path) fails io.Error | Problem) -> List<Folder>
     for child in children {
       if is_mail_folder and subfolders.has(child.name) { continue }
       further = if below.is_empty() { child.name } else { "{below}/{child.name}" }
-      waiting.push((further, (child.stat.device, child.stat.inode)))
+      waiting.push((further, Identity.of(child.stat)))
     }
   }
 

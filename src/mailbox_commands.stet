@@ -7,8 +7,8 @@ import ./choice { Choice, Listing }
 import ./commands { row }
 import ./gathering { Source }
 import ./legend { Tag }
+import ./locations { Identity }
 import ./mailbox { Folder, Mailbox }
-import ./maildir { Identity }
 import ./problems { Problem }
 import ./reading { View }
 import ./retagging { Retagging }

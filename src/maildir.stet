@@ -5,6 +5,7 @@ import io
 import system
 import unix
 import ./copies { is_safe_copy }
+import ./locations { identity, identity_at }
 import ./names { FileName, Place }
 import ./nesting
 import ./owners
@@ -75,17 +76,7 @@ pub fn Maildir.folder(self, place: Place) -> read io.Folder {
   }
 }
 
-// A folder's device and inode, which are the same however a path to it is spelled.
-pub type Identity = (Int, Int)
-
-pub fn identity(folder: io.Folder) -> Identity {
-  stat = folder.stat() else fail folder.error("", :missing)
-  (stat.device, stat.inode)
-}
-
-pub fn Maildir.is_at_its_path(self) -> Bool {
-  io.stat(@path) is some(found) and (found.device, found.inode) == identity(@top)
-}
+pub fn Maildir.is_at_its_path(self) -> Bool { identity_at(@path) == identity(@top) }
 
 // A name in new/ or cur/.
 pub data Entry { name: FileName, is_directory: Bool }

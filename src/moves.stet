@@ -8,8 +8,9 @@ import ./copies { is_safe_copy }
 import ./index { Index }
 import ./legend { Tag }
 import ./letters { letter_char }
+import ./locations { identity }
 import ./locks { FolderLock, rank }
-import ./maildir { Maildir, identity }
+import ./maildir { Maildir }
 import ./names { FileName, Place }
 import ./namesakes { Namesakes }
 import ./problems { Problem }

@@ -7,6 +7,14 @@ import ./letters { Letters, letters_in, no_letters, spell }
 // Mail arrives in new/, and moves to cur/ when it's given flags or letters.
 pub type Place = new | cur
 
+// The names are written out because a Path refuses to follow a link whose name came from data.
+pub fn Place.path_in(self, folder: Path) -> Path {
+  match self {
+    :new => "{folder}/new"
+    :cur => "{folder}/cur"
+  }
+}
+
 pub data FileName { place: Place, name: Text }
 
 const flags_mark = ":2,"

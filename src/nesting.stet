@@ -3,6 +3,7 @@
 import file_details
 import io
 import system { Setting }
+import ./locations { real_path }
 import ./maildir { subfolders }
 import ./names { Place }
 import ./problems { Problem }
@@ -56,8 +57,5 @@ fn is_place(name: Str) -> Bool { Place.from_name(name) is not none }
 
 // Returns a directory's own name, even if the path ends in a link or in dots.
 fn real_name(directory: Path) -> Text {
-  match Disk.real_path(directory) {
-    :ok(path) => path.cut_last('/').1 else panic("a real path is absolute")
-    :failed(reason) => fail io.error(directory, reason)
-  }
+  real_path(directory).cut_last('/').1 else panic("a real path is absolute")
 }

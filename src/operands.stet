@@ -2,19 +2,20 @@
 import cli
 import io
 import system { Setting }
-import ./maildir { Identity }
-import ./names { id_from_argument }
+import ./locations { Identity, identity_at, real_path }
+import ./names { Place, id_from_argument }
 import ./problems { Problem }
 
 // Returns them as text. An id is only unique within a folder, so this fails for a path that leads
 // to any file but a message of these folders.
 pub fn checked(messages: [cli.Setting], folders: [cli.File]) -> List<Text> {
-  places = folders.flat_map(folder => places_of(folder.path()))
-  identities = places.filter_map(place => identity_at(place))
+  places = folders.flat_map(folder => Place.all.map(place => place.path_in(folder.path())))
+  identities = places.filter_map(place => known_identity(place))
   for message in messages {
     path = message.setting()
     if not path.has('/') { continue }
-    is_in_place = identity_at("{path.parent_folder()}") is some(parent) and identities.has(parent)
+    is_in_place =
+      known_identity("{path.parent_folder()}") is some(parent) and identities.has(parent)
     if not is_in_place and leads_elsewhere(path, places) {
       folder_names = folders.map(folder => "{folder.text()}")
       fail Problem.foreign_path("{path}", folder_names.join(" or "))
@@ -24,26 +25,19 @@ pub fn checked(messages: [cli.Setting], folders: [cli.File]) -> List<Text> {
   messages.map(message => "{message.text()}")
 }
 
-fn places_of(folder: Path) -> List<Path> { ["{folder}/new", "{folder}/cur"] }
-
 // For a name that isn't in one of these places. It may be a link to a message that is, with its id.
 fn leads_elsewhere(path: Setting, places: [Path]) -> Bool {
-  file = real_path("{path}") else return false
-  is_message = places.any(place => real_path(place) == file.cut_last('/').0)
+  file = destination_of("{path}") else return false
+  is_message = places.any(place => destination_of(place) == file.cut_last('/').0)
   not is_message or id_from_argument(file) != id_from_argument(path)
 }
 
 // If it can't be looked up, nor can a path below it, and that's the failure to report.
-fn identity_at(directory: Path) -> Identity? {
-  stat = try (io.stat(directory) catch _ { none })
-  (stat.device, stat.inode)
+fn known_identity(directory: Path) -> Identity? {
+  identity_at(directory) catch _ { none }
 }
 
 // Returns none if the path leads nowhere.
-fn real_path(path: Path) -> Text? {
-  match Disk.real_path(path) {
-    :ok(real) => real
-    :failed(:missing | :not_folder | :invalid) => none
-    :failed(reason) => fail io.error(path, reason)
-  }
+fn destination_of(path: Path) -> Text? {
+  real_path(path) catch io.Error { reason: :missing | :not_folder | :invalid, .. } { return none }
 }

@@ -99,6 +99,16 @@ test "a path that leads to a message of the folders, or nowhere, stands for its 
   expect run_on_message(command, path) == by_id and by_id.0.exit_code == 0
 }
 
+test "a folder whose new/ is a link isn't a mail folder, even if a message's path leads there" {
+  with_folders(() => {
+    write_file("Out/new/one", "")
+    main_host().run_function(() => io.remove("In/new"))
+    make_symlink("../Out/new", "In/new")
+    expect run_command("list In In/new/one")
+      == refusal(`"In" isn't a mail folder: it needs cur, new and tmp`)
+  })
+}
+
 test "a move can be repeated with the path that the message has in the target" {
   with_folders(() => {
     write_file("Out/new/one", "")
