@@ -1,17 +1,34 @@
-// The commands that read or change tags.
+// The commands on one or two folders, apart from `deliver`.
 import io
 import system
 import ./legend { Tag }
 import ./letters { letter_char, letter_count }
 import ./locks { FolderLock }
-import ./maildir { Maildir }
+import ./maildir { Maildir, subfolders }
 import ./moves
 import ./names
+import ./nesting
+import ./owners
 import ./problems { Problem }
 import ./reading
 import ./recycling
 import ./store { Store }
 import ./tagging { Tagging }
+
+// Mail is private, so nobody else may look in a new folder.
+pub fn init(folder: system.Setting) {
+  claim before io.make_private_folders(_) {
+    owners.check_path(path_of(folder)) returned _ and nesting.check_new(folder) returned _
+  }
+
+  path = path_of(folder)
+  owners.check_path(path)
+  nesting.check_new(folder)
+  for name in subfolders { io.make_private_folders("{path}/{name}") }
+}
+
+// A claim can't write out a Path, but it can call a function that does.
+fn path_of(folder: system.Setting) -> Path { "{folder}" }
 
 // Prints a line for each message, with its id and its tags, separated by tabs.
 pub fn list(folder: Path, messages: [Text], required: [Tag]) {

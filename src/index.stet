@@ -14,6 +14,7 @@ import unix
 import ./letters { Letters, no_letters, union }
 import ./maildir { Entry, Maildir }
 import ./names { FileName, Place, is_message }
+import ./nesting
 import ./problems { Problem }
 import ./watching
 
@@ -31,7 +32,7 @@ pub type Index {
 pub fn Index.of(maildir: Maildir, take spare: unix.Watcher? = none) -> Index {
   // A nested folder's legend would be listed as a message. Locking checks too, but one may have
   // been made during the wait, and a delivery's lock doesn't check.
-  maildir.check_not_nested()
+  nesting.check_existing(maildir)
   var index = Index { watcher: spare else watching.open(maildir.top.name) }
   for place in Place.all {
     watch_id = index.watch(maildir, place.name)

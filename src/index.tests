@@ -1,12 +1,12 @@
 import system { Disks, FakeDisk }
 import unix { FakeWatch }
+import ./commands
 import ./letters { spell }
-import ./maildir as maildirs
 
 with Fs, Disk, Disks, FileInfo, FileControl = FakeDisk.new(), Watch = FakeWatch.new()
 
 fn folder_with(paths: [Str]) -> Maildir {
-  maildirs.create("In")
+  commands.init("In")
   for path in paths { Fs.files["In/{path}"] = [] }
   Maildir.open("In")
 }
@@ -84,7 +84,7 @@ test "it lists the folder again when events were lost" {
 test "a folder that was replaced isn't watched in its place" {
   maildir = folder_with([])
   io.rename("In", "Old")
-  maildirs.create("In")
+  commands.init("In")
   expect Index.of(maildir) fails io.Error { reason: :changed, .. }
 }
 

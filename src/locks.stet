@@ -17,6 +17,7 @@
 import io
 import ./locations { Identity, identity }
 import ./maildir { Maildir }
+import ./nesting
 
 // A folder's place in the order of locks. It's the same in every process.
 pub fn rank(folder: Identity) -> (Int, Int) { (folder.device, folder.inode) }
@@ -36,7 +37,7 @@ pub fn FolderLock.of(maildir: Maildir, shared: Bool, wait: Duration = forever) -
 
   // If new/ were a mail folder, the turnstile would be that folder's own lock. That has another
   // rank, so waiting for it here could deadlock.
-  maildir.check_not_nested()
+  nesting.check_existing(maildir)
   turn = turnstile(maildir).lock(wait)
   lock = maildir.top.lock(wait, shared)
   _ = take turn

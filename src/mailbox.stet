@@ -7,7 +7,7 @@ import system
 import unix
 import ./locations { Identity, identity, identity_at }
 import ./locks { FolderLock, rank }
-import ./maildir { Maildir, subfolders }
+import ./maildir { Maildir, is_mail_folder, subfolders }
 import ./problems { Problem }
 import ./reading { View }
 import ./store { Store }
@@ -158,14 +158,14 @@ fn walk(top: cli.File, enter: fn(Path) fails io.Error | Problem) -> List<Folder>
     }
 
     children = entries.filter(entry => entry.stat.kind is :folder)
-    is_mail_folder = subfolders.all(name => children.any(child => child.name == name))
-    if is_mail_folder {
+    is_found = is_mail_folder(name => children.any(child => child.name == name))
+    if is_found {
       name = if below.is_empty() { top_name } else { "{top_name}/{below}" }
       found.push(Folder { path, name, identity: its_identity })
     }
 
     for child in children {
-      if is_mail_folder and subfolders.has(child.name) { continue }
+      if is_found and subfolders.has(child.name) { continue }
       further = if below.is_empty() { child.name } else { "{below}/{child.name}" }
       waiting.push((further, Identity.of(child.stat)))
     }

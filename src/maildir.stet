@@ -7,7 +7,6 @@ import unix
 import ./copies { is_safe_copy }
 import ./locations { identity, identity_at }
 import ./names { FileName, Place }
-import ./nesting
 import ./owners
 import ./problems { Problem }
 
@@ -24,37 +23,21 @@ const pending_move_marker = "mailtag-moving"
 const copy_draft = "mailtag-copy"
 const owner_may_read = 0o400
 
-// Mail is private, so nobody else may look in a new folder.
-pub fn create(folder: system.Setting) {
-  claim before io.make_private_folders(_) {
-    owners.check_path(path_of(folder)) returned _ and nesting.check(folder) returned _
-  }
-
-  path = path_of(folder)
-  owners.check_path(path)
-  nesting.check(folder)
-  for name in subfolders { io.make_private_folders("{path}/{name}") }
+// A mail folder is a directory that has all of the `subfolders`. A link to one doesn't count.
+pub fn is_mail_folder<E>(has_subfolder: fn(Str) -> Bool fails E) -> Bool {
+  subfolders.all(name => has_subfolder(name))
 }
 
-fn path_of(folder: system.Setting) -> Path { "{folder}" }
+pub fn is_open_mail_folder(directory: io.Folder) -> Bool {
+  is_mail_folder(name => directory.stat(name)?.kind == :folder)
+}
 
 pub fn Maildir.open(path: Path) -> Maildir {
   top = io.Folder.open_to_edit(path)
-  if not is_mail_folder(top) { fail Problem.not_maildir(top.name) }
+  if not is_open_mail_folder(top) { fail Problem.not_maildir(top.name) }
 
   (tmp, new, cur) = (top.subfolder("tmp"), top.subfolder("new"), top.subfolder("cur"))
   Maildir { path, top, tmp, new, cur }
-}
-
-pub fn is_mail_folder(folder: io.Folder) -> Bool {
-  subfolders.all(name => folder.stat(name)?.kind == :folder)
-}
-
-// Fails if new/ or cur/ is a mail folder too, since its legend would be taken for a message.
-pub fn Maildir.check_not_nested(self) {
-  for place in Place.all {
-    if is_mail_folder(@folder(place)) { fail Problem.nested_folder(@top.name_of(place.name)) }
-  }
 }
 
 // Opens a folder that's to be changed, which only its owner may do.

@@ -1,4 +1,5 @@
 import system { Disks, FakeDisk }
+import ./commands
 
 with Fs, Disk, Disks, FileInfo, FileControl = FakeDisk.new()
 
@@ -7,7 +8,7 @@ const tagged = FileName { place: :cur, name: "one:2,a" }
 
 // Returns the folder In, with one message.
 fn inbox() -> Maildir {
-  create("In")
+  commands.init("In")
   io.save("In/new/one", "hello")
   Maildir.open("In")
 }

@@ -141,7 +141,7 @@ claim never uses files except [
   io.Folder.lock,
   io.Folder.sync,
   io.File.sync,
-  maildir.create,
+  commands.init,
   Maildir.open,
   Maildir.receive,
   Maildir.publish,
@@ -177,7 +177,7 @@ fn run(command: Command) {
   claim if command is :deliver(_, _) { FolderLock.of never called }
 
   match command {
-    :init(folder) => maildir.create(folder.setting())
+    :init(folder) => commands.init(folder.setting())
     :deliver(folder, deliver) => {
       id = delivery.deliver(folder.path(), deliver.tags)
       if not deliver.quiet { announce(id) }

@@ -1,12 +1,12 @@
 import system { Disks, FakeDisk }
 import unix { FakeWatch }
-import ./maildir as maildirs
+import ./commands
 
 with Fs, Disk, Disks, FileInfo, FileControl = FakeDisk.new(), Watch = FakeWatch.new()
 
 test "a folder that's on a read-only disk, or someone else's, can still be listed" {
   reason: system.FsError = each(:read_only, :denied)
-  maildirs.create("In")
+  commands.init("In")
   io.save("In/dovecot-keywords", "0 lead\n")
   io.save("In/cur/one:2,a", "")
   FileControl.set_times_in.answer_next(:failed(reason))

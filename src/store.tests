@@ -1,6 +1,6 @@
 import system { Disks, FakeDisk }
 import unix { FakeWatch }
-import ./maildir as maildirs
+import ./commands
 
 with Fs, Disk, Disks, FileInfo, FileControl = FakeDisk.new(), Watch = FakeWatch.new()
 
@@ -10,7 +10,7 @@ fn open_inbox() -> Store {
 }
 
 test "a letter keeps its meaning if a file turns up with it during the change" {
-  maildirs.create("In")
+  commands.init("In")
   io.save("In/dovecot-keywords", "0 lead\n")
   var locked = open_inbox()
   var goal = copy locked.tagging
@@ -23,7 +23,7 @@ test "a letter keeps its meaning if a file turns up with it during the change" {
 }
 
 test "what a killed tool left unsynced is made durable before the next one builds on it" {
-  maildirs.create("In")
+  commands.init("In")
   io.save("In/dovecot-keywords", "0 lead\n")
   io.save("In/cur/one:2,a", "")
   io.rename("In/cur/one:2,a", "In/cur/one:2,", durable: false)
