@@ -48,7 +48,7 @@ pub fn Index.of(maildir: Maildir, take spare: unix.Watcher? = none) -> Index {
 // Stops watching. Returns none if that fails, since a watch that's left could report old names.
 pub fn Index.into_watcher(take self) -> unix.Watcher? {
   for watch_id, _ in @places {
-    if Watch.remove(@watcher, watch_id) is :failed(_) { return none }
+    if not watching.try_remove(@watcher, watch_id) { return none }
   }
 
   take @watcher
@@ -248,18 +248,12 @@ fn Index.read_to_fence(edit self, maildir: Maildir) -> Bool {
     }
   }
 
-  if Watch.remove(@watcher, fence) is :failed(reason) {
-    fail Problem.cannot_watch(maildir.top.name, reason)
-  }
-
+  watching.remove(@watcher, maildir.top.name, fence)
   is_past_fence and not has_lost_events
 }
 
 fn Index.watch(self, maildir: Maildir, subfolder: Str) -> Int {
-  match Watch.add(@watcher, "{maildir.path}/{subfolder}") {
-    :ok(watch_id) => watch_id
-    :failed(reason) => fail Problem.cannot_watch(maildir.top.name, reason)
-  }
+  watching.add(@watcher, maildir.top.name, "{maildir.path}/{subfolder}")
 }
 
 fn Index.list(edit self, maildir: Maildir) {

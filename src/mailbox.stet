@@ -112,7 +112,7 @@ pub fn Mailbox.settle(self, folder: Folder) { @locks[folder.identity].settle(fol
 fn find_folders(top: cli.File, watcher: unix.Watcher) -> List<Folder> {
   loop {
     var watch_ids = Set<Int>()
-    folders = walk(top, path => watch_ids.add(watch(watcher, path)))
+    folders = walk(top, path => watch_ids.add(watching.add_before_listing(watcher, path)))
     changes = watching.changes_so_far(watcher, top.text())
     kinds = changes
       .filter(change => change.is_folder and watch_ids.has(change.id))
@@ -122,20 +122,9 @@ fn find_folders(top: cli.File, watcher: unix.Watcher) -> List<Folder> {
     }
 
     // This fails only for a directory that has been deleted, whose watch went with it.
-    for watch_id in watch_ids { _ = Watch.remove(watcher, watch_id) }
+    for watch_id in watch_ids { _ = watching.try_remove(watcher, watch_id) }
     has_lost_events = changes.any(change => change.kind is :events_lost)
     if not kinds.has(:created) and not has_lost_events { return folders }
-  }
-}
-
-// If it's the directory that's at fault, this fails as listing it would.
-fn watch(watcher: unix.Watcher, directory: Path) -> Int {
-  match Watch.add(watcher, directory) {
-    :ok(watch_id) => watch_id
-    :failed(reason) => {
-      if reason is :missing | :not_folder | :link | :denied { fail io.error(directory, reason) }
-      fail Problem.cannot_watch("{directory}", reason)
-    }
   }
 }
 
