@@ -1,12 +1,13 @@
 // Moves messages from many folders of a mailbox to one, as if one move had brought them all.
 import ./choice { Listing, listing_of }
 import ./legend { Tag }
-import ./mailbox { Folder, Mailbox }
+import ./mailbox { Mailbox }
 import ./maildir { Maildir }
 import ./moves
 import ./namesakes { Namesakes }
 import ./problems { Problem }
 import ./recycling { adds }
+import ./search { Folder }
 import ./store { Store }
 
 // A folder other than the target, and the messages that are to leave it.

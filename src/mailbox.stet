@@ -3,21 +3,15 @@
 // There may be hundreds. So only their locks stay open, and they're read one at a time.
 import cli
 import io
-import system
 import unix
 import ./locations { Identity, identity, identity_at }
 import ./locks { FolderLock, rank }
-import ./maildir { Maildir, is_mail_folder, subfolders }
+import ./maildir { Maildir }
 import ./problems { Problem }
 import ./reading { View }
+import ./search { Folder, find_folders }
 import ./store { Store }
 import ./watching
-
-pub data Folder {
-  path: Path,
-  name: Text,  // as it's printed
-  identity: Identity,
-}
 
 pub type Mailbox {
   pub readonly folders: List<Folder>,  // in the order in which they're printed
@@ -35,7 +29,7 @@ pub fn Mailbox.lock(top: cli.File, shared: Bool) -> Mailbox {
       and every folder in found { result.locks.has(folder.identity) }
   }
 
-  var locks = Map<Identity, FolderLock>(), folders = walk(top, _ => {})
+  var locks = Map<Identity, FolderLock>(), folders = search.glance(top)
   loop {
     // A folder that's found later is out of order, so waiting for it could deadlock (locks.stet).
     wait = if locks.is_empty() { forever } else { 0s }
@@ -105,69 +99,3 @@ pub fn Mailbox.close(edit self, take folder: Store) { @spare_watcher = folder.in
 // For a folder that needs no change. An earlier run may have made it, and been killed before it
 // synced.
 pub fn Mailbox.settle(self, folder: Folder) { @locks[folder.identity].settle(folder.path) }
-
-// A folder that's renamed can pass from where a search hasn't been to where it has. So each
-// directory is watched before it's listed, and this fails if one was renamed meanwhile. It starts
-// again if one may have been made, since a folder could have gone there unseen.
-fn find_folders(top: cli.File, watcher: unix.Watcher) -> List<Folder> {
-  loop {
-    var watch_ids = Set<Int>()
-    folders = walk(top, path => watch_ids.add(watching.add_before_listing(watcher, path)))
-    changes = watching.changes_so_far(watcher, top.text())
-    kinds = changes
-      .filter(change => change.is_folder and watch_ids.has(change.id))
-      .map(change => change.kind)
-    if kinds.has(:moved_away) or kinds.has(:moved_here) {
-      fail Problem.renamed_meanwhile(top.text())
-    }
-
-    // This fails only for a directory that has been deleted, whose watch went with it.
-    for watch_id in watch_ids { _ = watching.try_remove(watcher, watch_id) }
-    has_lost_events = changes.any(change => change.kind is :events_lost)
-    if not kinds.has(:created) and not has_lost_events { return folders }
-  }
-}
-
-// Returns the mail folders in a tree. Each directory is passed to `enter` before it's listed.
-fn walk(top: cli.File, enter: fn(Path) fails io.Error | Problem) -> List<Folder> {
-  root = io.Folder.open_to_read(top.path())
-  var top_name: Text = top.text()  // A Path would leave out each "/./".
-  while top_name.ends_with("/") { _ = top_name.pop() }
-
-  var found = List<Folder>()
-  var waiting: List<(Text, Identity)> = [("", identity(root))]
-  while waiting.pop() is some((below, its_identity)) {
-    path = top.path().inside(below) else top.path()
-    entries = {
-      enter(path)
-      root.list(below)
-    } catch io.Error(e) {
-      if below.is_empty() or e.reason is not :missing | :not_folder | :link { fail e }
-      continue  // It has just been deleted or renamed.
-    }
-
-    children = entries.filter(entry => entry.stat.kind is :folder)
-    is_found = is_mail_folder(name => children.any(child => child.name == name))
-    if is_found {
-      name = if below.is_empty() { top_name } else { "{top_name}/{below}" }
-      found.push(Folder { path, name, identity: its_identity })
-    }
-
-    for child in children {
-      if is_found and subfolders.has(child.name) { continue }
-      further = if below.is_empty() { child.name } else { "{below}/{child.name}" }
-      waiting.push((further, Identity.of(child.stat)))
-    }
-  }
-
-  if found.is_empty() { fail Problem.no_folders(top.text()) }
-
-  // A mount can show one folder in two places.
-  var seen = Set<Identity>(), folders = List<Folder>()
-  for folder in found.sorted_by(each => system.raw_name_bytes(each.name)) {
-    if not seen.has(folder.identity) { folders.push(folder) }
-    seen.add(folder.identity)
-  }
-
-  folders
-}

@@ -8,10 +8,11 @@ import ./commands { row }
 import ./gathering { Source }
 import ./legend { Tag }
 import ./locations { Identity }
-import ./mailbox { Folder, Mailbox }
+import ./mailbox { Mailbox }
 import ./problems { Problem }
 import ./reading { View }
 import ./retagging { Retagging }
+import ./search { Folder }
 
 pub fn find(top: cli.File, choice: Choice, prints_paths: Bool) {
   var mailbox = Mailbox.lock(top, shared: true), output = List<u8>()
