@@ -144,63 +144,57 @@ pub fn Index.clear_of_directories(self, wanted: FileName) -> FileName {
 
 // Opens one of a message's files. Returns none if the message is gone.
 pub fn Index.open(edit self, maildir: Maildir, id: Str) -> io.File? {
-  loop {
-    name = try @take_file(id, _ => true)
-    file = maildir.open_file(name) else {
-      @catch_up(maildir)
-      continue
-    }
-
-    @add(name)
-    return file
-  }
+  var opened = @look_at_files(maildir, id, max_files: 1, name => maildir.open_file(name))
+  opened.pop()
 }
 
 // Whether any of a message's files is a symbolic link.
 pub fn Index.has_link(edit self, maildir: Maildir, id: Str) -> Bool {
-  var has_link = false
-  @visit_files(maildir, id, name => {
-    stat = maildir.stat(name) else return false
-    if stat.kind is :link { has_link = true }
-    true
-  })
-
-  has_link
-}
-
-// Passes each of a message's files to `visit`, which returns false if that name is gone.
-pub fn Index.visit_files(
-  edit self,
-  maildir: Maildir,
-  id: Str,
-  visit: fn(FileName) -> Bool fails io.Error | Problem,
-) {
-  var found = List<FileName>()
-  while @take_file(id, _ => true) is some(name) {
-    if visit(name) { found.push(name) } else { @catch_up(maildir) }
-  }
-
-  for name in take found { @add(name) }
+  @look_at_files(maildir, id, name => maildir.stat(name)).any(stat => stat.kind is :link)
 }
 
 // Returns a message's names, without those that a rename has replaced.
 pub fn Index.current_files(edit self, maildir: Maildir, id: Str) -> List<FileName> {
   if not @has_several_files(id) { return @files.get(id) else [] }
 
-  var found = Map<FileName, unix.Metadata>()
-  while @take_file(id, _ => true) is some(name) {
-    details = file_details.metadata_in(maildir.folder(name.place), name.name) else {
-      @try_to_catch_up(maildir)
+  seen = @look_at_files(maildir, id, may_be_read_only: true, name => {
+    (name, try file_details.metadata_in(maildir.folder(name.place), name.name))
+  })
+
+  var current = Map<FileName, unix.Metadata>()
+  for (name, details) in seen {
+    // If a file with one link was seen under another name, it has just been renamed.
+    current.retain((_, earlier) => details.links > 1 or not earlier.is_same_file(details))
+    current[name] = details
+  }
+
+  current.keys()
+}
+
+// Returns what `look` finds in each of a message's files, wherever a reader renames them meanwhile.
+// `look` returns none if that name is gone, and catching up then gives the file's new one.
+pub fn Index.look_at_files<T: Owned>(
+  edit self,
+  maildir: Maildir,
+  id: Str,
+  max_files: Int = Int.max_value(),
+  may_be_read_only: Bool = false,
+  look: fn(FileName) -> T? fails io.Error | Problem,
+) -> List<T> {
+  // Names stay out of the index until the end, so that what's left there is what's still to see.
+  var findings = List<T>(), present = List<FileName>()
+  while findings.size < max_files and @take_file(id, _ => true) is some(name) {
+    finding = look(name) else {
+      if may_be_read_only { @try_to_catch_up(maildir) } else { @catch_up(maildir) }
       continue
     }
 
-    // If a file with one link was seen under another name, it has just been renamed.
-    found.retain((_, earlier) => details.links > 1 or not earlier.is_same_file(details))
-    found[name] = details
+    findings.push(finding)
+    present.push(name)
   }
 
-  for name, _ in found { @add(name) }
-  found.keys()
+  for name in take present { @add(name) }
+  findings
 }
 
 pub fn Index.has_several_files(self, id: Str) -> Bool {

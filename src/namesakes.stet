@@ -13,12 +13,12 @@ pub fn Namesakes.new() -> Namesakes { Namesakes { digests: Map() } }
 
 // Fails unless the message's files in this folder match each other, and all that came before.
 pub fn Namesakes.compare(edit self, edit index: Index, maildir: Maildir, id: Str) {
-  index.visit_files(maildir, id, name => {
-    file = maildir.open_file(name) else return false
+  _ = index.look_at_files(maildir, id, name => {
+    file = try maildir.open_file(name)
     var hash = Sha256.new()
     file.read_with(chunk => hash.add(chunk))
     digest = hash.digest()
     if @digests.get_or_insert(id, digest) != digest { fail Problem.id_is_taken(id) }
-    true
+    digest
   })
 }
