@@ -34,7 +34,7 @@ pub fn gather(take mailbox: Mailbox, to: Folder, sources: [Source], edit moved: 
     mailbox.close(store)
 
     // A reader may have deleted some before they could move.
-    arrived = ids.filter(id => target.index.has_file(id, _ => true))
+    arrived = ids.filter(id => target.index.has_message(id))
     for id, tags in listing_of(target.tagging, arrived) { moved[id] = tags }
   }
 }

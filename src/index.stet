@@ -65,6 +65,11 @@ fn letters_of(files: [FileName]) -> Letters {
   letters
 }
 
+// Whether the index has a name for the message. It has none once they've all been taken.
+pub fn Index.has_message(self, id: Str) -> Bool {
+  @files.get(id) is some(files) and not files.is_empty()
+}
+
 // Whether the message has such a name, or has had one since it was last taken from the index.
 pub fn Index.has_file(self, id: Str, is_wanted: fn(FileName) -> Bool) -> Bool {
   @files.get(id) is some(files) and files.any(is_wanted)
@@ -118,28 +123,18 @@ fn Index.rename_apart(
 ) {
   if wanted.place != file.place and maildir.is_tied_to_place(file) { wanted.place = file.place }
 
-  var clashes = 0
-  loop {
-    name = if clashes == 0 { wanted } else { wanted.with_extra_field(clashes) }
-    is_renamed = rename(name) catch io.Error { reason: :exists, .. } {
-      clashes += 1
-      continue
-    }
+  var is_renamed = false
+  name = wanted.first_free(candidate => {
+    is_renamed = rename(candidate) catch io.Error { reason: :exists, .. } { return false }
+    true
+  })
 
-    if is_renamed { @add(name) } else { @catch_up(maildir) }
-    return
-  }
+  if is_renamed { @add(name) } else { @catch_up(maildir) }
 }
 
 // Returns the wanted name, with an extra field if a directory has that.
 pub fn Index.clear_of_directories(self, wanted: FileName) -> FileName {
-  var name = copy wanted, clashes = 0
-  while @directories.has(name) {
-    clashes += 1
-    name = wanted.with_extra_field(clashes)
-  }
-
-  name
+  wanted.first_free(name => not @directories.has(name))
 }
 
 // Opens one of a message's files. Returns none if the message is gone.

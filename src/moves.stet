@@ -155,7 +155,7 @@ fn has_any(edit folder: Store, ids: [Text]) -> Bool {
   claim if succeeds { Index.catch_up returned _ }
 
   folder.index.catch_up(folder.maildir)
-  ids.any(id => folder.index.has_file(id, _ => true))
+  ids.any(id => folder.index.has_message(id))
 }
 
 // Moves a message's files, wherever a reader renames them to meanwhile.

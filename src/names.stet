@@ -69,8 +69,19 @@ pub fn FileName.with_flags_of(self, other: FileName) -> FileName {
   FileName { place: :cur, name: @spelled(flags.keys().sorted(), @letters()) }
 }
 
+// Returns this name if it's free, and otherwise the one with the lowest extra field that is.
+pub fn FileName.first_free<E>(self, is_free: fn(FileName) -> Bool fails E) -> FileName {
+  var name = copy self, clashes = 0
+  while not is_free(name) {
+    clashes += 1
+    name = @with_extra_field(clashes)
+  }
+
+  name
+}
+
 // Returns a name that differs only by one more field. Each number from 1 up gives another.
-pub fn FileName.with_extra_field(self, number: Size) -> FileName {
+fn FileName.with_extra_field(self, number: Size) -> FileName {
   name = @spelled(@flags(), @letters())
 
   // A name that has just lost a letter always has room for a comma.

@@ -38,6 +38,13 @@ test set_apart {
 expect set_apart("{"m".repeat(250)}:2,", 1) == "{"m".repeat(250)},1:2,"
 expect set_apart("{"m".repeat(251)}:2,", 1) == "{"m".repeat(251)},:2,"
 
+fn first_free_of(taken: [Str]) -> Text {
+  FileName { place: :cur, name: "m:2,S" }.first_free(file => not taken.has(file.name)).name
+}
+
+expect first_free_of(["m,1:2,S"]) == "m:2,S"
+expect first_free_of(["m:2,S", "m,1:2,S", "m,3:2,S"]) == "m,2:2,S"
+
 test id_from_argument {
   "m"                   => "m"
   "m:2,Sa"              => "m"

@@ -34,7 +34,7 @@ pub fn Notes.read(maildir: Maildir, index: Index) -> Notes {
   var notes = Notes {}
   for name in maildir.top.list_names() {
     id = name.strip_prefix(prefix)?.strip_suffix(suffix) else continue
-    if index.has_file(id, _ => true) {
+    if index.has_message(id) {
       notes.tags[id] = load(maildir, name).tags
     } else if is_message(id) {
       notes.absent.push(id)
@@ -61,7 +61,7 @@ pub fn Notes.remove(
   // The draft is looked for first, since a message leaves tmp/ as it arrives.
   finished = @absent.filter(id => is_moving_in(id) or not maildir.tmp.exists(id))
   if not finished.is_empty() { index.catch_up(maildir) }
-  stale = finished.filter(id => not index.has_file(id, _ => true))
+  stale = finished.filter(id => not index.has_message(id))
   unneeded = @tags.keys() + stale
   for id in unneeded { maildir.top.remove(name_of(id), durable: false) }
   if not unneeded.is_empty() { maildir.top.sync() }
