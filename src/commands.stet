@@ -6,8 +6,8 @@ import ./letters { letter_char, letter_count }
 import ./locks { FolderLock }
 import ./maildir { Maildir, subfolders }
 import ./moves
-import ./names
 import ./nesting
+import ./output { in_text_order, row }
 import ./owners
 import ./problems { Problem }
 import ./reading
@@ -30,10 +30,10 @@ pub fn init(folder: system.Setting) {
 // A claim can't write out a Path, but it can call a function that does.
 fn path_of(folder: system.Setting) -> Path { "{folder}" }
 
-// Prints a line for each message, with its id and its tags, separated by tabs.
-pub fn list(folder: Path, messages: [Text], required: [Tag]) {
+// Prints a line for each named message, or else for them all, with its id and its tags.
+pub fn list(folder: Path, take named: List<Text>, required: [Tag]) {
   tagging = reading.snapshot(folder)
-  ids = if messages.is_empty() { tagging.messages.keys().sorted() } else { ids_of(messages) }
+  ids = if named.is_empty() { in_text_order(tagging.messages.keys()) } else { named }
   require_messages(tagging, ids)
   io.with_stdout(
     print => for id in ids {
@@ -59,40 +59,36 @@ pub fn legend(folder: Path) {
   io.write_stdout(output)
 }
 
-pub fn add(folder: Path, tag: Tag, messages: [Text]) {
+pub fn add(folder: Path, tag: Tag, ids: [Text]) {
   claim if succeeds { Store.commit returned _ }
   claim before Store.commit(locked, goal) {
     every id: Text, each: Tag {
-      goal.has(id, each)
-        == (locked.tagging.has(id, each) or (each == tag and ids_of(messages).has(id)))
+      goal.has(id, each) == (locked.tagging.has(id, each) or (each == tag and ids.has(id)))
     }
   }
 
-  ids = ids_of(messages)
   change(folder, (edit tagging) => {
     require_messages(tagging, ids)
     recycling.add_tags(edit tagging, Map.of(ids, id => (id, [tag])))
   })
 }
 
-pub fn remove(folder: Path, tag: Tag, messages: [Text]) {
+pub fn remove(folder: Path, tag: Tag, ids: [Text]) {
   claim if succeeds { Store.commit returned _ }
   claim before Store.commit(locked, goal) {
     every id: Text, each: Tag {
-      goal.has(id, each)
-        == (locked.tagging.has(id, each) and not (each == tag and ids_of(messages).has(id)))
+      goal.has(id, each) == (locked.tagging.has(id, each) and not (each == tag and ids.has(id)))
     }
   }
 
-  ids = ids_of(messages)
   change(folder, (edit tagging) => {
     require_messages(tagging, ids)
     for id in ids { tagging.remove(id, tag) }
   })
 }
 
-pub fn move(from: Path, to: Path, messages: [Text]) {
-  moves.move(Maildir.open_own(from), Maildir.open_own(to), ids_of(messages))
+pub fn move(from: Path, to: Path, ids: [Text]) {
+  moves.move(Maildir.open_own(from), Maildir.open_own(to), ids)
 }
 
 pub fn tidy(folder: Path) {
@@ -113,27 +109,8 @@ fn change<E>(folder: Path, plan: fn(edit Tagging) fails E) {
   locked.commit(goal)
 }
 
-pub fn ids_of(messages: [Text]) -> List<Text> {
-  messages.map(message => names.id_from_argument(message))
-}
-
 fn require_messages(tagging: Tagging, ids: [Text]) {
   for id in ids {
     if not tagging.messages.has(id) { fail Problem.no_such_message(id) }
   }
-}
-
-// Names that aren't UTF-8 are printed as they were given, so that they can be passed back. A
-// control character in one would break the line up, so it's printed as a question mark.
-pub fn row(cells: [Text]) -> List<u8> {
-  var line = List<u8>()
-  for column, cell in cells {
-    if column > 0 { line.push('\t') }
-    for byte in system.raw_name_bytes(cell) {
-      line.push(if byte < ' ' { '?' } else { byte })
-    }
-  }
-
-  line.push('\n')
-  line
 }

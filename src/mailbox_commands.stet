@@ -2,13 +2,12 @@
 // program that reads their output slowly, or runs mailtag for each line, holds nobody up.
 import cli
 import io
-import system
 import ./choice { Choice, Listing }
-import ./commands { row }
 import ./gathering { Source }
 import ./legend { Tag }
 import ./locations { Identity }
 import ./mailbox { Mailbox }
+import ./output { in_byte_order, row }
 import ./problems { Problem }
 import ./reading { View }
 import ./retagging { Retagging }
@@ -101,8 +100,4 @@ fn paths(folder: Folder, edit view: View, messages: Listing) -> List<u8> {
   }
 
   output
-}
-
-fn in_byte_order(names: [Text]) -> List<Text> {
-  names.map(name => (system.raw_name_bytes(name), name)).sorted().map(((_, name)) => name)
 }

@@ -92,7 +92,7 @@ Retag is cli.Cli {
 }
 
 fn choice_of(messages: [Text], tags: [Tag], without: [Tag]) -> Choice {
-  Choice { ids: Set.of(commands.ids_of(messages)), tags, without }
+  Choice { ids: Set.of(operands.ids_of(messages)), tags, without }
 }
 
 // A message is removed only where a claim shows that it has another copy or name.
@@ -183,13 +183,13 @@ fn run(command: Command) {
       if not deliver.quiet { announce(id) }
     }
     :list(folder, messages, filter) =>
-      commands.list(folder.path(), operands.checked(messages, [folder]), filter.tags)
+      commands.list(folder.path(), operands.checked_ids(messages, [folder]), filter.tags)
     :add(folder, tag, messages) =>
-      commands.add(folder.path(), tag, operands.checked(messages, [folder]))
+      commands.add(folder.path(), tag, operands.checked_ids(messages, [folder]))
     :remove(folder, tag, messages) =>
-      commands.remove(folder.path(), tag, operands.checked(messages, [folder]))
+      commands.remove(folder.path(), tag, operands.checked_ids(messages, [folder]))
     :move(from, to, messages) =>
-      commands.move(from.path(), to.path(), operands.checked(messages, [from, to]))
+      commands.move(from.path(), to.path(), operands.checked_ids(messages, [from, to]))
     :legend(folder) => commands.legend(folder.path())
     :tidy(folder) => commands.tidy(folder.path())
     :find(mailbox, find) =>

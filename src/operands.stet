@@ -1,4 +1,4 @@
-// The messages that a command on one or two folders is given, by id, name or path.
+// Turns the messages on a command line, each given by its id, name or path, into ids.
 import cli
 import io
 import system { Setting }
@@ -6,9 +6,12 @@ import ./locations { Identity, identity_at, real_path }
 import ./names { Place, id_from_argument }
 import ./problems { Problem }
 
-// Returns them as text. An id is only unique within a folder, so this fails for a path that leads
-// to any file but a message of these folders.
-pub fn checked(messages: [cli.Setting], folders: [cli.File]) -> List<Text> {
+// For a command on a mailbox, where any path stands for its id.
+pub fn ids_of(messages: [Text]) -> List<Text> { messages.map(message => id_from_argument(message)) }
+
+// For a command on one or two folders. An id is only unique within a folder, so this fails for a
+// path that leads to any file but a message of these folders.
+pub fn checked_ids(messages: [cli.Setting], folders: [cli.File]) -> List<Text> {
   places = folders.flat_map(folder => Place.all.map(place => place.path_in(folder.path())))
   identities = places.filter_map(place => known_identity(place))
   for message in messages {
@@ -22,7 +25,7 @@ pub fn checked(messages: [cli.Setting], folders: [cli.File]) -> List<Text> {
     }
   }
 
-  messages.map(message => "{message.text()}")
+  messages.map(message => id_from_argument(message.text()))
 }
 
 // For a name that isn't in one of these places. It may be a link to a message that is, with its id.
