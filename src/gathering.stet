@@ -4,7 +4,7 @@ import ./legend { Tag }
 import ./mailbox { Mailbox }
 import ./maildir { Maildir }
 import ./moves
-import ./namesakes { Namesakes }
+import ./namesakes { Namesakes, needs_comparing }
 import ./problems { Problem }
 import ./recycling { adds }
 import ./search { Folder }
@@ -69,7 +69,7 @@ fn check(edit mailbox: Mailbox, to: Folder, sources: [Source]) {
       moves.check_apart(view.maildir, target)
       for id, _ in source.leaving {
         moves.check_movable(edit view.index, view.maildir, view.tagging, id)
-        if copies[id] > 1 or view.index.has_several_files(id) {
+        if needs_comparing(view.index, id, is_in_another_folder: copies[id] > 1) {
           namesakes.compare(edit view.index, view.maildir, id)
         }
       }

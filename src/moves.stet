@@ -12,7 +12,7 @@ import ./locations { identity }
 import ./locks { FolderLock, rank }
 import ./maildir { Maildir }
 import ./names { FileName, Place }
-import ./namesakes { Namesakes }
+import ./namesakes { Namesakes, needs_comparing }
 import ./problems { Problem }
 import ./recycling
 import ./store { Store }
@@ -114,7 +114,7 @@ fn check(edit source: Store, edit target: Store, id: Text) {
     fail Problem.no_such_message(id)
   }
 
-  if is_in_target or source.index.has_several_files(id) {
+  if needs_comparing(source.index, id, is_in_another_folder: is_in_target) {
     var namesakes = Namesakes.new()
     namesakes.compare(edit source.index, source.maildir, id)
     namesakes.compare(edit target.index, target.maildir, id)

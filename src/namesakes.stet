@@ -7,11 +7,18 @@ import ./index { Index }
 import ./maildir { Maildir }
 import ./problems { Problem }
 
+// Whether a message that's leaving this folder has more than one file, and so has to be compared.
+// It's in another folder if it's in the target, or is leaving that one too.
+pub fn needs_comparing(index: Index, id: Str, is_in_another_folder: Bool) -> Bool {
+  is_in_another_folder or index.has_several_files(id)
+}
+
 pub type Namesakes { digests: Map<Text, [u8; 32]> }  // by message id
 
 pub fn Namesakes.new() -> Namesakes { Namesakes { digests: Map() } }
 
-// Fails unless the message's files in this folder match each other, and all that came before.
+// Fails unless the message's files in this folder match each other, and all that came before. It
+// opens none after the first that differs.
 pub fn Namesakes.compare(edit self, edit index: Index, maildir: Maildir, id: Str) {
   _ = index.look_at_files(maildir, id, name => {
     file = try maildir.open_file(name)

@@ -46,7 +46,7 @@ pub fn Notes.read(maildir: Maildir, index: Index) -> Notes {
 
 fn load(maildir: Maildir, name: Str) -> Note {
   json.decode_saved<Note>(maildir.top.read(name)) catch json.Error(reason) {
-    fail Problem.damaged_side_file(maildir.top.name_of(name), reason)
+    fail Problem.damaged_json(maildir.top.name_of(name), reason)
   }
 }
 

@@ -11,7 +11,7 @@ pub type Problem =
   | cannot_give(folder: Text, reason: system.FsError)
   | cannot_watch(folder: Text, reason: system.FsError)
   | damaged_legend(file: Text, line_number: Int)
-  | damaged_side_file(file: Text, reason: json.Error)
+  | damaged_json(file: Text, reason: json.Error)  // the side file or a note
   | nested_folder(directory: Text)
   | no_such_message(id: Text)
   | foreign_path(path: Text, folders: Text)
@@ -32,7 +32,7 @@ pub Problem is Shown {
       :cannot_give(folder, reason) => "can't give the message to the owner of {folder}: {reason}"
       :cannot_watch(folder, reason) => "can't watch {folder} with inotify: {reason}"
       :damaged_legend(file, line_number) => "{file} is damaged at line {line_number}"
-      :damaged_side_file(file, reason) => "{file} is damaged: {reason}"
+      :damaged_json(file, reason) => "{file} is damaged: {reason}"
       :nested_folder(directory) =>
         "{directory} can't be both a mail folder and another's new or cur"
       :no_such_message(id) => "no such message: {id}"

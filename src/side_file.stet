@@ -57,6 +57,6 @@ pub fn SideFile.of(tagging: Tagging, entry: fn(Str, Marks) -> List<Tag>) -> Side
 pub fn SideFile.load(maildir: Maildir) -> SideFile {
   saved = maildir.top.read(file_name) catch io.Error { reason: :missing, .. } { return SideFile {} }
   json.decode_saved<SideFile>(saved) catch e {
-    fail Problem.damaged_side_file(maildir.top.name_of(file_name), e)
+    fail Problem.damaged_json(maildir.top.name_of(file_name), e)
   }
 }
