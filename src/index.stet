@@ -133,7 +133,7 @@ fn Index.rename_apart(
 }
 
 // Returns the wanted name, with an extra field if a directory has that.
-pub fn Index.clear_of_directories(self, wanted: FileName) -> FileName {
+pub fn Index.clear_of_directories(self, take wanted: FileName) -> FileName {
   wanted.first_free(name => not @directories.has(name))
 }
 

@@ -70,14 +70,12 @@ pub fn FileName.with_flags_of(self, other: FileName) -> FileName {
 }
 
 // Returns this name if it's free, and otherwise the one with the lowest extra field that is.
-pub fn FileName.first_free<E>(self, is_free: fn(FileName) -> Bool fails E) -> FileName {
-  var name = copy self, clashes = 0
-  while not is_free(name) {
-    clashes += 1
-    name = @with_extra_field(clashes)
-  }
+pub fn FileName.first_free<E>(take self, is_free: fn(FileName) -> Bool fails E) -> FileName {
+  if is_free(self) { return self }
 
-  name
+  var number = 1
+  while not is_free(@with_extra_field(number)) { number += 1 }
+  @with_extra_field(number)
 }
 
 // Returns a name that differs only by one more field. Each number from 1 up gives another.

@@ -19,7 +19,10 @@ pub fn row(cells: [Text]) -> List<u8> {
 // The order of `list`. It differs from `in_byte_order` only for names that aren't UTF-8, whose
 // stray bytes are held in a Text as other characters. Scripts may rely on either order, so both
 // stay.
-pub fn in_text_order(names: [Text]) -> List<Text> { names.sorted() }
+pub fn in_text_order(take names: List<Text>) -> List<Text> {
+  names.sort()
+  names
+}
 
 // The order of `find`, `retag` and `gather`, which is that of the bytes on the disk.
 pub fn in_byte_order(names: [Text]) -> List<Text> {
