@@ -1,5 +1,8 @@
 # Notes
 
+## Open question
+- Should a command make sure that its watches are on the folder that it opened? They go by path, so a path that's switched away and back can leave them on another folder, as README.md's limits say. A reader's rename during the listing could then break rule 1 or 3. Stet can't watch an open directory, and the check that's left, touching new/ and cur/ in every command, is one that other programs would see.
+
 ## Rules that must always hold
 1. A message never gains or loses a tag because a letter was reassigned or another message was delivered, even for a moment, or after a crash.
 2. When two tools add different tags to one message, it ends up with both.

@@ -245,7 +245,8 @@ fn Index.watch(self, maildir: Maildir, subfolder: Str) -> Int {
   watching.add(@watcher, maildir.top.name, "{maildir.path}/{subfolder}")
 }
 
-fn Index.list(edit self, maildir: Maildir) {
+// Adds the names that a listing shows. It may miss one that's being renamed, so catch up afterward.
+pub fn Index.list(edit self, maildir: Maildir) {
   for place in Place.all {
     for entry in take maildir.entries(place) { @add_entry(entry) }
   }

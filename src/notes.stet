@@ -60,7 +60,13 @@ pub fn Notes.remove(
 ) {
   // The draft is looked for first, since a message leaves tmp/ as it arrives.
   finished = @absent.filter(id => is_moving_in(id) or not maildir.tmp.exists(id))
-  if not finished.is_empty() { index.catch_up(maildir) }
+  if not finished.is_empty() {
+    // Catching up isn't enough. If the folder's path led elsewhere for a moment, the watches may be
+    // on another folder, and wouldn't report an arrival.
+    index.list(maildir)
+    index.catch_up(maildir)
+  }
+
   stale = finished.filter(id => not index.has_message(id))
   unneeded = @tags.keys() + stale
   for id in unneeded { maildir.top.remove(name_of(id), durable: false) }

@@ -35,3 +35,18 @@ test "what a killed tool left unsynced is made durable before the next one build
   expect io.read_text("In/dovecot-keywords") == "0 quote\n"
   expect io.list_names("In/cur") == ["one:2,"]
 }
+
+test "a message that arrives during a change keeps its note, even if no watch reports it" {
+  commands.init("In")
+  io.save("In/tmp/late", "")
+  io.save("In/mailtag-note-late.json", `{"tags":["lead"]}`)
+
+  // The path led to another folder while new/ and cur/ were being watched, and then led back.
+  for watch_id in [998, 999] { Watch.add.answer_next(:ok(watch_id)) }
+  var locked = open_inbox()
+  io.rename("In/tmp/late", "In/new/late")
+  locked.commit(locked.baseline())
+  _ = take locked
+
+  expect reading.snapshot("In").tags_of("late") == ["lead"]
+}
